@@ -1,0 +1,70 @@
+import golomb { Code }
+import cursor/bits
+import ./plain
+import ./samples
+
+// Checks that a value is written as these bits and read back from them, between other fields.
+fn check_codeword(code: Code, value: u64, expected: Str, lead: Int = 0) {
+  require 0 <= lead <= 32
+
+  var writer = bits.Writer.new()
+  writer.put(-1, lead)
+  code.write(edit writer, value)
+  writer.put(-1, 9)
+  bytes = writer.finish()
+  expect bytes == plain.packed("{"1".repeat(lead)} {expected} 111111111")
+  expect code.bit_count(value) == expected.replace(" ", "").size
+
+  var reader = bits.reader(bytes)
+  reader.skip(lead)
+  expect code.read(edit reader) == value
+  expect reader.position == lead + code.bit_count(value)
+}
+
+fn read_one(code: Code, bytes: [u8]) -> u64 {
+  var reader = bits.reader(bytes)
+  code.read(edit reader)
+}
+
+test "Elias's codewords for 1, 2, 4, 10 and 17" {
+  check_codeword(:gamma, 0, "1")
+  check_codeword(:gamma, 1, "01 0")
+  check_codeword(:gamma, 3, "001 00")
+  check_codeword(:gamma, 9, "0001 010")
+  check_codeword(:gamma, 16, "00001 0001")
+  check_codeword(:delta, 0, "1")
+  check_codeword(:delta, 1, "010 0")
+  check_codeword(:delta, 3, "011 00")
+  check_codeword(:delta, 9, "00100 010")
+  check_codeword(:delta, 16, "00101 0001")
+}
+
+test "any codeword matches the plain version" (code: Code, value: u64, shift: u8, lead: u8) {
+  scaled = value >> (shift % 64)
+  check_codeword(code, scaled, plain.codeword(code, scaled), lead % 33)
+}
+
+test "codewords match the plain version around each power of two" {
+  for code in samples.codes {
+    for at, value in samples.edges() {
+      check_codeword(code, value, plain.codeword(code, value), at % 8)
+    }
+  }
+}
+
+test "a codeword that's cut short is refused" {
+  for code in samples.codes {
+    for value in samples.edges() {
+      bytes = plain.packed(plain.codeword(code, value))
+      for size in 0..bytes.size { expect read_one(code, bytes[..size]) fails :truncated }
+    }
+  }
+}
+
+test "an Elias codeword for more than a u64 is refused" {
+  just_over = "{"0".repeat(63)}1"
+  expect read_one(:gamma, plain.packed("{"0".repeat(64)}1 {just_over}")) fails :too_large
+  expect read_one(:gamma, plain.packed("{"0".repeat(65)}1 {"0".repeat(65)}")) fails :too_large
+  expect read_one(:delta, plain.packed("0000001 000001 {just_over}")) fails :too_large
+  expect read_one(:delta, plain.packed("0000001 000010 {"0".repeat(65)}")) fails :too_large
+}
