@@ -1,5 +1,10 @@
 // The codes for one value. Bits go highest first, and a count in unary is that many 0s and a 1.
 //
+//   rice(k)     value >> k in unary, and then the value's low k bits
+//   golomb(m)   value / m in unary, and then value % m in truncated binary
+//
+// In both, a quotient of 24 or more is escaped, as 24 zeros and then the value in delta.
+//
 // Elias's codes start at 1, so they're applied to value + 1. Its order is how many bits follow its
 // leading 1.
 //
@@ -8,22 +13,50 @@
 
 part of golomb
 
-pub type Code = gamma | delta
+// How many of a value's bits a Rice code writes in binary.
+pub type Shift = Int where 0 <= it <= 63
+
+// No larger divisor would give any u64 a shorter codeword.
+pub const max_divisor: u64 = 1 << 63
+
+pub type Divisor = u64 where 1 <= it <= max_divisor
+
+// Rice and Golomb codes suit values that are of about their divisor's size, which for Rice is
+// 2^shift. Elias's gamma and delta need no parameter, and suit values of widely different sizes.
+pub type Code = rice(Shift) | golomb(Divisor) | gamma | delta
+
+// The first quotient that's escaped, and the number of zeros that marks an escape.
+const escape_zeros = 24
 
 // A number of bits in a u64.
 type Width = Int where 0 <= it <= 64
 
 // Returns how many bits `write` takes for the value.
 pub fn Code.bit_count(self, value: u64) -> Int {
+  claim 1 <= result <= @max_bit_count()
+
   match self {
+    :rice(shift) => rice_bit_count(value, shift)
+    :golomb(divisor) => golomb_bit_count(value, divisor)
     :gamma => gamma_bit_count(value)
     :delta => delta_bit_count(value)
+  }
+}
+
+// Returns a length in bits that none of the code's codewords exceeds.
+pub fn Code.max_bit_count(self) -> Int {
+  match self {
+    :rice(_) | :golomb(_) => 101
+    :gamma => 129
+    :delta => 77
   }
 }
 
 // Writes one codeword. It can go between fields of your own, or codewords of another code.
 pub fn Code.write(self, edit writer: bits.Writer, value: u64) {
   match self {
+    :rice(shift) => write_rice(edit writer, value, shift)
+    :golomb(divisor) => write_golomb(edit writer, value, divisor)
     :gamma => write_gamma(edit writer, value)
     :delta => write_delta(edit writer, value)
   }
@@ -32,9 +65,79 @@ pub fn Code.write(self, edit writer: bits.Writer, value: u64) {
 // Reads one codeword. After a failure, the reader may be partway through it.
 pub fn Code.read(self, edit reader: bits.Reader) -> u64 fails Damaged {
   match self {
+    :rice(shift) => read_rice(edit reader, shift)
+    :golomb(divisor) => read_golomb(edit reader, divisor)
     :gamma => read_gamma(edit reader)
     :delta => read_delta(edit reader)
   }
+}
+
+fn rice_bit_count(value: u64, shift: Shift) -> Int {
+  quotient = value >> shift
+  if quotient >= escape_zeros { escape_bit_count(value) } else { Int(quotient) + 1 + shift }
+}
+
+fn write_rice(edit writer: bits.Writer, value: u64, shift: Shift) {
+  quotient = value >> shift
+  if quotient >= escape_zeros { return write_escape(edit writer, value) }
+  writer.unary(u32(quotient))
+  write_low_bits(edit writer, value, shift)
+}
+
+fn read_rice(edit reader: bits.Reader, shift: Shift) -> u64 fails Damaged {
+  read_golomb(edit reader, u64(1) << shift)
+}
+
+// In truncated binary, the first `short_count` remainders take one bit fewer than `width`. The rest
+// are moved up by that count, so that no short one is the start of a long one.
+data Remainders { width: Shift, short_count: u64 }
+
+fn remainders_of(divisor: Divisor) -> Remainders {
+  width = (divisor - 1).bit_width()
+  Remainders { width, short_count: (u64(1) << width) - divisor }
+}
+
+fn golomb_bit_count(value: u64, divisor: Divisor) -> Int {
+  quotient = value / divisor
+  if quotient >= escape_zeros { return escape_bit_count(value) }
+  Remainders { width, short_count } = remainders_of(divisor)
+  Int(quotient) + width + Int(value % divisor >= short_count)
+}
+
+fn write_golomb(edit writer: bits.Writer, value: u64, divisor: Divisor) {
+  (quotient, remainder) = (value / divisor, value % divisor)
+  if quotient >= escape_zeros { return write_escape(edit writer, value) }
+  writer.unary(u32(quotient))
+  Remainders { width, short_count } = remainders_of(divisor)
+  if remainder < short_count {
+    write_low_bits(edit writer, remainder, width - 1)
+  } else {
+    write_low_bits(edit writer, remainder + short_count, width)
+  }
+}
+
+fn read_golomb(edit reader: bits.Reader, divisor: Divisor) -> u64 fails Damaged {
+  quotient = min(reader.peek().leading_zeros(), escape_zeros)
+  reader.skip(quotient) catch _ { fail :truncated }
+  if quotient == escape_zeros { return read_delta(edit reader) }
+  reader.skip(1) catch _ { fail :truncated }
+  remainder = read_remainder(edit reader, divisor)
+  u64.of(i128(quotient) * divisor + remainder) else fail :too_large
+}
+
+fn read_remainder(edit reader: bits.Reader, divisor: Divisor) -> u64 fails Damaged {
+  Remainders { width, short_count } = remainders_of(divisor)
+  if width == 0 { return 0 }
+  start = read_bits(edit reader, width - 1)
+  if start < short_count { return start }
+  2 * start + read_bits(edit reader, 1) - short_count
+}
+
+fn escape_bit_count(value: u64) -> Int { escape_zeros + delta_bit_count(value) }
+
+fn write_escape(edit writer: bits.Writer, value: u64) {
+  writer.put(0, escape_zeros)
+  write_delta(edit writer, value)
 }
 
 fn order_of(value: u64) -> Width {
@@ -85,6 +188,8 @@ fn write_low_bits(edit writer: bits.Writer, number: u64, width: Width) {
 }
 
 fn read_bits(edit reader: bits.Reader, width: Width) -> u64 fails Damaged {
+  claim if succeeds { result <= low_mask(width) }
+
   high = reader.unsigned(max(width - 32, 0)) catch _ { fail :truncated }
   low = reader.unsigned(min(width, 32)) catch _ { fail :truncated }
   (u64(high) <<% 32) | u64(low)

@@ -68,3 +68,47 @@ test "an Elias codeword for more than a u64 is refused" {
   expect read_one(:delta, plain.packed("0000001 000001 {just_over}")) fails :too_large
   expect read_one(:delta, plain.packed("0000001 000010 {"0".repeat(65)}")) fails :too_large
 }
+
+test "Rice and Golomb codewords, worked by hand" {
+  check_codeword(:rice(0), 2, "001")
+  check_codeword(:rice(2), 9, "001 01")
+  check_codeword(:golomb(1), 2, "001")
+  check_codeword(:golomb(10), 5, "1 101")
+  check_codeword(:golomb(10), 6, "1 1100")
+  check_codeword(:golomb(10), 9, "1 1111")
+  check_codeword(:golomb(10), 42, "00001 010")
+}
+
+test "the escape starts at a quotient of 24" {
+  check_codeword(:rice(1), 47, "{"0".repeat(23)}1 1")
+  check_codeword(:rice(1), 48, "{"0".repeat(24)} 00110 10001")
+  check_codeword(:golomb(3), 71, "{"0".repeat(23)}1 11")
+  check_codeword(:golomb(3), 72, "{"0".repeat(24)} 00111 001001")
+}
+
+test "every quotient matches the plain version, at each width of remainder" {
+  for shift in 0..59 {
+    power = u64(1) << shift
+    for quotient in 0..=25 {
+      for (code, divisor) in [(Code.rice(shift), power), (Code.golomb(power + 2), power + 2)] {
+        for value in [u64(quotient) * divisor, u64(quotient + 1) * divisor - 1] {
+          check_codeword(code, value, plain.codeword(code, value), quotient % 8)
+        }
+      }
+    }
+  }
+}
+
+test "the largest outlier takes the longest codeword" {
+  for code in [Code.rice(0), :golomb(10), :gamma, :delta] {
+    expect code.bit_count(u64.max_value()) == code.max_bit_count()
+  }
+}
+
+test "a Rice or Golomb codeword for more than a u64 is refused" {
+  expect read_one(:rice(63), plain.packed("001 {"0".repeat(63)}")) fails :too_large
+
+  // Twice this divisor is 2 less than 2^64, and the remainder is 2.
+  code = Code.golomb(0x7fff_ffff_ffff_ffff)
+  expect read_one(code, plain.packed("001 {"0".repeat(61)}11")) fails :too_large
+}

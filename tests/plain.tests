@@ -4,8 +4,25 @@ import golomb { Code }
 
 pub fn codeword(code: Code, value: u64) -> Text {
   match code {
+    :rice(shift) => golomb_codeword(value, i128(1) << shift)
+    :golomb(divisor) => golomb_codeword(value, divisor)
     :gamma => gamma(i128(value) + 1)
     :delta => delta(i128(value) + 1)
+  }
+}
+
+fn golomb_codeword(value: i128, divisor: i128) -> Text {
+  if value / divisor >= 24 { return "0".repeat(24) + delta(value + 1) }
+  "0".repeat(Int(value / divisor)) + "1" + truncated_binary(value % divisor, divisor)
+}
+
+fn truncated_binary(number: i128, choices: i128) -> Text {
+  width = binary(choices).size - 1
+  unused = (i128(2) << width) - choices
+  if number < unused {
+    binary(number).pad_start(width, '0')
+  } else {
+    binary(number + unused).pad_start(width + 1, '0')
   }
 }
 

@@ -1,7 +1,22 @@
 // Inputs that several tests use.
 import golomb { Code }
 
-pub const codes: List<Code> = [:gamma, :delta]
+pub const codes: List<Code> = [
+  :rice(0),
+  :rice(3),
+  :rice(31),
+  :rice(33),
+  :rice(59),
+  :rice(63),
+  :golomb(1),
+  :golomb(3),
+  :golomb(1000),
+  :golomb(0x1_0000_0001),
+  :golomb(0x7fff_ffff_ffff_ffff),
+  :golomb(0x8000_0000_0000_0000),
+  :gamma,
+  :delta,
+]
 
 // Each power of two and its neighbors, which is where a codeword changes its length.
 pub fn edges() -> List<u64> {
