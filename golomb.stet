@@ -2,7 +2,7 @@
 
 pub module
 
-part codes
+part codes, messages
 
 // No input, however damaged, may crash a decoder.
 must not panic
@@ -11,13 +11,25 @@ import cursor/bits
 
 // Why some bytes couldn't be decoded. There's no checksum, so a flipped bit may also just give
 // wrong values.
-pub type Damaged = truncated | too_large
+pub type Damaged = truncated | too_large | trailing_bits
 
 Damaged is Shown {
   fn text(self) -> Text {
     match self {
       :truncated => "the data ends before its last value"
       :too_large => "the data holds a number that's out of range"
+      :trailing_bits => "the data goes on after its last value"
     }
   }
 }
+
+// Maps 0, -1, 1, -2, 2… to 0, 1, 2, 3, 4…, so that a small error of either sign has a short code.
+pub fn zigzag(signed: Int) -> u64 {
+  claim result == if signed >= 0 { 2 * signed } else { -2 * signed - 1 }
+  claim unzigzag(result) == signed
+
+  (u64.wrap(signed) <<% 1) ^ u64.wrap(signed >> 63)
+}
+
+// Undoes `zigzag`.
+pub fn unzigzag(value: u64) -> Int { Int(value >> 1) ^ -Int(value & 1) }

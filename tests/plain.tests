@@ -2,6 +2,17 @@
 // of the package's code, so the two can't share a mistake.
 import golomb { Code }
 
+pub fn message(values: [u64], code: Code) -> List<u8> {
+  header = match code {
+    :rice(shift) => "00" + binary(shift).pad_start(6, '0')
+    :golomb(divisor) => "01" + delta(divisor)
+    :gamma => "10"
+    :delta => "11"
+  }
+
+  packed(header + delta(values.size + 1) + values.map(value => codeword(code, value)).join(""))
+}
+
 pub fn codeword(code: Code, value: u64) -> Text {
   match code {
     :rice(shift) => golomb_codeword(value, i128(1) << shift)

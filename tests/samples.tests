@@ -1,5 +1,6 @@
 // Inputs that several tests use.
 import golomb { Code }
+import random
 
 pub const codes: List<Code> = [
   :rice(0),
@@ -27,4 +28,16 @@ pub fn edges() -> List<u64> {
   }
 
   values
+}
+
+// A value from the geometric distribution, for which Golomb codes are the best prefix codes. Its
+// mean is about 0.5 below the scale.
+pub fn geometric_value(edit rng: random.Rng, scale: F64) -> u64 {
+  drawn = -scale * (1.0 - rng.float()).ln()
+  u64(drawn.floor().to_int() else panic("the scale is too large"))
+}
+
+pub fn geometric(seed: Int, count: Size, scale: F64) -> List<u64> {
+  var rng = random.new(seed)
+  List.filled_by(count, _ => geometric_value(edit rng, scale))
 }
