@@ -2,7 +2,7 @@
 
 pub module
 
-part codes, messages
+part codes, fitting, messages
 
 // No input, however damaged, may crash a decoder.
 must not panic
