@@ -64,6 +64,9 @@ pub fn Code.write(self, edit writer: bits.Writer, value: u64) {
 
 // Reads one codeword. After a failure, the reader may be partway through it.
 pub fn Code.read(self, edit reader: bits.Reader) -> u64 fails Damaged {
+  claim never panics
+  claim terminates
+
   match self {
     :rice(shift) => read_rice(edit reader, shift)
     :golomb(divisor) => read_golomb(edit reader, divisor)

@@ -29,3 +29,82 @@ pub fn fit_rice(values: [u64], low: Shift = 0, high: Shift = 63) -> Code {
 
   :rice(best)
 }
+
+// Returns the Golomb code that takes the fewest bits for the values, of those whose divisor is from
+// `low` to `high`. A tie goes to the smaller divisor. It's practical to search them all.
+pub fn fit_golomb(values: [u64], low: Divisor = 1, high: Divisor = max_divisor) -> Code {
+  require low <= high
+
+  :golomb(best_divisor(Tally(values), low, high))
+}
+
+// Returns the code that takes the fewest bits for the values, of all that this package has. A tie
+// goes to Rice, which is the quickest, and then to Golomb, gamma and delta.
+pub fn fit(values: [u64]) -> Code {
+  divisor = best_divisor(Tally(values), 1, max_divisor)
+  rice = Code.rice(remainders_of(divisor).width)
+  [rice, :golomb(divisor), :gamma, :delta].min_by(code => code.total_bits(values)) else never
+}
+
+// Some divisors whose remainders have the same width. None of them takes fewer than `bound` bits.
+data Span { low: Divisor, high: Divisor, bound: Int } where low <= high
+
+// Branch and bound: halves each span that might hold a better divisor than the best so far.
+fn best_divisor(tally: Tally, low: Divisor, high: Divisor) -> Divisor {
+  require low <= high
+
+  var best = span_of(tally, low, low), pending = spans_by_width(tally, low, high)
+
+  // The most promising span goes on top, since a good early answer rules out more of the others.
+  pending.sort_with((a, b) => b.is_before(a))
+  while pending.pop() is some(span) {
+    if not span.is_before(best) { continue }
+    if span.low == span.high {
+      best = span
+      continue
+    }
+
+    middle = span.low + (span.high - span.low) / 2
+    (left, right) = (span_of(tally, span.low, middle), span_of(tally, middle + 1, span.high))
+    pending.extend(if left.is_before(right) { [right, left] } else { [left, right] })
+  }
+
+  best.low
+}
+
+fn Span.is_before(self, other: Span) -> Bool { (@bound, @low) < (other.bound, other.low) }
+
+// Splits a range of divisors after each power of two.
+fn spans_by_width(tally: Tally, low: Divisor, high: Divisor) -> List<Span> {
+  require low <= high
+
+  var spans = List<Span>(), start = low
+  loop {
+    end = min(u64(1) << remainders_of(start).width, high)
+    spans.push(span_of(tally, start, end))
+    if end == high { return spans }
+    start = end + 1
+  }
+}
+
+// Works out a span's bound, which is exact if it has just one divisor.
+//
+// With divisor m, a value that isn't escaped takes `width` bits, and one more for each of the steps
+// 2^width - m, 2^width, 2^width + m, 2^width + 2m… that it reaches. The bound puts each step, and
+// the start of the escape, as high as any divisor in the span does. That's safe for the escape too,
+// since an escaped value takes more bits than it would by reaching all 24 steps.
+fn span_of(tally: Tally, low: Divisor, high: Divisor) -> Span {
+  require low <= high
+
+  width = remainders_of(high).width
+  unescaped = tally.below(i128(high) * escape_zeros)
+  var bound = tally.all().escape_bits - unescaped.escape_bits + unescaped.count * width
+  for index in 0..escape_zeros {
+    step = (i128(1) << width) + i128(index - 1) * if index == 0 { low } else { high }
+    reaching = unescaped.count - tally.below(step).count
+    if reaching == 0 { break }
+    bound += reaching
+  }
+
+  Span { low, high, bound }
+}

@@ -2,10 +2,9 @@
 
 pub module
 
-part codes, fitting, messages
+part codes, fitting, messages, tally
 
-// No input, however damaged, may crash a decoder.
-must not panic
+must only panic explicitly
 
 import cursor/bits
 

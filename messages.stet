@@ -19,6 +19,9 @@ pub fn encode(values: [u64], code: Code) -> List<u8> {
 
 // Returns the values in a message from `encode`.
 pub fn decode(message: [u8]) -> List<u64> fails Damaged {
+  claim never panics
+  claim terminates
+
   // A small message can't fill the caller's memory.
   claim if succeeds { result.size <= 8 * message.size }
 
@@ -37,6 +40,8 @@ pub fn Code.write_all(self, edit writer: bits.Writer, values: [u64]) {
 
 // Reads `count` codewords.
 pub fn Code.read_all(self, edit reader: bits.Reader, count: Size) -> List<u64> fails Damaged {
+  claim never panics
+  claim terminates
   claim if succeeds { result.size == count and count <= (old reader).remaining() }
 
   // Each takes at least a bit, so a false count is refused before it's given any memory.

@@ -1,4 +1,4 @@
-import golomb { Code, Shift, fit_rice }
+import golomb { Code, Shift, fit, fit_golomb, fit_rice, max_divisor }
 import ./plain
 import ./samples
 
@@ -13,6 +13,10 @@ fn best_of(values: [u64], codes: [Code]) -> Code {
 
 fn rice_codes(low: Shift, high: Shift) -> List<Code> {
   List.filled_by(high - low + 1, i => Code.rice(low + i))
+}
+
+fn golomb_codes(low: u64, high: u64) -> List<Code> {
+  List.filled_by(Int(high - low) + 1, i => Code.golomb(low + u64(i)))
 }
 
 // Makes a batch with a few clusters of very different sizes, which gives the total several dips.
@@ -44,4 +48,50 @@ test "no shift in the range beats the fitted one" (parts: List<(u8, u8)>, a: Shi
   (low, high) = (min(a, b), max(a, b))
   expect fit_rice(values, low, high) == best_of(values, rice_codes(low, high))
   expect fit_rice(values) == best_of(values, rice_codes(0, 63))
+}
+
+test "Golomb fits, worked by hand" {
+  // Divisors 1 to 4 take 22, 19, 18 and 20 bits.
+  expect fit_golomb([0, 0, 2, 3, 5, 6]) == :golomb(3)
+  expect fit_golomb([0, 0, 2, 3, 5, 6], low: 4) == :golomb(4)
+  expect fit_golomb([1000], high: 50) == :golomb(50)
+  expect fit_golomb([]) == :golomb(1)
+  expect fit_golomb([], low: max_divisor) == :golomb(max_divisor)
+}
+
+// A divisor that's over twice the largest value can't be the best, so the plain search stops there.
+test "no divisor at all beats the fitted one" (parts: List<(u8, u8)>) {
+  values = clusters(parts, 8)
+  expect fit_golomb(values) == best_of(values, golomb_codes(1, 2 * (values.max() else 0) + 2))
+}
+
+test "no divisor in the range beats the fitted one" (parts: List<(u8, u8)>, at: u8, reach: u8) {
+  values = clusters(parts, 58)
+
+  // The range is put where the total changes: around a power of two, the best divisor of all, or
+  // the divisor below which a value is escaped.
+  :golomb(best) = fit_golomb(values) else panic("it's not a Golomb code")
+  for center in [u64(1) << (at % 64), best, (values.get(at % 8) else 0) / 24 + 1] {
+    (low, high) = (max(center.saturating_sub(reach), 1), min(center + reach, max_divisor))
+    expect fit_golomb(values, low, high) == best_of(values, golomb_codes(low, high))
+  }
+}
+
+test "a long batch is fitted, on both sides of the tally's table" {
+  // This answer came from trying every divisor up to 60,000. The usual formula gives 27,726.
+  expect fit_golomb(samples.geometric(1, 70_000, 40_000.0)) == :golomb(26_831)
+}
+
+test "the best code of all is of the kind that suits the values" {
+  expect fit([12, 13, 14, 15]) is :rice(_)
+  expect fit(samples.geometric(1, 2000, 16.0)) == :golomb(11)
+  expect fit([0, 0, 0, 1, 1, 5, 14]) == :gamma
+  expect fit([0, 0, 1000, 1 << 30, 1 << 50]) == :delta
+}
+
+test "no other code beats the best of all" (values: List<u64>, other: Code) {
+  fewest = plain_total(values, fit(values))
+  for code in [other, fit_rice(values), fit_golomb(values), :gamma, :delta] {
+    expect fewest <= plain_total(values, code)
+  }
 }
