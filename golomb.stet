@@ -2,7 +2,7 @@
 
 pub module
 
-part codes, fitting, messages, tally
+part adaptive, codes, fitting, messages, tally, tracking
 
 must only panic explicitly
 
@@ -10,7 +10,7 @@ import cursor/bits
 
 // Why some bytes couldn't be decoded. There's no checksum, so a flipped bit may also just give
 // wrong values.
-pub type Damaged = truncated | too_large | trailing_bits
+pub type Damaged = truncated | too_large | trailing_bits | unread_values
 
 Damaged is Shown {
   fn text(self) -> Text {
@@ -18,6 +18,7 @@ Damaged is Shown {
       :truncated => "the data ends before its last value"
       :too_large => "the data holds a number that's out of range"
       :trailing_bits => "the data goes on after its last value"
+      :unread_values => "the previous packet has values that weren't read"
     }
   }
 }

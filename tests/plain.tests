@@ -13,6 +13,32 @@ pub fn message(values: [u64], code: Code) -> List<u8> {
   packed(header + delta(values.size + 1) + values.map(value => codeword(code, value)).join(""))
 }
 
+pub data Context { value_sum: i128 = 0 }
+
+// Codes a list of (context, value).
+pub fn packet(edit contexts: List<Context>, items: [(Int, u64)]) -> List<u8> {
+  var digits = delta(items.size + 1)
+  for (index, value) in items {
+    edit context = contexts[index]
+    digits += adaptive_codeword(edit context.value_sum, value)
+  }
+
+  packed(digits)
+}
+
+fn adaptive_codeword(edit sum: i128, number: i128) -> Text {
+  divisor = divisor_for(sum)
+  sum = sum - sum / 16 + min(number, min(32 * divisor, 1 << 60) - 1)
+  golomb_codeword(number, divisor)
+}
+
+// The largest power of two that's at most a sixteenth of the sum, or else 1.
+fn divisor_for(sum: i128) -> i128 {
+  var divisor = i128(1)
+  while 2 * divisor <= sum / 16 { divisor *= 2 }
+  divisor
+}
+
 pub fn codeword(code: Code, value: u64) -> Text {
   match code {
     :rice(shift) => golomb_codeword(value, i128(1) << shift)

@@ -1,0 +1,105 @@
+import golomb { Decoder, Encoder }
+import ./plain
+import ./samples
+
+// Sends each list of (context, value) as a packet, and checks it at both ends.
+fn check_packets(packets: [List<(Int, u64)>], context_count: Size) {
+  var encoder = Encoder(context_count), decoder = Decoder(context_count)
+  var model = List.filled(context_count, plain.Context {})
+  for items in packets {
+    for (context, value) in items { encoder.put(value, context) }
+    packet = encoder.flush()
+    expect packet == plain.packet(edit model, items)
+    decoder.load(packet)
+    expect decoder.remaining == items.size
+    for (context, value) in items { expect decoder.next(context) == value }
+    expect decoder.remaining == 0
+  }
+}
+
+fn packet_of(values: [u64]) -> List<u8> {
+  var encoder = Encoder()
+  for value in values { encoder.put(value) }
+  encoder.flush()
+}
+
+fn values_of(packet: [u8]) -> List<u64> {
+  var decoder = Decoder(), values = List<u64>()
+  decoder.load(packet)
+  while decoder.remaining > 0 { values.push(decoder.next()) }
+  values
+}
+
+fn fitted_bits(values: [u64]) -> Int { golomb.fit_rice(values).total_bits(values) }
+
+test "a packet, worked by hand" {
+  // The sum goes from 0 to 20 and then 39, which raises the shift to 1.
+  expect packet_of([20, 20, 5]) == plain.packed("01100 {"0".repeat(20)}1 {"0".repeat(20)}1 001 1")
+  expect packet_of([]) == plain.packed("1")
+}
+
+type Step = put(u8, u64) | burst(u8, u8, u8) | flush
+
+test "any stream matches the plain version, and decodes" (steps: List<Step>) {
+  var packets = List<List<(Int, u64)>>(), items = List<(Int, u64)>()
+  for step in steps.first_items(24) {
+    match step {
+      :put(context, value) => items.push((context % 3, value))
+      :burst(context, count, size) => {
+        values = samples.geometric(count, count % 32, F64(1 << (size % 12)) / 4.0)
+        items.extend(values.map(value => (Int(context % 3), value)))
+      }
+      :flush => packets.push(replace(edit items, []))
+    }
+  }
+
+  check_packets(packets + [items], 3)
+}
+
+test "the shift can climb to the largest values and come back down" {
+  values = List.filled(700, u64.max_value()) + samples.edges() + List.filled(700, u64(1))
+  check_packets([values.map(value => (0, value))], 1)
+}
+
+test "steady values take within 2% of their fitted Rice code" {
+  values = samples.geometric(1, 5000, each(0.7, 1.5, 3.0, 10.0, 100.0, 1e6))
+  expect 8 * packet_of(values).size * 100 <= fitted_bits(values) * 102
+}
+
+test "drifting values take fewer bits than any one code gives them" {
+  values = [2.0, 20.0, 2000.0, 50.0, 1.0].flat_map(scale => samples.geometric(1, 1000, scale))
+  expect 8 * packet_of(values).size * 10 < golomb.fit(values).total_bits(values) * 9
+}
+
+test "contexts keep small and large values from spoiling each other's codes" {
+  (small, large) = (samples.geometric(1, 2000, 2.0), samples.geometric(2, 2000, 5000.0))
+  var encoder = Encoder(2)
+  for i in 0..2000 {
+    encoder.put(small[i], 0)
+    encoder.put(large[i], 1)
+  }
+
+  expect encoder.flush().size <= packet_of(small).size + packet_of(large).size
+}
+
+test "an outlier costs little more than its own codeword" {
+  values = samples.geometric(1, 1000, 4.0)
+  spiked = values[..500] + [u64.max_value()] + values[500..]
+  expect packet_of(spiked).size <= packet_of(values).size + 16
+}
+
+test "a packet that's cut short or too long is refused" {
+  packet = packet_of(samples.geometric(1, 40, 9.0) + [u64.max_value(), 0])
+  for size in 0..packet.size { expect values_of(packet[..size]) fails :truncated }
+  expect values_of(packet + [0]) fails :trailing_bits
+  expect values_of(plain.packed("1 1")) fails :trailing_bits
+}
+
+test "a decoder refuses to skip values, or to make them up" {
+  var decoder = Decoder()
+  expect decoder.next() fails :truncated
+  decoder.load(packet_of([7]))
+  expect decoder.load(packet_of([8])) fails :unread_values
+  expect decoder.next() == 7
+  expect decoder.next() fails :truncated
+}
