@@ -2,20 +2,32 @@
 //
 // A packet has the count of its values in delta, then each value in the Rice code that its context
 // has chosen, and then zeros up to a whole byte.
+//
+// A context in run mode instead gives the number of its zeros that come next, in the place of the
+// first. Those zeros take no other bits, and the value that ends them is coded less 1. A run can be
+// empty, can span other contexts' values, and stops at the end of the packet.
 
 part of golomb
+
+// A run's length isn't known until it ends, and by then other contexts may have written more. So
+// runs are kept aside, and `flush` inserts each at its position in the body.
+data Run { position: Size, code: Code, length: u64 = 0 }
+
+// `open_run` is the index of the run that this context's zeros are being added to.
+data EncoderContext { state: Context = Context {}, open_run: Size? = none }
 
 // Codes a stream of values as packets. Give values of different kinds different contexts, such as
 // one for each channel, or one for each size of the value before.
 pub type Encoder {
-  contexts: List<Context>,
+  contexts: List<EncoderContext>,
+  runs: List<Run> = [],
   body: bits.Writer = bits.Writer.new(),
   body_bits: Size = 0,
   count: Size = 0,
 }
 
 pub fn Encoder.new(context_count: Size = 1) -> Encoder {
-  Encoder { contexts: List.filled(context_count, Context {}) }
+  Encoder { contexts: List.filled(context_count, EncoderContext {}) }
 }
 
 pub fn Encoder.context_count(self) -> Size { @contexts.size }
@@ -24,14 +36,34 @@ pub fn Encoder.context_count(self) -> Size { @contexts.size }
 pub fn Encoder.put(edit self, value: u64, context: Int = 0) {
   require 0 <= context < @context_count()
 
-  state = @contexts[context]
-  shift = state.values.shift()
-  write_rice(edit @body, value, shift)
-  @body_bits = Size.of(@body_bits + rice_bit_count(value, shift))
-    else panic("a packet that fits in memory has under 2^56 bits")
+  EncoderContext { state, open_run } = @contexts[context]
+  var still_open: Size? = none
+  if not state.is_in_run_mode() {
+    @write(value, state.values.shift())
+  } else {
+    index = open_run else { @start_run(state.run_code()) }
+    if value > 0 {
+      @write(value - 1, state.values.shift())
+    } else {
+      edit run = @runs.get(index) else panic("an open run is in the list")
+      run.length += 1
+      still_open = index
+    }
+  }
 
-  @contexts[context] = state.after(value)
+  @contexts[context] = EncoderContext { state: state.after(value), open_run: still_open }
   @count += 1
+}
+
+fn Encoder.start_run(edit self, code: Code) -> Size {
+  @runs.push(Run { position: @body_bits, code })
+  @runs.size - 1
+}
+
+fn Encoder.write(edit self, number: u64, shift: Shift) {
+  write_rice(edit @body, number, shift)
+  @body_bits = Size.of(@body_bits + rice_bit_count(number, shift))
+    else panic("a packet that fits in memory has under 2^56 bits")
 }
 
 // Returns a packet of the values that were put since the last one. The contexts keep what they've
@@ -40,7 +72,16 @@ pub fn Encoder.flush(edit self) -> List<u8> {
   var packet = bits.Writer.new()
   write_delta(edit packet, u64(replace(edit @count, 0)))
   body = replace(edit @body, bits.Writer.new()).finish()
-  copy_bits(edit packet, body, 0, replace(edit @body_bits, 0))
+  var copied: Size = 0
+  for run in @runs {
+    copy_bits(edit packet, body, copied, run.position)
+    run.code.write(edit packet, run.length)
+    copied = run.position
+  }
+
+  copy_bits(edit packet, body, copied, replace(edit @body_bits, 0))
+  @runs.clear()
+  for edit context in @contexts { context.open_run = none }
   packet.finish()
 }
 
@@ -51,9 +92,12 @@ fn copy_bits(edit writer: bits.Writer, source: [u8], start: Size, end: Size) {
   }
 }
 
+// `zeros_left` is how many zeros are still to come in this context's run, if it has begun one.
+data DecoderContext { state: Context = Context {}, zeros_left: u64? = none }
+
 // Reads an Encoder's packets. `remaining` is how many values the loaded packet says it still has.
 pub type Decoder {
-  contexts: List<Context>,
+  contexts: List<DecoderContext>,
   packet: List<u8> = [],
   position: Size = 0,
   pub readonly remaining: Size = 0,
@@ -61,7 +105,7 @@ pub type Decoder {
 
 // It needs the same number of contexts as the encoder has.
 pub fn Decoder.new(context_count: Size = 1) -> Decoder {
-  Decoder { contexts: List.filled(context_count, Context {}) }
+  Decoder { contexts: List.filled(context_count, DecoderContext {}) }
 }
 
 pub fn Decoder.context_count(self) -> Size { @contexts.size }
@@ -79,6 +123,7 @@ pub fn Decoder.load(edit self, take packet: List<u8>) fails Damaged {
   if count == 0 { check_padding(reader) }
   (@position, @remaining) = (reader.position, count)
   @packet = packet
+  for edit context in @contexts { context.zeros_left = none }
 }
 
 // Returns the next value, and checks the end of the packet if it's the last.
@@ -92,11 +137,39 @@ pub fn Decoder.next(edit self, context: Int = 0) -> u64 fails Damaged {
   if @remaining == 0 { fail :truncated }
   var reader = bits.reader(@packet)
   reader.skip(@position) catch _ { fail :truncated }
-  state = @contexts[context]
-  value = read_rice(edit reader, state.values.shift())
-  if @remaining == 1 { check_padding(reader) }
+  var current = @contexts[context]
+  value = current.read(edit reader)
+  if @remaining == 1 {
+    check_padding(reader)
+    for index, other in @contexts {
+      check_run_is_over(if index == context { current } else { other })
+    }
+  }
+
   @position = reader.position
-  @contexts[context] = state.after(value)
+  @contexts[context] = current
   @remaining -= 1
   value
+}
+
+fn DecoderContext.read(edit self, edit reader: bits.Reader) -> u64 fails Damaged {
+  var value = u64(0)
+  if not @state.is_in_run_mode() {
+    value = read_rice(edit reader, @state.values.shift())
+  } else {
+    zeros = @zeros_left else { @state.run_code().read(edit reader) }
+    @zeros_left = zeros.checked_sub(1)
+    if zeros == 0 { value = read_run_end(edit reader, @state.values.shift()) }
+  }
+
+  @state = @state.after(value)
+  value
+}
+
+fn read_run_end(edit reader: bits.Reader, shift: Shift) -> u64 fails Damaged {
+  read_rice(edit reader, shift).checked_add(1) else fail :too_large
+}
+
+fn check_run_is_over(context: DecoderContext) fails Damaged {
+  if context.zeros_left is some(zeros) and zeros > 0 { fail :trailing_bits }
 }

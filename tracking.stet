@@ -25,6 +25,38 @@ fn Average.after(self, number: u64) -> Average {
   Average { sum: @sum - (@sum >> window_shift) + min(number, limit) }
 }
 
-type Context { values: Average = Average {} }
+// This many zeros in a row switch a context into run mode.
+const zeros_before_run = 8
 
-fn Context.after(self, value: u64) -> Context { Context { values: @values.after(value) } }
+// `zeros` counts the zeros since the context's last other value, and `runs` averages those counts.
+type Context { values: Average = Average {}, runs: Average = Average {}, zeros: u64 = 0 }
+
+// In run mode, zeros are counted and not coded. A context that usually has two or more together
+// doesn't wait to see them, and once it's in run mode, only a value other than 0 can end that.
+fn Context.is_in_run_mode(self) -> Bool { @zeros >= zeros_before_run or @runs.shift() > 0 }
+
+// The code for the length of a run. If runs have been rare, there's no telling how long this one
+// is, which suits gamma.
+fn Context.run_code(self) -> Code {
+  if @runs.shift() == 0 { :gamma } else { :rice(@runs.shift()) }
+}
+
+fn Context.after(self, value: u64) -> Context {
+  claim if @is_in_run_mode() and value == 0 { result.is_in_run_mode() }
+
+  // `values` follows just the numbers that are coded with its shift.
+  values = if not @is_in_run_mode() {
+    @values.after(value)
+  } else if value > 0 {
+    @values.after(value - 1)
+  } else {
+    @values
+  }
+
+  if value > 0 {
+    return Context { values, runs: @runs.after(@zeros), zeros: 0 }
+  }
+
+  // The average treats all counts from 2^60 up alike, so saturating changes nothing.
+  Context { values, runs: @runs, zeros: @zeros.saturating_add(1) }
+}

@@ -38,7 +38,7 @@ test "a packet, worked by hand" {
   expect packet_of([]) == plain.packed("1")
 }
 
-type Step = put(u8, u64) | burst(u8, u8, u8) | flush
+type Step = put(u8, u64) | burst(u8, u8, u8) | silence(u8, u8) | flush
 
 test "any stream matches the plain version, and decodes" (steps: List<Step>) {
   var packets = List<List<(Int, u64)>>(), items = List<(Int, u64)>()
@@ -49,6 +49,7 @@ test "any stream matches the plain version, and decodes" (steps: List<Step>) {
         values = samples.geometric(count, count % 32, F64(1 << (size % 12)) / 4.0)
         items.extend(values.map(value => (Int(context % 3), value)))
       }
+      :silence(context, count) => items.grow_by(count, (context % 3, 0))
       :flush => packets.push(replace(edit items, []))
     }
   }
@@ -89,7 +90,8 @@ test "an outlier costs little more than its own codeword" {
 }
 
 test "a packet that's cut short or too long is refused" {
-  packet = packet_of(samples.geometric(1, 40, 9.0) + [u64.max_value(), 0])
+  packet =
+    packet_of(samples.geometric(1, 40, 9.0) + [u64.max_value()] + samples.sparse(1, 300, 0.03))
   for size in 0..packet.size { expect values_of(packet[..size]) fails :truncated }
   expect values_of(packet + [0]) fails :trailing_bits
   expect values_of(plain.packed("1 1")) fails :trailing_bits
@@ -102,4 +104,69 @@ test "a decoder refuses to skip values, or to make them up" {
   expect decoder.load(packet_of([8])) fails :unread_values
   expect decoder.next() == 7
   expect decoder.next() fails :truncated
+}
+
+fn zeros(count: Size) -> List<u64> { List.filled(count, u64(0)) }
+
+test "runs, worked by hand" {
+  // There are 8 zeros in Rice, a run of 2 in gamma, and then 3 less 1.
+  expect packet_of(zeros(10) + [3]) == plain.packed("00100100  11111111 011 001")
+
+  // After two runs of 20, the next ones start at once, in Rice with a shift of 1. They're of 3
+  // and 0.
+  expect packet_of(zeros(20) + [1] + zeros(20) + [1] + zeros(3) + [1, 2]) == plain.packed(
+    "{plain.codeword(:delta, 47)} 11111111 0001101 1 11111111 0001101 1  011 1  10 01"
+  )
+}
+
+test "runs in several contexts can overlap each other and the ends of packets" {
+  channels = [
+    zeros(400),
+    samples.sparse(1, 400, 0.05, 900),
+    samples.sparse(2, 400, 0.3),
+    samples.geometric(3, 400, 30.0),
+  ]
+  items = List.filled_by(1600, i => (i % 4, channels[i % 4][i / 4]))
+  check_packets(items.chunks(each(1, 7, 150, 1600)).map(chunk => copy chunk), 4)
+}
+
+test "a run can end with the largest value" {
+  check_packets([(zeros(each(7, 8, 9, 500)) + [u64.max_value(), 0]).map(value => (0, value))], 1)
+}
+
+test "a silent context costs a few bytes, even beside a noisy one" {
+  noise = samples.geometric(1, 20_000, 50.0)
+  var encoder = Encoder(2)
+  for value in noise {
+    encoder.put(0, 0)
+    encoder.put(value, 1)
+  }
+
+  expect encoder.flush().size <= packet_of(noise).size + 5
+  expect packet_of(zeros(100_000)).size == 9
+}
+
+// The header, and the escapes while the average of the runs climbs from 0, take up to 200 bits
+// more.
+test "the places of rare ones take within 3% of their entropy" {
+  chance = each(0.1, 0.01, 0.002)
+  values = samples.sparse(1, 100_000, chance)
+  entropy = -100_000.0 * (chance * chance.log2() + (1.0 - chance) * (1.0 - chance).log2())
+  expect F64(8 * packet_of(values).size - values.count(value => value == 1))
+    < 1.03 * entropy + 200.0
+}
+
+test "a run that's too long for its packet is refused, as is too large a value after one" {
+  start = "{plain.codeword(:delta, 10)} 11111111"
+  expect values_of(plain.packed("{start} 011")) == zeros(10)
+  expect values_of(plain.packed("{start} 00100")) fails :trailing_bits
+  largest = plain.codeword(:rice(0), u64.max_value())
+  expect values_of(plain.packed("{start} 010 {largest}")) fails :too_large
+}
+
+test "a run that's left unfinished in another context is refused" {
+  var decoder = Decoder(2)
+  decoder.load(plain.packed("{plain.codeword(:delta, 10)} 11111111 011 1"))
+  for _ in 0..9 { expect decoder.next(0) == 0 }
+  expect decoder.next(1) fails :trailing_bits
 }

@@ -13,23 +13,64 @@ pub fn message(values: [u64], code: Code) -> List<u8> {
   packed(header + delta(values.size + 1) + values.map(value => codeword(code, value)).join(""))
 }
 
-pub data Context { value_sum: i128 = 0 }
+pub data Context { value_sum: i128 = 0, run_sum: i128 = 0, zeros: Int = 0 }
 
-// Codes a list of (context, value).
+// Codes a list of (context, value). It finds the length of a run by looking ahead.
 pub fn packet(edit contexts: List<Context>, items: [(Int, u64)]) -> List<u8> {
-  var digits = delta(items.size + 1)
-  for (index, value) in items {
+  var digits = delta(items.size + 1), in_run = Set<Int>()
+  for at, (index, value) in items {
     edit context = contexts[index]
-    digits += adaptive_codeword(edit context.value_sum, value)
+    run_divisor = divisor_for(context.run_sum)
+    if context.zeros < 8 and run_divisor == 1 {
+      digits += adaptive_codeword(edit context.value_sum, value)
+    } else {
+      if not in_run.has(index) {
+        length = zeros_ahead(items[at..], index)
+        digits += if run_divisor == 1 {
+          gamma(length + 1)
+        } else {
+          golomb_codeword(length, run_divisor)
+        }
+
+        _ = in_run.add(index)
+      }
+
+      if value > 0 {
+        digits += adaptive_codeword(edit context.value_sum, value - 1)
+      }
+    }
+
+    if value == 0 {
+      context.zeros += 1
+    } else {
+      learn(edit context.run_sum, context.zeros)
+      context.zeros = 0
+      _ = in_run.swap_remove(index)
+    }
   }
 
   packed(digits)
 }
 
+fn zeros_ahead(items: [(Int, u64)], context: Int) -> Int {
+  var zeros = 0
+  for (index, value) in items {
+    if index != context { continue }
+    if value > 0 { break }
+    zeros += 1
+  }
+
+  zeros
+}
+
 fn adaptive_codeword(edit sum: i128, number: i128) -> Text {
-  divisor = divisor_for(sum)
-  sum = sum - sum / 16 + min(number, min(32 * divisor, 1 << 60) - 1)
-  golomb_codeword(number, divisor)
+  digits = golomb_codeword(number, divisor_for(sum))
+  learn(edit sum, number)
+  digits
+}
+
+fn learn(edit sum: i128, number: i128) {
+  sum = sum - sum / 16 + min(number, min(32 * divisor_for(sum), 1 << 60) - 1)
 }
 
 // The largest power of two that's at most a sixteenth of the sum, or else 1.

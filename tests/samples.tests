@@ -41,3 +41,9 @@ pub fn geometric(seed: Int, count: Size, scale: F64) -> List<u64> {
   var rng = random.new(seed)
   List.filled_by(count, _ => geometric_value(edit rng, scale))
 }
+
+// Values from 1 to `high`, with runs of zeros between them.
+pub fn sparse(seed: Int, count: Size, chance: F64, high: Int = 1) -> List<u64> {
+  var rng = random.new(seed)
+  List.filled_by(count, _ => if rng.chance(chance) { u64(1 + rng.below(high)) } else { 0 })
+}
