@@ -2,10 +2,11 @@
 
 pub module
 
-part adaptive, codes, fitting, messages, tally, tracking
+part adaptive, adaptive_batch, codes, fitting, messages, tally, tracking
 
 must only panic explicitly
 
+import system
 import cursor/bits
 
 // Why some bytes couldn't be decoded. There's no checksum, so a flipped bit may also just give
@@ -20,6 +21,15 @@ Damaged is Shown {
       :trailing_bits => "the data goes on after its last value"
       :unread_values => "the previous packet has values that weren't read"
     }
+  }
+}
+
+// A packet says that it has `count` values, which is more than the caller allowed.
+pub data TooManyValues { count: Size, max_values: Size }
+
+TooManyValues is Shown {
+  fn text(self) -> Text {
+    "the packet has {@count} values, and max_values is {@max_values}"
   }
 }
 

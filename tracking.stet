@@ -60,3 +60,8 @@ fn Context.after(self, value: u64) -> Context {
   // The average treats all counts from 2^60 up alike, so saturating changes nothing.
   Context { values, runs: @runs, zeros: @zeros.saturating_add(1) }
 }
+
+// Does what that many calls of `after(0)` do in run mode.
+fn Context.after_run(self, zeros: u64) -> Context {
+  Context { ..self, zeros: @zeros.saturating_add(zeros) }
+}

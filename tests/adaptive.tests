@@ -1,4 +1,4 @@
-import golomb { Decoder, Encoder }
+import golomb { Decoder, Encoder, TooManyValues, decode_adaptive, encode_adaptive }
 import ./plain
 import ./samples
 
@@ -169,4 +169,61 @@ test "a run that's left unfinished in another context is refused" {
   decoder.load(plain.packed("{plain.codeword(:delta, 10)} 11111111 011 1"))
   for _ in 0..9 { expect decoder.next(0) == 0 }
   expect decoder.next(1) fails :trailing_bits
+}
+
+fn check_batch(values: [u64]) {
+  packet = encode_adaptive(values)
+  expect packet == packet_of(values)
+  expect decode_adaptive(packet, max_values: values.size) == values
+}
+
+test "a batch is coded as one context's first packet" (parts: List<(u8, u8, u64)>) {
+  var values = List<u64>()
+  for (count, size, outlier) in parts.first_items(8) {
+    values.extend(samples.geometric(count, count % 64, F64(1 << (size % 12)) / 4.0))
+    values.extend(zeros(size) + [outlier] + zeros(count % 12))
+  }
+
+  check_batch(values)
+}
+
+test "batches of extreme values come back" {
+  check_batch([])
+  check_batch(zeros(each(1, 7, 8, 9, 5000)))
+  check_batch(List.filled(700, u64.max_value()) + samples.edges() + samples.sparse(1, 2000, 0.1, 9))
+}
+
+test "both decoders make the same of a damaged packet" (seed: u16, flips: List<u16>, cut: u8) {
+  var packet = packet_of(samples.geometric(seed, 20, 9.0) + samples.sparse(seed, 200, 0.1, 9))
+  for flip in flips.first_items(3) { packet[flip / 8 % packet.size] ^= u8(1) << (flip % 8) }
+  packet.truncate(max(packet.size - cut % 3, 0))
+  values = decode_adaptive(packet, max_values: 2000) catch e {
+    if e is golomb.Damaged(_) { expect values_of(packet) fails _ }
+    return
+  }
+
+  expect values_of(packet) == values
+}
+
+test "a batch that's cut short or too long is refused" {
+  packet = packet_of(samples.geometric(1, 40, 9.0) + samples.sparse(1, 300, 0.03))
+  for size in 0..packet.size { expect decode_adaptive(packet[..size], 340) fails :truncated }
+  expect decode_adaptive(packet + [0], 340) fails :trailing_bits
+  long_run = plain.packed("{plain.codeword(:delta, 10)} 11111111 {plain.codeword(:gamma, 1 << 63)}")
+  expect decode_adaptive(long_run, 340) fails :trailing_bits
+}
+
+test "a few bytes can't make the decoder exceed its caller's limit" {
+  count: u64 = 1 << 40
+  bomb =
+    plain.packed("{plain.codeword(:delta, count)} 11111111 {plain.codeword(:gamma, count - 8)}")
+  expect decode_adaptive(bomb, 1000) fails TooManyValues {
+    count: 0x100_0000_0000,
+    max_values: 1000,
+  }
+
+  expect decode_adaptive(encode_adaptive([1, 2, 3]), 2) fails TooManyValues {
+    count: 3,
+    max_values: 2,
+  }
 }

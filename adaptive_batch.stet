@@ -1,0 +1,64 @@
+// The adaptive code for a whole batch in one context. The bytes are those of an Encoder's first
+// packet, but with all the values at hand, a run can be counted or filled in one go.
+
+part of golomb
+
+// Returns a packet that follows the values as they drift, and counts their runs of zeros.
+pub fn encode_adaptive(values: [u64]) -> List<u8> {
+  var writer = bits.Writer.new(), state = Context {}, at: Size = 0
+  write_delta(edit writer, u64(values.size))
+  while at < values.size {
+    if state.is_in_run_mode() {
+      zeros = values[at..].find_where(value => value != 0) else { values.size - at }
+      state.run_code().write(edit writer, u64(zeros))
+      state = state.after_run(u64(zeros))
+      at += zeros
+      if at == values.size { break }
+      write_rice(edit writer, values[at] - 1, state.values.shift())
+    } else {
+      write_rice(edit writer, values[at], state.values.shift())
+    }
+
+    state = state.after(values[at])
+    at += 1
+  }
+
+  writer.finish()
+}
+
+// Returns the values in a packet from `encode_adaptive`. A few bytes can stand for a run that would
+// fill the memory, so pass `max_values` if they come from outside.
+pub fn decode_adaptive(packet: [u8], max_values: Size = system.default_decode_limit) -> List<u64>
+    fails Damaged | TooManyValues {
+  claim never panics
+  claim terminates
+  claim if succeeds { result.size <= max_values }
+
+  var reader = bits.reader(packet)
+  count = read_count(edit reader)
+  if count > max_values { fail TooManyValues { count, max_values } }
+
+  // The count may be false, so it's only given memory up front as far as the packet's size backs
+  // it.
+  var values = List<u64>(), state = Context {}
+  values.reserve(min(count, reader.remaining()))
+  while values.size < count {
+    var value = u64(0)
+    if state.is_in_run_mode() {
+      zeros = state.run_code().read(edit reader)
+      if zeros > u64(count - values.size) { fail Damaged.trailing_bits }
+      values.grow_by(Int(zeros), 0)
+      state = state.after_run(zeros)
+      if values.size == count { break }
+      value = read_run_end(edit reader, state.values.shift())
+    } else {
+      value = read_rice(edit reader, state.values.shift())
+    }
+
+    values.push(value)
+    state = state.after(value)
+  }
+
+  check_padding(reader)
+  values
+}
