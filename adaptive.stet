@@ -60,8 +60,8 @@ fn Encoder.start_run(edit self, code: Code) -> Size {
   @runs.size - 1
 }
 
-fn Encoder.write(edit self, number: u64, shift: Shift) {
-  write_rice(edit @body, number, shift)
+inline fn Encoder.write(edit self, number: u64, shift: Shift) {
+  Code.rice(shift).write(edit @body, number)
   @body_bits = Size.of(@body_bits + rice_bit_count(number, shift))
     else panic("a packet that fits in memory has under 2^56 bits")
 }
@@ -152,10 +152,10 @@ pub fn Decoder.next(edit self, context: Int = 0) -> u64 fails Damaged {
   value
 }
 
-fn DecoderContext.read(edit self, edit reader: bits.Reader) -> u64 fails Damaged {
+inline fn DecoderContext.read(edit self, edit reader: bits.Reader) -> u64 fails Damaged {
   var value = u64(0)
   if not @state.is_in_run_mode() {
-    value = read_rice(edit reader, @state.values.shift())
+    value = Code.rice(@state.values.shift()).read(edit reader)
   } else {
     zeros = @zeros_left else { @state.run_code().read(edit reader) }
     @zeros_left = zeros.checked_sub(1)
@@ -167,7 +167,7 @@ fn DecoderContext.read(edit self, edit reader: bits.Reader) -> u64 fails Damaged
 }
 
 fn read_run_end(edit reader: bits.Reader, shift: Shift) -> u64 fails Damaged {
-  read_rice(edit reader, shift).checked_add(1) else fail :too_large
+  Code.rice(shift).read(edit reader).checked_add(1) else fail :too_large
 }
 
 fn check_run_is_over(context: DecoderContext) fails Damaged {

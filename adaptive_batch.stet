@@ -4,7 +4,7 @@
 part of golomb
 
 // Returns a packet that follows the values as they drift, and counts their runs of zeros.
-pub fn encode_adaptive(values: [u64]) -> List<u8> {
+pub simd fn encode_adaptive(values: [u64]) -> List<u8> {
   var writer = bits.Writer.new(), state = Context {}, at: Size = 0
   write_delta(edit writer, u64(values.size))
   while at < values.size {
@@ -14,9 +14,9 @@ pub fn encode_adaptive(values: [u64]) -> List<u8> {
       state = state.after_run(u64(zeros))
       at += zeros
       if at == values.size { break }
-      write_rice(edit writer, values[at] - 1, state.values.shift())
+      Code.rice(state.values.shift()).write(edit writer, values[at] - 1)
     } else {
-      write_rice(edit writer, values[at], state.values.shift())
+      Code.rice(state.values.shift()).write(edit writer, values[at])
     }
 
     state = state.after(values[at])
@@ -28,8 +28,10 @@ pub fn encode_adaptive(values: [u64]) -> List<u8> {
 
 // Returns the values in a packet from `encode_adaptive`. A few bytes can stand for a run that would
 // fill the memory, so pass `max_values` if they come from outside.
-pub fn decode_adaptive(packet: [u8], max_values: Size = system.default_decode_limit) -> List<u64>
-    fails Damaged | TooManyValues {
+pub simd fn decode_adaptive(
+  packet: [u8],
+  max_values: Size = system.default_decode_limit,
+) -> List<u64> fails Damaged | TooManyValues {
   claim never panics
   claim terminates
   claim if succeeds { result.size <= max_values }
@@ -52,7 +54,7 @@ pub fn decode_adaptive(packet: [u8], max_values: Size = system.default_decode_li
       if values.size == count { break }
       value = read_run_end(edit reader, state.values.shift())
     } else {
-      value = read_rice(edit reader, state.values.shift())
+      value = Code.rice(state.values.shift()).read(edit reader)
     }
 
     values.push(value)

@@ -53,9 +53,16 @@ pub fn Code.max_bit_count(self) -> Int {
 }
 
 // Writes one codeword. It can go between fields of your own, or codewords of another code.
-pub fn Code.write(self, edit writer: bits.Writer, value: u64) {
+pub inline fn Code.write(self, edit writer: bits.Writer, value: u64) {
+  codeword = @build(value)
+  if codeword.length > 64 { return @write_long(edit writer, value) }
+  write_low_bits(edit writer, codeword.number, codeword.length)
+}
+
+fn Code.write_long(self, edit writer: bits.Writer, value: u64) {
+  hint.no_inline()
   match self {
-    :rice(shift) => write_rice(edit writer, value, shift)
+    :rice(shift) => write_golomb(edit writer, value, u64(1) << shift)
     :golomb(divisor) => write_golomb(edit writer, value, divisor)
     :gamma => write_gamma(edit writer, value)
     :delta => write_delta(edit writer, value)
@@ -63,12 +70,20 @@ pub fn Code.write(self, edit writer: bits.Writer, value: u64) {
 }
 
 // Reads one codeword. After a failure, the reader may be partway through it.
-pub fn Code.read(self, edit reader: bits.Reader) -> u64 fails Damaged {
+pub inline fn Code.read(self, edit reader: bits.Reader) -> u64 fails Damaged {
   claim never panics
   claim terminates
 
+  parsed = @parse(reader.peek())
+  if parsed.length > peek_limit { return @read_long(edit reader) }
+  reader.skip(parsed.length) catch _ { fail :truncated }
+  parsed.number
+}
+
+fn Code.read_long(self, edit reader: bits.Reader) -> u64 fails Damaged {
+  hint.no_inline()
   match self {
-    :rice(shift) => read_rice(edit reader, shift)
+    :rice(shift) => read_golomb(edit reader, u64(1) << shift)
     :golomb(divisor) => read_golomb(edit reader, divisor)
     :gamma => read_gamma(edit reader)
     :delta => read_delta(edit reader)
@@ -78,17 +93,6 @@ pub fn Code.read(self, edit reader: bits.Reader) -> u64 fails Damaged {
 fn rice_bit_count(value: u64, shift: Shift) -> Int {
   quotient = value >> shift
   if quotient >= escape_zeros { escape_bit_count(value) } else { Int(quotient) + 1 + shift }
-}
-
-fn write_rice(edit writer: bits.Writer, value: u64, shift: Shift) {
-  quotient = value >> shift
-  if quotient >= escape_zeros { return write_escape(edit writer, value) }
-  writer.unary(u32(quotient))
-  write_low_bits(edit writer, value, shift)
-}
-
-fn read_rice(edit reader: bits.Reader, shift: Shift) -> u64 fails Damaged {
-  read_golomb(edit reader, u64(1) << shift)
 }
 
 // In truncated binary, the first `short_count` remainders take one bit fewer than `width`. The rest
@@ -185,7 +189,7 @@ fn low_mask(width: Width) -> u64 {
   if width == 64 { u64.max_value() } else { (u64(1) << width) - 1 }
 }
 
-fn write_low_bits(edit writer: bits.Writer, number: u64, width: Width) {
+inline fn write_low_bits(edit writer: bits.Writer, number: u64, width: Width) {
   if width > 32 { writer.put(Int(number >> 32), width - 32) }
   writer.put(u32.wrap(number), min(width, 32))
 }

@@ -2,10 +2,11 @@
 
 pub module
 
-part adaptive, adaptive_batch, codes, fitting, messages, tally, tracking
+part adaptive, adaptive_batch, codes, fitting, messages, quick, tally, tracking
 
 must only panic explicitly
 
+import hint
 import system
 import cursor/bits
 

@@ -34,12 +34,22 @@ pub fn decode(message: [u8]) -> List<u64> fails Damaged {
 }
 
 // Writes a codeword for each value, and no header.
-pub fn Code.write_all(self, edit writer: bits.Writer, values: [u64]) {
-  for value in values { @write(edit writer, value) }
+pub simd fn Code.write_all(self, edit writer: bits.Writer, values: [u64]) {
+  // Each code gets a loop of its own.
+  match self {
+    :rice(shift) => write_each(:rice(shift), edit writer, values)
+    :golomb(divisor) => write_each(:golomb(divisor), edit writer, values)
+    :gamma => write_each(:gamma, edit writer, values)
+    :delta => write_each(:delta, edit writer, values)
+  }
+}
+
+inline fn write_each(code: Code, edit writer: bits.Writer, values: [u64]) {
+  for value in values { code.write(edit writer, value) }
 }
 
 // Reads `count` codewords.
-pub fn Code.read_all(self, edit reader: bits.Reader, count: Size) -> List<u64> fails Damaged {
+pub simd fn Code.read_all(self, edit reader: bits.Reader, count: Size) -> List<u64> fails Damaged {
   claim never panics
   claim terminates
   claim if succeeds { result.size == count and count <= (old reader).remaining() }
@@ -47,8 +57,38 @@ pub fn Code.read_all(self, edit reader: bits.Reader, count: Size) -> List<u64> f
   // Each takes at least a bit, so a false count is refused before it's given any memory.
   if count > reader.remaining() { fail :truncated }
   var values = List.filled(count, u64(0))
-  for edit value in values { value = @read(edit reader) }
+  match self {
+    :rice(shift) => read_each(:rice(shift), edit reader, edit values)
+    :golomb(divisor) => read_each(:golomb(divisor), edit reader, edit values)
+    :gamma => read_each(:gamma, edit reader, edit values)
+    :delta => read_each(:delta, edit reader, edit values)
+  }
+
   values
+}
+
+// Parses several codewords from each word that it loads, since a load has to wait for the length of
+// the codeword before it.
+inline fn read_each(code: Code, edit reader: bits.Reader, edit values: [u64]) fails Damaged {
+  var at: Size = 0
+  while at < values.size {
+    var word = reader.peek(), used = 0
+    end = min(at + 4, values.size)
+    while at < end {
+      parsed = code.parse(word)
+      if used + parsed.length > peek_limit { break }
+      values[at] = parsed.number
+      at += 1
+      word = word <<% parsed.length
+      used += parsed.length
+    }
+
+    reader.skip(used) catch _ { fail :truncated }
+    if used == 0 {
+      values[at] = code.read_long(edit reader)
+      at += 1
+    }
+  }
 }
 
 fn write_code(edit writer: bits.Writer, code: Code) {

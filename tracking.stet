@@ -17,7 +17,7 @@ fn Average.shift(self) -> Shift { (@sum >> (window_shift + 1)).bit_width() }
 
 // A number counts for no more than 32 divisors, so one outlier can't spoil the codes that follow
 // it. It also counts for less than 2^60, so that the sum fits in a u64.
-fn Average.after(self, number: u64) -> Average {
+inline fn Average.after(self, number: u64) -> Average {
   // However large or small a number is, it moves the shift by only a step or two.
   claim @shift() - 1 <= result.shift() <= @shift() + 2
 
@@ -41,7 +41,7 @@ fn Context.run_code(self) -> Code {
   if @runs.shift() == 0 { :gamma } else { :rice(@runs.shift()) }
 }
 
-fn Context.after(self, value: u64) -> Context {
+inline fn Context.after(self, value: u64) -> Context {
   claim if @is_in_run_mode() and value == 0 { result.is_in_run_mode() }
 
   // `values` follows just the numbers that are coded with its shift.

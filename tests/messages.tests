@@ -50,3 +50,17 @@ test "an impossible header is refused" {
   expect decode(plain.packed("10 {plain.codeword(:delta, 1 << 63)} 111")) fails :too_large
   expect decode(plain.packed("01 {plain.codeword(:delta, 1 << 63)} 1")) fails :too_large
 }
+
+// The decoder takes several codewords from each word, so this ends them at every place in one.
+test "codewords of every length come back, after short ones of every length" {
+  for code in [Code.rice(20), :golomb(5000), :gamma, :delta] {
+    var values = List<u64>()
+    for lead in 0..24 {
+      for width in 0..44 {
+        values.extend([u64(lead) << 12, u64(lead), (u64(3) << width) - 1])
+      }
+    }
+
+    expect decode(encode(values, code)) == values
+  }
+}
