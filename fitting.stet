@@ -19,15 +19,55 @@ pub fn Code.total_bits(self, values: [u64]) -> Int {
 pub fn fit_rice(values: [u64], low: Shift = 0, high: Shift = 63) -> Code {
   require low <= high
 
-  var best = low, fewest = Code.rice(low).total_bits(values)
+  groups = group_by_leading_bits(values)
+  var best = low, fewest = rice_total(groups, low)
   for shift in low + 1..high + 1 {
     // From here on, every value takes at least shift + 1 bits.
     if values.size * (shift + 1) >= fewest { break }
-    total = Code.rice(shift).total_bits(values)
+    total = rice_total(groups, shift)
     if total < fewest { (best, fewest) = (shift, total) }
   }
 
   :rice(best)
+}
+
+// Values that have the same length and the same five leading bits. A quotient that isn't escaped
+// has at most five bits, so any Rice code escapes them all, or gives them all one length.
+data Group { sample: u64 = 0, count: Int = 0, escape_bits: Int = 0 }
+
+// Sums up a batch in one pass, as fewer than 1,000 groups.
+fn group_by_leading_bits(values: [u64]) -> List<Group> {
+  var groups = List<Group>()
+  for value in values {
+    index = group_index(value)
+    if index >= groups.size { groups.grow_to(index + 1, Group {}) }
+    group = groups[index]
+    groups[index] = Group {
+      sample: value,
+      count: group.count + 1,
+      escape_bits: group.escape_bits + escape_bit_count(value),
+    }
+  }
+
+  groups.filter(group => group.count > 0)
+}
+
+fn group_index(value: u64) -> Size {
+  dropped = (value >> 5).bit_width()
+  16 * dropped + Int(value >> dropped)
+}
+
+fn rice_total(groups: [Group], shift: Shift) -> Int {
+  groups.sum(group => group_bits(group, shift))
+}
+
+fn group_bits(group: Group, shift: Shift) -> Int {
+  quotient = group.sample >> shift
+  if quotient >= escape_zeros {
+    group.escape_bits
+  } else {
+    group.count * (Int(quotient) + 1 + shift)
+  }
 }
 
 // Returns the Golomb code that takes the fewest bits for the values, of those whose divisor is from
@@ -41,9 +81,10 @@ pub fn fit_golomb(values: [u64], low: Divisor = 1, high: Divisor = max_divisor) 
 // Returns the code that takes the fewest bits for the values, of all that this package has. A tie
 // goes to Rice, which is the quickest, and then to Golomb, gamma and delta.
 pub fn fit(values: [u64]) -> Code {
-  divisor = best_divisor(Tally(values), 1, max_divisor)
+  tally = Tally(values)
+  divisor = best_divisor(tally, 1, max_divisor)
   rice = Code.rice(remainders_of(divisor).width)
-  [rice, :golomb(divisor), :gamma, :delta].min_by(code => code.total_bits(values)) else never
+  [rice, :golomb(divisor), :gamma, :delta].min_by(code => tally.total_bits(code)) else never
 }
 
 // Some divisors whose remainders have the same width. None of them takes fewer than `bound` bits.

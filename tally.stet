@@ -53,3 +53,13 @@ fn Tally.below(self, limit: i128) -> Totals {
   bound = u64.of(limit) else return @all()
   @totals[@distinct.partition_point(value => value < bound)]
 }
+
+// Returns how many bits a code takes for the batch.
+fn Tally.total_bits(self, code: Code) -> i128 {
+  var total = i128(0)
+  for at, value in @distinct {
+    total += i128(@totals[at + 1].count - @totals[at].count) * code.bit_count(value)
+  }
+
+  total
+}

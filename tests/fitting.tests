@@ -95,3 +95,12 @@ test "no other code beats the best of all" (values: List<u64>, other: Code) {
     expect fewest <= plain_total(values, code)
   }
 }
+
+test "a Rice fit is exact where a quotient or an escape changes its length" {
+  for shift in 0..59 {
+    starts = [u64(16) << shift, u64(23) << shift, u64(24) << shift, u64(32) << shift]
+    values = starts.flat_map(start => [start - 2, start - 1, start]) + List.filled(shift, u64(1))
+    expect fit_rice(values) == best_of(values, rice_codes(0, 63))
+    expect fit_rice(values, high: shift) == best_of(values, rice_codes(0, shift))
+  }
+}
