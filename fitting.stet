@@ -7,10 +7,15 @@ part of golomb
 
 // Returns how many bits `write_all` takes for the values.
 pub fn Code.total_bits(self, values: [u64]) -> Int {
-  tested claim result == values.sum(value => @bit_count(value))
+  claim result == values.sum(value => @bit_count(value))
 
   var total = 0
-  for value in values { total += @bit_count(value) }
+  for at, value in values {
+    invariant total == values[..at].sum(earlier => @bit_count(earlier))
+
+    total += @bit_count(value)
+  }
+
   total
 }
 
@@ -19,9 +24,25 @@ pub fn Code.total_bits(self, values: [u64]) -> Int {
 pub fn fit_rice(values: [u64], low: Shift = 0, high: Shift = 63) -> Code {
   require low <= high
 
+  claim result is :rice(fitted) and low <= fitted <= high
+  claim if result is :rice(fitted) {
+    every other in low..=high {
+      rice_bits(values, fitted) <= rice_bits(values, other)
+        and (other >= fitted or rice_bits(values, fitted) < rice_bits(values, other))
+    }
+  }
+
   groups = group_by_leading_bits(values)
+  prove every shift in 0..64 { rice_bits(values, shift) >= values.size * (shift + 1) } by {
+    rice_takes_at_least(values, shift)
+  }
+
   var best = low, fewest = rice_total(groups, low)
   for shift in low + 1..high + 1 {
+    invariant low <= best < shift and fewest == rice_bits(values, best)
+    invariant every other in low..shift { fewest <= rice_bits(values, other) }
+    invariant every other in low..best { fewest < rice_bits(values, other) }
+
     // From here on, every value takes at least shift + 1 bits.
     if values.size * (shift + 1) >= fewest { break }
     total = rice_total(groups, shift)
@@ -31,22 +52,55 @@ pub fn fit_rice(values: [u64], low: Shift = 0, high: Shift = 63) -> Code {
   :rice(best)
 }
 
+// The bits that the values take in a Rice code.
+spec fn rice_bits(values: [u64], shift: Shift) -> Int {
+  values.sum(value => rice_bit_count(value, shift))
+}
+
 // Values that have the same length and the same five leading bits. A quotient that isn't escaped
 // has at most five bits, so any Rice code escapes them all, or gives them all one length.
 data Group { sample: u64 = 0, count: Int = 0, escape_bits: Int = 0 }
 
 // Sums up a batch in one pass, as fewer than 1,000 groups.
 fn group_by_leading_bits(values: [u64]) -> List<Group> {
+  claim every shift in 0..64 { grouped_bits(result, shift) == rice_bits(values, shift) }
+
   var groups = List<Group>()
-  for value in values {
+  for at, value in values {
+    invariant every i, group in groups {
+      0 <= group.count <= at
+        and 0 <= group.escape_bits <= 101 * group.count
+        and (group.count == 0 or group_index(group.sample) == i)
+    }
+
+    invariant every shift in 0..64 {
+      grouped_bits(groups, shift) == rice_bits(values[..at], shift)
+    }
+
     index = group_index(value)
+    spec before = groups
     if index >= groups.size { groups.grow_to(index + 1, Group {}) }
+    prove every shift in 0..64 { grouped_bits(groups, shift) == grouped_bits(before, shift) } by {
+      empty_groups_add_nothing(before, groups, shift)
+    }
+
+    spec grown = groups
     group = groups[index]
     groups[index] = Group {
       sample: value,
       count: group.count + 1,
       escape_bits: group.escape_bits + escape_bit_count(value),
     }
+
+    prove every shift in 0..64 {
+      grouped_bits(groups, shift) == grouped_bits(grown, shift) + rice_bit_count(value, shift)
+    } by {
+      joining_adds_own_bits(group, groups[index], value, shift)
+    }
+  }
+
+  prove every shift in 0..64 {
+    grouped_bits(groups.filter(group => group.count > 0), shift) == grouped_bits(groups, shift)
   }
 
   groups.filter(group => group.count > 0)
@@ -57,16 +111,26 @@ fn group_index(value: u64) -> Size {
   16 * dropped + Int(value >> dropped)
 }
 
-fn rice_total(groups: [Group], shift: Shift) -> Int {
-  groups.sum(group => group_bits(group, shift))
+fn rice_total(groups: [Group], shift: Shift) -> i128 {
+  claim result == grouped_bits(groups, shift)
+
+  var total = i128(0)
+  for at, group in groups {
+    invariant total == grouped_bits(groups[..at], shift)
+    invariant -at * (1 << 71) <= total <= at * (1 << 71)
+
+    total += group_bits(group, shift)
+  }
+
+  total
 }
 
-fn group_bits(group: Group, shift: Shift) -> Int {
+fn group_bits(group: Group, shift: Shift) -> i128 {
   quotient = group.sample >> shift
   if quotient >= escape_zeros {
     group.escape_bits
   } else {
-    group.count * (Int(quotient) + 1 + shift)
+    i128(group.count) * (Int(quotient) + 1 + shift)
   }
 }
 

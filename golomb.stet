@@ -3,6 +3,7 @@
 pub module
 
 part adaptive, adaptive_batch, codes, fitting, messages, quick, tally, tracking
+part proofs/fitting
 
 must only panic explicitly
 
