@@ -27,6 +27,9 @@ pub type Encoder {
 }
 
 pub fn Encoder.new(context_count: Size = 1) -> Encoder {
+  claim result.contexts.size == context_count
+  claim every context in result.contexts { context.state == Context {} }
+
   Encoder { contexts: List.filled(context_count, EncoderContext {}) }
 }
 
@@ -35,6 +38,11 @@ pub fn Encoder.context_count(self) -> Size { @contexts.size }
 // Adds a value to the packet. The decoder has to ask for it in the same context.
 pub fn Encoder.put(edit self, value: u64, context: Int = 0) {
   require 0 <= context < @context_count()
+
+  claim @contexts.size == old @contexts.size
+  claim every index, other in old @contexts {
+    @contexts[index].state == if index == context { other.state.after(value) } else { other.state }
+  }
 
   EncoderContext { state, open_run } = @contexts[context]
   var still_open: Size? = none
@@ -69,6 +77,9 @@ inline fn Encoder.write(edit self, number: u64, shift: Shift) {
 // Returns a packet of the values that were put since the last one. The contexts keep what they've
 // learned, so the decoder needs every packet, in order.
 pub fn Encoder.flush(edit self) -> List<u8> {
+  claim @contexts.size == old @contexts.size
+  claim every index, other in old @contexts { @contexts[index].state == other.state }
+
   var packet = bits.Writer.new()
   write_delta(edit packet, u64(replace(edit @count, 0)))
   body = replace(edit @body, bits.Writer.new()).finish()
@@ -105,6 +116,9 @@ pub type Decoder {
 
 // It needs the same number of contexts as the encoder has.
 pub fn Decoder.new(context_count: Size = 1) -> Decoder {
+  claim result.contexts.size == context_count
+  claim every context in result.contexts { context.state == Context {} }
+
   Decoder { contexts: List.filled(context_count, DecoderContext {}) }
 }
 
@@ -116,6 +130,8 @@ pub fn Decoder.load(edit self, take packet: List<u8>) fails Damaged {
   claim never panics
   claim terminates
   claim if fails { identical(self, old self) }
+  claim @contexts.size == old @contexts.size
+  claim every index, other in old @contexts { @contexts[index].state == other.state }
 
   if @remaining > 0 { fail :unread_values }
   var reader = bits.reader(packet)
@@ -133,6 +149,13 @@ pub fn Decoder.next(edit self, context: Int = 0) -> u64 fails Damaged {
   claim never panics
   claim terminates
   claim if fails { identical(self, old self) }
+  claim @contexts.size == old @contexts.size
+  claim if succeeds {
+    every index, other in old @contexts {
+      @contexts[index].state
+        == if index == context { other.state.after(result) } else { other.state }
+    }
+  }
 
   if @remaining == 0 { fail :truncated }
   var reader = bits.reader(@packet)
