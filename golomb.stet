@@ -3,7 +3,7 @@
 pub module
 
 part adaptive, adaptive_batch, codes, fitting, messages, quick, tally, tracking
-part proofs/fitting
+part proofs/fitting, proofs/quick
 
 must only panic explicitly
 
