@@ -139,7 +139,23 @@ fn group_bits(group: Group, shift: Shift) -> i128 {
 pub fn fit_golomb(values: [u64], low: Divisor = 1, high: Divisor = max_divisor) -> Code {
   require low <= high
 
+  claim result is :golomb(fitted) and is_best_divisor(fitted, values, low, high)
+
   :golomb(best_divisor(Tally(values), low, high))
+}
+
+// The bits that the values take in a Golomb code.
+spec fn golomb_bits(values: [u64], divisor: Divisor) -> Int {
+  values.sum(value => golomb_bit_count(value, divisor))
+}
+
+spec fn is_best_divisor(fitted: Divisor, values: [u64], low: Divisor, high: Divisor) -> Bool {
+  low <= fitted <= high and every other: Divisor {
+    if low <= other <= high {
+      golomb_bits(values, fitted) <= golomb_bits(values, other)
+        and (other >= fitted or golomb_bits(values, fitted) < golomb_bits(values, other))
+    }
+  }
 }
 
 // Returns the code that takes the fewest bits for the values, of all that this package has. A tie
@@ -158,11 +174,25 @@ data Span { low: Divisor, high: Divisor, bound: Int } where low <= high
 fn best_divisor(tally: Tally, low: Divisor, high: Divisor) -> Divisor {
   require low <= high
 
+  proved require tally.describes(tally.batch)
+
+  claim terminates
+  claim is_best_divisor(result, tally.batch, low, high)
+
   var best = span_of(tally, low, low), pending = spans_by_width(tally, low, high)
 
   // The most promising span goes on top, since a good early answer rules out more of the others.
   pending.sort_with((a, b) => b.is_before(a))
   while pending.pop() is some(span) {
+    decreases pending.sum(each => 2 * (each.high - each.low) + 1)
+    invariant best.low == best.high and best.is_sound(tally.batch, low, high)
+    invariant every each in pending { each.is_sound(tally.batch, low, high) }
+    invariant every divisor: Divisor {
+      if low <= divisor <= high {
+        best.beats(divisor, tally.batch) or is_covered(divisor, pending)
+      }
+    }
+
     if not span.is_before(best) { continue }
     if span.low == span.high {
       best = span
@@ -183,8 +213,23 @@ fn Span.is_before(self, other: Span) -> Bool { (@bound, @low) < (other.bound, ot
 fn spans_by_width(tally: Tally, low: Divisor, high: Divisor) -> List<Span> {
   require low <= high
 
+  proved require tally.describes(tally.batch)
+
+  claim every span in result { span.is_sound(tally.batch, low, high) }
+  claim every divisor: Divisor {
+    if low <= divisor <= high { is_covered(divisor, result) }
+  }
+
   var spans = List<Span>(), start = low
   loop {
+    invariant low <= start <= high
+    invariant every span in spans { span.is_sound(tally.batch, low, high) }
+    invariant every divisor: Divisor {
+      if low <= divisor < start { is_covered(divisor, spans) }
+    }
+
+    decreases high - start
+
     end = min(u64(1) << remainders_of(start).width, high)
     spans.push(span_of(tally, start, end))
     if end == high { return spans }
@@ -201,15 +246,33 @@ fn spans_by_width(tally: Tally, low: Divisor, high: Divisor) -> List<Span> {
 fn span_of(tally: Tally, low: Divisor, high: Divisor) -> Span {
   require low <= high
 
+  proved require tally.describes(tally.batch), have_same_width(low, high)
+
+  claim result.low == low and result.high == high and result.is_sound(tally.batch, low, high)
+
   width = remainders_of(high).width
   unescaped = tally.below(i128(high) * escape_zeros)
   var bound = tally.all().escape_bits - unescaped.escape_bits + unescaped.count * width
+  proof bound_starts(tally, low, high)
   for index in 0..escape_zeros {
+    invariant bound == partial_bound(tally.batch, low, high, index)
+
     step = (i128(1) << width) + i128(index - 1) * if index == 0 { low } else { high }
     reaching = unescaped.count - tally.below(step).count
+    proof below_is_right(tally, tally.batch, step)
+    proof below_is_right(tally, tally.batch, i128(high) * escape_zeros)
+    proof bound_grows(tally.batch, low, high, index)
     if reaching == 0 { break }
     bound += reaching
   }
 
+  prove bound == partial_bound(tally.batch, low, high, escape_zeros)
+  prove every divisor: Divisor {
+    if low <= divisor <= high { bound <= golomb_bits(tally.batch, divisor) }
+  } by {
+    bound_holds(tally.batch, low, high, divisor)
+  }
+
+  proof bound_holds(tally.batch, low, high, low)
   Span { low, high, bound }
 }

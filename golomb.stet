@@ -3,7 +3,7 @@
 pub module
 
 part adaptive, adaptive_batch, codes, fitting, messages, quick, tally, tracking
-part proofs/fitting, proofs/quick
+part proofs/fitting, proofs/quick, proofs/spans, proofs/tally
 
 must only panic explicitly
 

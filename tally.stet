@@ -10,26 +10,84 @@ const max_table_size = 1 << 16
 data Totals { count: Size, escape_bits: Size }
 
 // `totals[i]` covers the values below `distinct[i]`, and the last covers them all.
-type Tally { distinct: List<u64>, totals: List<Totals> } where totals.size == distinct.size + 1
+type Tally { distinct: List<u64>, totals: List<Totals>, batch: ProofOnly<List<u64>> }
+  where totals.size == distinct.size + 1
 
 fn Tally.new(values: [u64]) -> Tally {
+  claim result.batch == values and result.describes(values)
+
   var counts = List.filled(min(values.size, max_table_size), 0), large = List<u64>()
-  for value in values {
+  for at, value in values {
+    invariant counts.size == min(values.size, max_table_size)
+    invariant every small, count in counts { count == values[..at].count(each => each == small) }
+
     if value < u64(counts.size) { counts[Int(value)] += 1 } else { large.push(value) }
   }
 
+  spec unsorted = large
   large.sort()
-  var tally = Tally { distinct: [], totals: [Totals { count: 0, escape_bits: 0 }] }
+  var tally = Tally {
+    distinct: [],
+    totals: [Totals { count: 0, escape_bits: 0 }],
+    batch: proof_only(values),
+  }
+
+  proof nothing_is_below(values, 0)
   for value, count in counts {
+    invariant tally.is_right_up_to_last(values) and tally.ends_before(value)
+    invariant every limit in 0..=value {
+      if tally.ends_before(limit) { are_totals_below(tally.all(), values, limit) }
+    }
+
+    proof one_higher(values, u64(value))
     if count > 0 { tally.add(u64(value), count) }
   }
 
-  for value in large { tally.add(value, 1) }
+  prove every limit: i128 {
+    if limit >= 0 and tally.ends_before(limit) { lacks_only(tally.all(), large, values, limit) }
+  } by {
+    large_values_remain(values, unsorted, large, counts.size, limit)
+  }
+
+  for at, value in large {
+    invariant tally.is_right_up_to_last(values)
+    invariant at == large.size or tally.ends_before(large[at] + 1)
+    invariant every limit: i128 {
+      if limit >= 0 and tally.ends_before(limit) {
+        lacks_only(tally.all(), large[at..], values, limit)
+      }
+    }
+
+    prove every limit in 0..=value {
+      if tally.ends_before(limit) { are_totals_below(tally.all(), values, limit) }
+    } by {
+      nothing_is_below(large[at..], limit)
+    }
+
+    spec before = tally
+    tally.add(value, 1)
+    prove every limit: i128 {
+      if limit > value { lacks_only(tally.all(), large[at + 1..], values, limit) }
+    } by {
+      prove lacks_only(before.all(), large[at..], values, limit)
+      first_is_below(large[at..], limit)
+    }
+  }
+
   tally
 }
 
 // Adds copies of a value, which mustn't be less than any that's been added.
 fn Tally.add(edit self, value: u64, count: Int) {
+  claim @distinct.last() == value
+  claim @all().count == (old self).all().count + count
+  claim @all().escape_bits == (old self).all().escape_bits + count * escape_bit_count(value)
+  claim if (old @distinct).last() == value {
+    @distinct == old @distinct and @totals[..@distinct.size] == (old @totals)[..@distinct.size]
+  } else {
+    @distinct == old @distinct + [value] and @totals[..@distinct.size] == old @totals
+  }
+
   before = @all()
   after = Totals {
     count: to_total(i128(before.count) + count),
