@@ -10,11 +10,7 @@ pub fn Code.total_bits(self, values: [u64]) -> Int {
   claim result == values.sum(value => @bit_count(value))
 
   var total = 0
-  for at, value in values {
-    invariant total == values[..at].sum(earlier => @bit_count(earlier))
-
-    total += @bit_count(value)
-  }
+  for value in values { total += @bit_count(value) }
 
   total
 }
@@ -33,9 +29,7 @@ pub fn fit_rice(values: [u64], low: Shift = 0, high: Shift = 63) -> Code {
   }
 
   groups = group_by_leading_bits(values)
-  prove every shift in 0..64 { rice_bits(values, shift) >= values.size * (shift + 1) } by {
-    rice_takes_at_least(values, shift)
-  }
+  prove every shift in 0..64 { rice_bits(values, shift) >= values.size * (shift + 1) }
 
   var best = low, fewest = rice_total(groups, low)
   for shift in low + 1..high + 1 {
@@ -222,8 +216,6 @@ fn spans_by_width(tally: Tally, low: Divisor, high: Divisor) -> List<Span> {
 
   var spans = List<Span>(), start = low
   loop {
-    invariant low <= start <= high
-    invariant every span in spans { span.is_sound(tally.batch, low, high) }
     invariant every divisor: Divisor {
       if low <= divisor < start { is_covered(divisor, spans) }
     }

@@ -18,7 +18,6 @@ fn Tally.new(values: [u64]) -> Tally {
 
   var counts = List.filled(min(values.size, max_table_size), 0), large = List<u64>()
   for at, value in values {
-    invariant counts.size == min(values.size, max_table_size)
     invariant every small, count in counts { count == values[..at].count(each => each == small) }
 
     if value < u64(counts.size) { counts[Int(value)] += 1 } else { large.push(value) }
@@ -32,7 +31,6 @@ fn Tally.new(values: [u64]) -> Tally {
     batch: proof_only(values),
   }
 
-  proof nothing_is_below(values, 0)
   for value, count in counts {
     invariant tally.is_right_up_to_last(values) and tally.ends_before(value)
     invariant every limit in 0..=value {
@@ -50,7 +48,6 @@ fn Tally.new(values: [u64]) -> Tally {
   }
 
   for at, value in large {
-    invariant tally.is_right_up_to_last(values)
     invariant at == large.size or tally.ends_before(large[at] + 1)
     invariant every limit: i128 {
       if limit >= 0 and tally.ends_before(limit) {
@@ -64,12 +61,10 @@ fn Tally.new(values: [u64]) -> Tally {
       nothing_is_below(large[at..], limit)
     }
 
-    spec before = tally
     tally.add(value, 1)
     prove every limit: i128 {
       if limit > value { lacks_only(tally.all(), large[at + 1..], values, limit) }
     } by {
-      prove lacks_only(before.all(), large[at..], values, limit)
       first_is_below(large[at..], limit)
     }
   }

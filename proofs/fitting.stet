@@ -6,27 +6,11 @@ spec fn grouped_bits(groups: [Group], shift: Shift) -> Int {
   groups.sum(group => group_bits(group, shift))
 }
 
-proof fn rice_takes_at_least(values: [u64], shift: Shift) {
-  claim rice_bits(values, shift) >= values.size * (shift + 1)
-
-  prove every value in values { shift + 1 <= rice_bit_count(value, shift) <= 101 } by {
-    codeword_exceeds_shift(value, shift)
-  }
-
-  sum_bounds(values, value => rice_bit_count(value, shift), shift + 1, 101)
-}
-
-proof fn codeword_exceeds_shift(value: u64, shift: Shift) {
-  claim shift + 1 <= rice_bit_count(value, shift) <= 101 by bits
-}
-
 proof fn empty_groups_add_nothing(before: [Group], after: [Group], shift: Shift) {
   require before.size <= after.size, identical(after[..before.size], before)
   require every i in before.size..after.size { after[i] == Group {} }
 
   claim grouped_bits(after, shift) == grouped_bits(before, shift)
-
-  sum_bounds(after[before.size..], group => group_bits(group, shift), 0, 0)
 }
 
 proof fn same_group_same_quotient(a: u64, b: u64, shift: Shift) {
@@ -37,9 +21,6 @@ proof fn same_group_same_quotient(a: u64, b: u64, shift: Shift) {
   if group_index(a) == group_index(b) and a >> shift < escape_zeros {
     dropped = (a >> 5).bit_width()
     five_bits_are_kept(a)
-    five_bits_are_kept(b)
-    prove (b >> 5).bit_width() == dropped
-    prove dropped <= shift by { cases shift }
     shifts_add_up(a, dropped, shift)
     shifts_add_up(b, dropped, shift)
   }

@@ -27,10 +27,8 @@ proof fn rice_comes_back(value: u64, shift: Shift, word: u64) {
   claim parse_rice(word, shift) == Quick { number: value, length: rice_bit_count(value, shift) }
 
   codeword = build_rice(value, shift)
-  splits_at(value, shift)
   marks(value & low_mask(shift), shift)
   zeros_before_marker(word, codeword.length, shift)
-  prove word.leading_zeros() == value >> shift
   joins_quotient(value, shift)
 }
 
@@ -44,22 +42,16 @@ proof fn golomb_comes_back(value: u64, divisor: Divisor, word: u64) {
   (quotient, remainder) = (value / divisor, value % divisor)
   length = build_golomb(value, divisor).length
   prove quotient < escape_zeros and quotient * divisor + remainder == value
-  prove short_count < divisor and short_count + divisor == 1 << width
   if remainder >= short_count {
     marks(remainder + short_count, width)
     zeros_before_marker(word, length, width)
-    prove word.leading_zeros() == quotient
     prove (word >> (63 - Int(quotient) - width)) & low_mask(width) == remainder + short_count
   } else {
     prove width >= 1 and (u64(1) << width) >> 1 == u64(1) << (width - 1)
     marks(remainder, width - 1)
     zeros_before_marker(word, length, width - 1)
-    prove word.leading_zeros() == quotient
     one_more_bit(word, 63 - Int(quotient) - width, width)
-    prove ((word >> (63 - Int(quotient) - width)) & low_mask(width)) >> 1 == remainder
   }
-
-  prove u64(Int(quotient)) *% divisor +% remainder == value
 }
 
 proof fn gamma_comes_back(value: u64, word: u64) {
@@ -77,14 +69,10 @@ proof fn delta_comes_back(value: u64, word: u64) {
 
   order = order_of(value)
   codeword = build_delta(value)
-  prove codeword.number >> order == order + 1 by { cases order }
-  prove (codeword.number & low_mask(order)) + low_mask(order) == value by { cases order }
+  prove codeword.number >> order == order + 1
+  prove (codeword.number & low_mask(order)) + low_mask(order) == value
   shifts_add_up(word, 64 - codeword.length, 64 - codeword.length + order)
   gamma_comes_back(u64(order), word)
-}
-
-proof fn splits_at(value: u64, shift: Shift) {
-  claim value & low_mask(shift) < u64(1) << shift by bits
 }
 
 proof fn marks(tail: u64, width: Shift) {
@@ -101,33 +89,16 @@ proof fn zeros_before_marker(word: u64, length: Int, width: Shift) {
   claim word.leading_zeros() == length - 1 - width
 
   shifts_add_up(word, 64 - length, 64 - length + width)
-  top_bit_is_at(word, 64 - length + width)
-}
-
-proof fn top_bit_is_at(word: u64, place: Shift) {
-  claim if word >> place == 1 { word.leading_zeros() == 63 - place } by bits
 }
 
 proof fn joins_quotient(value: u64, shift: Shift) {
   require value >> shift < escape_zeros
 
-  claim build_rice(value, shift).number +% (u64.wrap(Int(value >> shift) - 1) <<% shift)
-      == value by {
-    cases shift
-  }
+  claim build_rice(value, shift).number +% (u64.wrap(Int(value >> shift) - 1) <<% shift) == value
 }
 
 proof fn one_more_bit(word: u64, shift: Shift, width: Shift) {
   require shift < 63, width >= 1
 
   claim ((word >> shift) & low_mask(width)) >> 1 == (word >> (shift + 1)) & low_mask(width - 1)
-
-  shifts_add_up(word, shift, shift + 1)
-  drops_last_bit(word >> shift, width)
-}
-
-proof fn drops_last_bit(number: u64, width: Shift) {
-  require width >= 1
-
-  claim (number & low_mask(width)) >> 1 == (number >> 1) & low_mask(width - 1) by bits
 }

@@ -58,7 +58,6 @@ proof fn bound_starts(tally: Tally, low: Divisor, high: Divisor) {
     == tally.all().escape_bits - unescaped.escape_bits + unescaped.count * remainders_of(high).width
 
   below_is_right(tally, tally.batch, i128(high) * escape_zeros)
-  below_is_right(tally, tally.batch, 1 << 64)
   bound_of_no_steps(tally.batch, low, high)
 }
 
@@ -93,15 +92,7 @@ proof fn reaches_step(value: u64, low: Divisor, high: Divisor, index: Int) {
   require low <= high, 0 <= index < escape_zeros
 
   claim 0 <= step_at(low, high, index) < high * escape_zeros
-  claim (value >= step_at(low, high, index)) == (steps_reached(value, low, high) > index) by {
-    cases index
-  }
-
-  width_fits(high)
-}
-
-proof fn width_fits(divisor: Divisor) {
-  claim divisor <= 1 << remainders_of(divisor).width < 2 * divisor
+  claim (value >= step_at(low, high, index)) == (steps_reached(value, low, high) > index)
 }
 
 proof fn bound_holds(values: [u64], low: Divisor, high: Divisor, divisor: Divisor) {
@@ -123,13 +114,7 @@ proof fn share_holds(value: u64, low: Divisor, high: Divisor, divisor: Divisor) 
   claim low < high
     or share_of_bound(value, low, high, escape_zeros) == golomb_bit_count(value, divisor)
 
-  prove have_same_width(divisor, high)
-
-  width_fits(divisor)
-  prove (value / divisor >= escape_zeros) == (value >= divisor * escape_zeros)
-  if value >= divisor * escape_zeros {
-    prove delta_bit_count(value) >= remainders_of(divisor).width
-  } else {
+  if value < divisor * escape_zeros {
     length_is_steps(value, divisor)
     prove steps_reached(value, low, high) <= steps_reached(value, divisor, divisor)
   }
@@ -140,9 +125,5 @@ proof fn length_is_steps(value: u64, divisor: Divisor) {
 
   spec is_long = value % divisor >= remainders_of(divisor).short_count
 
-  claim steps_reached(value, divisor, divisor) == value / divisor + Int(is_long) by {
-    cases value / divisor
-  }
-
-  width_fits(divisor)
+  claim steps_reached(value, divisor, divisor) == value / divisor + Int(is_long)
 }

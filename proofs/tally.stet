@@ -67,19 +67,6 @@ proof fn one_higher(values: [u64], limit: u64) {
   if values.size > 0 { one_higher(values[..values.size - 1], limit) }
 }
 
-proof fn splits_at_table(values: [u64], table_size: Int, limit: Int) {
-  spec large = values.filter(each => each >= table_size)
-  spec small_limit = min(limit, table_size)
-
-  claim count_below(values, limit) == count_below(values, small_limit) + count_below(large, limit)
-  claim escape_bits_below(values, limit)
-    == escape_bits_below(values, small_limit) + escape_bits_below(large, limit)
-
-  if values.size > 0 {
-    splits_at_table(values[..values.size - 1], table_size, limit)
-  }
-}
-
 proof fn large_values_remain(
   values: [u64],
   unsorted: [u64],
@@ -94,6 +81,4 @@ proof fn large_values_remain(
   claim count_below(values, limit) == count_below(values, small_limit) + count_below(large, limit)
   claim escape_bits_below(values, limit)
     == escape_bits_below(values, small_limit) + escape_bits_below(large, limit)
-
-  splits_at_table(values, table_size, limit)
 }
