@@ -106,7 +106,11 @@ fn copy_bits(edit writer: bits.Writer, source: [u8], start: Size, end: Size) {
 // `zeros_left` is how many zeros are still to come in this context's run, if it has begun one.
 data DecoderContext { state: Context = Context {}, zeros_left: u64? = none }
 
-// Reads an Encoder's packets. `remaining` is how many values the loaded packet says it still has.
+// Reads an Encoder's packets. `remaining` is how many values the loaded packet says it still has. A
+// few bytes can claim any number, so check it before you loop or allocate by it.
+//
+// The decoder can't follow a stream past a packet that's lost or damaged. Both ends then have to
+// start again, with a new Encoder and Decoder.
 pub type Decoder {
   contexts: List<DecoderContext>,
   packet: List<u8> = [],

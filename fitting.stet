@@ -152,8 +152,8 @@ spec fn is_best_divisor(fitted: Divisor, values: [u64], low: Divisor, high: Divi
   }
 }
 
-// Returns the code that takes the fewest bits for the values, of all that this package has. A tie
-// goes to Rice, which is the quickest, and then to Golomb, gamma and delta.
+// Returns the code that takes the fewest bits for the values, of all that this package has. If the
+// best divisor is a power of two, it's returned as a Rice code, which is quicker.
 pub fn fit(values: [u64]) -> Code {
   tally = Tally(values)
   divisor = best_divisor(tally, 1, max_divisor)

@@ -1,4 +1,11 @@
 // Bit-level codes for streams of mostly small integers.
+//
+//     message = golomb.encode(gaps, golomb.fit(gaps))
+//     decoded = golomb.decode(message)
+//
+// `fit`, `fit_rice` and `fit_golomb` choose a Code for a batch. `encode_adaptive` follows values
+// that drift, and counts runs of zeros. Encoder and Decoder do that for a stream, in several
+// contexts. To put codewords in a format of your own, use `Code.write` and `Code.read`.
 
 pub module
 
