@@ -60,7 +60,6 @@ pub inline fn Code.write(self, edit writer: bits.Writer, value: u64) {
 }
 
 fn Code.write_long(self, edit writer: bits.Writer, value: u64) {
-  hint.no_inline()
   match self {
     :rice(shift) => write_golomb(edit writer, value, u64(1) << shift)
     :golomb(divisor) => write_golomb(edit writer, value, divisor)
@@ -81,7 +80,6 @@ pub inline fn Code.read(self, edit reader: bits.Reader) -> u64 fails Damaged {
 }
 
 fn Code.read_long(self, edit reader: bits.Reader) -> u64 fails Damaged {
-  hint.no_inline()
   match self {
     :rice(shift) => read_golomb(edit reader, u64(1) << shift)
     :golomb(divisor) => read_golomb(edit reader, divisor)

@@ -14,7 +14,6 @@ part proofs/fitting, proofs/quick, proofs/spans, proofs/tally
 
 must only panic explicitly
 
-import hint
 import system
 import cursor/bits
 
