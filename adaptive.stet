@@ -117,6 +117,7 @@ pub type Decoder {
   position: Size = 0,
   pub readonly remaining: Size = 0,
 }
+  claim @position <= 8 * @packet.size
 
 // It needs the same number of contexts as the encoder has.
 pub fn Decoder.new(context_count: Size = 1) -> Decoder {
@@ -163,7 +164,7 @@ pub fn Decoder.next(edit self, context: Int = 0) -> u64 fails Damaged {
 
   if @remaining == 0 { fail :truncated }
   var reader = bits.reader(@packet)
-  reader.skip(@position) catch _ { fail :truncated }
+  reader.skip(@position) catch _ { never }
   var current = @contexts[context]
   value = current.read(edit reader)
   if @remaining == 1 {

@@ -123,9 +123,9 @@ fn write_golomb(edit writer: bits.Writer, value: u64, divisor: Divisor) {
 
 fn read_golomb(edit reader: bits.Reader, divisor: Divisor) -> u64 fails Damaged {
   quotient = min(reader.peek().leading_zeros(), escape_zeros)
-  reader.skip(quotient) catch _ { fail :truncated }
-  if quotient == escape_zeros { return read_delta(edit reader) }
-  reader.skip(1) catch _ { fail :truncated }
+  is_escaped = quotient == escape_zeros
+  reader.skip(if is_escaped { escape_zeros } else { quotient + 1 }) catch _ { fail :truncated }
+  if is_escaped { return read_delta(edit reader) }
   remainder = read_remainder(edit reader, divisor)
   u64.of(i128(quotient) * divisor + remainder) else fail :too_large
 }
