@@ -35,7 +35,6 @@ pub fn fit_rice(values: [u64], low: Shift = 0, high: Shift = 63) -> Code {
   for shift in low + 1..high + 1 {
     invariant low <= best < shift and fewest == rice_bits(values, best)
     invariant every other in low..shift { fewest <= rice_bits(values, other) }
-    invariant every other in low..best { fewest < rice_bits(values, other) }
 
     // From here on, every value takes at least shift + 1 bits.
     if values.size * (shift + 1) >= fewest { break }

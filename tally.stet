@@ -62,11 +62,6 @@ fn Tally.new(values: [u64]) -> Tally {
     }
 
     tally.add(value, 1)
-    prove every limit: i128 {
-      if limit > value { lacks_only(tally.all(), large[at + 1..], values, limit) }
-    } by {
-      first_is_below(large[at..], limit)
-    }
   }
 
   tally

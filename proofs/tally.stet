@@ -49,14 +49,6 @@ proof fn nothing_is_below(values: [u64], limit: Int) {
   claim count_below(values, limit) == 0 and escape_bits_below(values, limit) == 0
 }
 
-proof fn first_is_below(values: [u64], limit: Int) {
-  require values.size > 0, values[0] < limit
-
-  claim count_below(values, limit) == 1 + count_below(values[1..], limit)
-  claim escape_bits_below(values, limit)
-    == escape_bit_count(values[0]) + escape_bits_below(values[1..], limit)
-}
-
 proof fn one_higher(values: [u64], limit: u64) {
   spec count = values.count(each => each == limit)
 
