@@ -21,3 +21,17 @@ test "a failure says what's wrong" {
   too_many = TooManyValues { count: 3, max_values: 2 }
   expect "{too_many}" == "the packet has 3 values, and max_values is 2"
 }
+
+fn average_of(number: u64, count: Size) -> Average {
+  var average = Average {}
+  for _ in 0..count { average = average.after(number) }
+  average
+}
+
+test "the shift starts at 0, stops at 59, and falls by about 1 for every 11 small values" {
+  expect Average {}.shift() == 0
+  var average = average_of(u64.max_value(), 1000)
+  expect average.shift() == 59
+  for _ in 0..110 { average = average.after(0) }
+  expect average.shift() == 49
+}

@@ -227,3 +227,27 @@ test "a few bytes can't make the decoder exceed its caller's limit" {
     max_values: 2,
   }
 }
+
+// Generated runs are short, so they wouldn't find a count that stops or wraps too soon.
+test "a run of over a million zeros is counted in full" {
+  values = zeros((1 << 20) + 100) + [5]
+  packet = plain.packed(
+    "{plain.codeword(:delta, 1_048_677)} 11111111 {plain.codeword(:gamma, 1_048_668)} 00001"
+  )
+
+  expect packet_of(values) == packet and encode_adaptive(values) == packet
+  expect values_of(packet) == values and decode_adaptive(packet) == values
+}
+
+// It takes this many for the average of the runs to get near their length.
+test "a batch and a stream learn the same from twenty long runs" {
+  check_batch(List.filled(20, zeros(200_000) + [1]).flat_map(run => run))
+}
+
+test "a spare byte after a packet is refused, wherever the last value ends" {
+  for count in 0..8 {
+    packet = packet_of(zeros(count) + [9]) + [0]
+    expect values_of(packet) fails :trailing_bits
+    expect decode_adaptive(packet) fails :trailing_bits
+  }
+}

@@ -112,3 +112,8 @@ test "a Rice or Golomb codeword for more than a u64 is refused" {
   code = Code.golomb(0x7fff_ffff_ffff_ffff)
   expect read_one(code, plain.packed("001 {"0".repeat(61)}11")) fails :too_large
 }
+
+test "an escape around a value that didn't need one is accepted" {
+  escaped = plain.packed("{"0".repeat(24)} {plain.codeword(:delta, 5)}")
+  expect read_one(each(Code.rice(3), :golomb(10)), escaped) == 5
+}

@@ -64,3 +64,19 @@ test "codewords of every length come back, after short ones of every length" {
     expect decode(encode(values, code)) == values
   }
 }
+
+test "a spare byte or a 1 in the padding is refused, wherever the last value ends" {
+  expect decode([0x97]) == [0, 0]
+  expect decode([0x97, 0x00]) fails :trailing_bits
+
+  // Each of these values takes one bit.
+  for count in 15..23 {
+    digits = "10 {plain.codeword(:delta, u64(count))} {"1".repeat(count)}"
+    expect decode(plain.packed(digits)).size == count
+    for zeros in 0..9 {
+      expect decode(plain.packed("{digits} {"0".repeat(zeros)}1")) fails :trailing_bits
+    }
+
+    expect decode(plain.packed(digits) + [0]) fails :trailing_bits
+  }
+}
