@@ -54,12 +54,17 @@ pub fn Code.max_bit_count(self) -> Int {
 
 // Writes one codeword. It can go between fields of your own, or codewords of another code.
 pub inline fn Code.write(self, edit writer: bits.Writer, value: u64) {
+  claim appended(old writer, writer, @digits(value))
+
   codeword = @build(value)
   if codeword.length > 64 { return @write_long(edit writer, value) }
+  proof built_digits(self, value)
   write_low_bits(edit writer, codeword.number, codeword.length)
 }
 
 fn Code.write_long(self, edit writer: bits.Writer, value: u64) {
+  claim appended(old writer, writer, @digits(value))
+
   match self {
     :rice(shift) => write_golomb(edit writer, value, u64(1) << shift)
     :golomb(divisor) => write_golomb(edit writer, value, divisor)
@@ -110,9 +115,11 @@ fn golomb_bit_count(value: u64, divisor: Divisor) -> Int {
 }
 
 fn write_golomb(edit writer: bits.Writer, value: u64, divisor: Divisor) {
+  claim appended(old writer, writer, golomb_digits(value, divisor))
+
   (quotient, remainder) = (value / divisor, value % divisor)
   if quotient >= escape_zeros { return write_escape(edit writer, value) }
-  writer.unary(u32(quotient))
+  write_unary(edit writer, Int(quotient))
   Remainders { width, short_count } = remainders_of(divisor)
   if remainder < short_count {
     write_low_bits(edit writer, remainder, width - 1)
@@ -141,7 +148,9 @@ fn read_remainder(edit reader: bits.Reader, divisor: Divisor) -> u64 fails Damag
 fn escape_bit_count(value: u64) -> Int { escape_zeros + delta_bit_count(value) }
 
 fn write_escape(edit writer: bits.Writer, value: u64) {
-  writer.put(0, escape_zeros)
+  claim appended(old writer, writer, binary(0, escape_zeros) + delta_digits(value))
+
+  put_bits(edit writer, 0, escape_zeros)
   write_delta(edit writer, value)
 }
 
@@ -157,12 +166,16 @@ fn delta_bit_count(value: u64) -> Int {
 }
 
 fn write_gamma(edit writer: bits.Writer, value: u64) {
+  claim appended(old writer, writer, gamma_digits(value))
+
   order = order_of(value)
-  writer.unary(u32(order))
+  write_unary(edit writer, order)
   write_low_bits(edit writer, value +% 1, order)  // The bit that can wrap away is the leading 1.
 }
 
 fn write_delta(edit writer: bits.Writer, value: u64) {
+  claim appended(old writer, writer, delta_digits(value))
+
   order = order_of(value)
   write_gamma(edit writer, u64(order))
   write_low_bits(edit writer, value +% 1, order)
@@ -187,9 +200,31 @@ fn low_mask(width: Width) -> u64 {
   if width == 64 { u64.max_value() } else { (u64(1) << width) - 1 }
 }
 
+fn write_unary(edit writer: bits.Writer, zeros: Width) {
+  claim appended(old writer, writer, unary(zeros))
+
+  write_low_bits(edit writer, 0, zeros)
+  put_bits(edit writer, 1, 1)
+}
+
 inline fn write_low_bits(edit writer: bits.Writer, number: u64, width: Width) {
-  if width > 32 { writer.put(Int(number >> 32), width - 32) }
-  writer.put(u32.wrap(number), min(width, 32))
+  claim appended(old writer, writer, binary(number, width))
+
+  proof if width > 32 { binary_splits(number, width, 32) }
+  proof only_low_bits_count(number, u32.wrap(number), min(width, 32))
+  if width > 32 { put_bits(edit writer, Int(number >> 32), width - 32) }
+  put_bits(edit writer, u32.wrap(number), min(width, 32))
+}
+
+// Every write goes through this, since the Writer's own methods don't claim what they write.
+inline fn put_bits(edit writer: bits.Writer, number: Int, width: Int) {
+  require 0 <= width <= 32
+
+  claim appended(old writer, writer, binary(u64.wrap(number), width))
+
+  proof put_appends(writer, number, width)
+  writer.put(number, width)
+  prove identical(writer, after_put(old writer, number, width))
 }
 
 fn read_bits(edit reader: bits.Reader, width: Width) -> u64 fails Damaged {

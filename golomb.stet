@@ -9,8 +9,8 @@
 
 pub module
 
-part adaptive, adaptive_batch, codes, fitting, messages, quick, tally, tracking
-part proofs/fitting, proofs/quick, proofs/spans, proofs/tally
+part adaptive, adaptive_batch, codes, fitting, format, messages, quick, tally, tracking
+part proofs/digits, proofs/fitting, proofs/quick, proofs/spans, proofs/tally, proofs/writer
 
 must only panic explicitly
 
