@@ -85,6 +85,17 @@ pub inline fn Code.read(self, edit reader: bits.Reader) -> u64 fails Damaged {
 }
 
 fn Code.read_long(self, edit reader: bits.Reader) -> u64 fails Damaged {
+  claim source(reader) == source(old reader)
+  claim every value: u64 {
+    if is_next(old reader, @digits(value)) {
+      if succeeds {
+        result == value and has_passed(old reader, reader, @digits(value))
+      } else {
+        fails :truncated and is_cut_short(old reader, @digits(value))
+      }
+    }
+  }
+
   match self {
     :rice(shift) => read_golomb(edit reader, u64(1) << shift)
     :golomb(divisor) => read_golomb(edit reader, divisor)
@@ -129,6 +140,20 @@ fn write_golomb(edit writer: bits.Writer, value: u64, divisor: Divisor) {
 }
 
 fn read_golomb(edit reader: bits.Reader, divisor: Divisor) -> u64 fails Damaged {
+  claim source(reader) == source(old reader)
+  claim every value: u64 {
+    if is_next(old reader, golomb_digits(value, divisor)) {
+      if succeeds {
+        result == value and has_passed(old reader, reader, golomb_digits(value, divisor))
+      } else {
+        fails :truncated and is_cut_short(old reader, golomb_digits(value, divisor))
+      }
+    }
+  } by {
+    golomb_fields(source(old reader), (old reader).position, value, divisor)
+  }
+
+  proof leading_zeros_are_next(reader)
   quotient = min(reader.peek().leading_zeros(), escape_zeros)
   is_escaped = quotient == escape_zeros
   reader.skip(if is_escaped { escape_zeros } else { quotient + 1 }) catch _ { fail :truncated }
@@ -138,6 +163,19 @@ fn read_golomb(edit reader: bits.Reader, divisor: Divisor) -> u64 fails Damaged 
 }
 
 fn read_remainder(edit reader: bits.Reader, divisor: Divisor) -> u64 fails Damaged {
+  claim source(reader) == source(old reader)
+  claim every value: u64 {
+    if value < divisor and is_next(old reader, remainder_digits(value, divisor)) {
+      if succeeds {
+        result == value and has_passed(old reader, reader, remainder_digits(value, divisor))
+      } else {
+        fails :truncated and is_cut_short(old reader, remainder_digits(value, divisor))
+      }
+    }
+  } by {
+    remainder_fields(source(old reader), (old reader).position, value, divisor)
+  }
+
   Remainders { width, short_count } = remainders_of(divisor)
   if width == 0 { return 0 }
   start = read_bits(edit reader, width - 1)
@@ -182,17 +220,85 @@ fn write_delta(edit writer: bits.Writer, value: u64) {
 }
 
 fn read_gamma(edit reader: bits.Reader) -> u64 fails Damaged {
-  order = reader.unary() catch _ { fail :truncated }
+  claim source(reader) == source(old reader)
+  claim every value: u64 {
+    if is_next(old reader, gamma_digits(value)) {
+      if succeeds {
+        result == value and has_passed(old reader, reader, gamma_digits(value))
+      } else {
+        fails :truncated and is_cut_short(old reader, gamma_digits(value))
+      }
+    }
+  } by {
+    gamma_fields(source(old reader), (old reader).position, value)
+  }
+
+  order = read_unary(edit reader)
   read_of_order(edit reader, Width.of(order) else fail :too_large)
 }
 
 fn read_delta(edit reader: bits.Reader) -> u64 fails Damaged {
+  claim source(reader) == source(old reader)
+  claim every value: u64 {
+    if is_next(old reader, delta_digits(value)) {
+      if succeeds {
+        result == value and has_passed(old reader, reader, delta_digits(value))
+      } else {
+        fails :truncated and is_cut_short(old reader, delta_digits(value))
+      }
+    }
+  } by {
+    delta_fields(source(old reader), (old reader).position, value)
+  }
+
   order = read_gamma(edit reader)
   read_of_order(edit reader, Width.of(order) else fail :too_large)
 }
 
+// Reader.unary does the same, but doesn't claim which bits it has passed.
+fn read_unary(edit reader: bits.Reader) -> Int fails Damaged {
+  spec bytes = source(old reader)
+  spec start = (old reader).position
+
+  claim source(reader) == bytes
+  claim if succeeds {
+    result >= 0
+      and reader.position == start + result + 1
+      and are_zeros(bytes, start, start + result)
+      and bits.bit_at(bytes, start + result) == 1
+  } else {
+    fails :truncated and are_zeros(bytes, start, 8 * bytes.size)
+  }
+
+  first = reader.position
+  loop {
+    invariant source(reader) == bytes
+      and reader.position >= start
+      and are_zeros(bytes, start, reader.position)
+    decreases reader.remaining()
+
+    proof leading_zeros_are_next(reader)
+    zeros = min(reader.peek().leading_zeros(), peek_limit)
+    reader.skip(min(zeros + 1, peek_limit)) catch _ { fail :truncated }
+    if zeros < peek_limit { return reader.position - first - 1 }
+  }
+}
+
 // Reads the bits that follow the leading 1 of value + 1, and returns the value.
 fn read_of_order(edit reader: bits.Reader, order: Width) -> u64 fails Damaged {
+  claim source(reader) == source(old reader)
+  claim every value: u64 {
+    if order_of(value) == order and is_next(old reader, binary(value +% 1, order)) {
+      if succeeds {
+        result == value and has_passed(old reader, reader, binary(value +% 1, order))
+      } else {
+        fails :truncated and is_cut_short(old reader, binary(value +% 1, order))
+      }
+    }
+  } by {
+    order_and_tail_give_value(value)
+  }
+
   read_bits(edit reader, order).checked_add(low_mask(order)) else fail :too_large
 }
 
@@ -228,9 +334,27 @@ inline fn put_bits(edit writer: bits.Writer, number: Int, width: Int) {
 }
 
 fn read_bits(edit reader: bits.Reader, width: Width) -> u64 fails Damaged {
-  claim if succeeds { result <= low_mask(width) }
+  claim source(reader) == source(old reader)
+  claim if width > (old reader).remaining() { fails :truncated } else { succeeds }
+  claim if succeeds {
+    result <= low_mask(width) and reader.position == (old reader).position + width
+  }
+
+  claim if succeeds {
+    every number: u64 {
+      if is_next(old reader, binary(number, width)) { result == number & low_mask(width) }
+    }
+  }
 
   high = reader.unsigned(max(width - 32, 0)) catch _ { fail :truncated }
   low = reader.unsigned(min(width, 32)) catch _ { fail :truncated }
+  prove every number: u64 {
+    if is_next(old reader, binary(number, width)) {
+      high * (1 << 32) + low == number & low_mask(width)
+    }
+  } by {
+    halves_are_number(source(old reader), (old reader).position, number, width)
+  }
+
   (u64(high) <<% 32) | u64(low)
 }
