@@ -77,9 +77,30 @@ fn Code.write_long(self, edit writer: bits.Writer, value: u64) {
 pub inline fn Code.read(self, edit reader: bits.Reader) -> u64 fails Damaged {
   claim never panics
   claim terminates
+  claim source(reader) == source(old reader)
+
+  // It reads back what `write` writes, whatever follows that, and fails if it's cut short.
+  claim every value: u64 {
+    if is_next(old reader, @digits(value)) {
+      if succeeds {
+        result == value and has_passed(old reader, reader, @digits(value))
+      } else {
+        fails :truncated and is_cut_short(old reader, @digits(value))
+      }
+    }
+  }
 
   parsed = @parse(reader.peek())
   if parsed.length > peek_limit { return @read_long(edit reader) }
+  prove every value: u64 {
+    if is_next(reader, @digits(value))
+        and min(parsed.length, @bit_count(value)) <= reader.remaining() {
+      parsed == Quick { number: value, length: @bit_count(value) }
+    }
+  } by {
+    parsed_is_right(self, reader.peek(), source(reader), reader.position, value)
+  }
+
   reader.skip(parsed.length) catch _ { fail :truncated }
   parsed.number
 }

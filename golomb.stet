@@ -10,7 +10,7 @@
 pub module
 
 part adaptive, adaptive_batch, codes, fitting, format, messages, quick, tally, tracking
-part proofs/digits, proofs/fitting, proofs/quick, proofs/reader
+part proofs/digits, proofs/fitting, proofs/parsing, proofs/quick, proofs/reader
 part proofs/spans, proofs/tally, proofs/writer
 
 must only panic explicitly
