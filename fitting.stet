@@ -8,6 +8,7 @@ part of golomb
 // Returns how many bits `write_all` takes for the values.
 pub fn Code.total_bits(self, values: [u64]) -> Int {
   claim result == values.sum(value => @bit_count(value))
+  claim result == @all_digits(values).size by { length_of_all(self, values) }
 
   var total = 0
   for value in values { total += @bit_count(value) }

@@ -58,3 +58,30 @@ spec fn Code.digits(self, value: u64) -> [Int] {
     :delta => delta_digits(value)
   }
 }
+
+spec fn Code.all_digits(self, values: [u64]) -> [Int] { values.flat_map(value => @digits(value)) }
+
+spec fn Code.header_digits(self) -> [Int] {
+  match self {
+    :rice(shift) => binary(0b00, 2) + binary(u64(shift), 6)
+    :golomb(divisor) => binary(0b01, 2) + delta_digits(divisor - 1)
+    :gamma => binary(0b10, 2)
+    :delta => binary(0b11, 2)
+  }
+}
+
+spec fn message_digits(values: [u64], code: Code) -> [Int] {
+  code.header_digits() + delta_digits(u64(values.size)) + code.all_digits(values)
+}
+
+// Whether the bytes are these bits, and then zeros up to a whole byte.
+spec fn is_packed(bytes: [u8], digits: [Int]) -> Bool {
+  agrees(bytes, 0, digits) and is_padding(bytes, digits.size)
+}
+
+spec fn is_padding(bytes: [u8], start: Int) -> Bool {
+  0 <= 8 * bytes.size - start < 8 and are_zeros(bytes, start, 8 * bytes.size)
+}
+
+// The proofs about whole messages and packets go up to this many values, which is about a trillion.
+const max_proved_count = 1 << 40

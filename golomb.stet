@@ -9,8 +9,8 @@
 
 pub module
 
-part adaptive, adaptive_batch, codes, fitting, format, messages, quick, tally, tracking
-part proofs/digits, proofs/fitting, proofs/parsing, proofs/quick, proofs/reader
+part adaptive, adaptive_batch, codes, fitting, format, messages, quick, round_trips, tally, tracking
+part proofs/digits, proofs/fitting, proofs/messages, proofs/parsing, proofs/quick, proofs/reader
 part proofs/spans, proofs/tally, proofs/writer
 
 must only panic explicitly

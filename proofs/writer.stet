@@ -223,3 +223,38 @@ proof fn added_to_next_word(writer: bits.Writer, number: Int, width: Int, i: Int
     unfold after_put
   }
 }
+
+proof fn new_writer_is_empty() {
+  claim has_room(bits.Writer.new()) and written(bits.Writer.new()) == []
+}
+
+proof fn finishing_pads(writer: bits.Writer) {
+  require has_room(writer)
+
+  claim is_packed((copy writer).finish(), written(writer))
+
+  written_is_filled(writer)
+  finishing_trims(writer)
+  bytes = (copy writer).finish()
+  size = written(writer).size
+  prove every at in 0..8 * bytes.size { bits.bit_at(bytes, at) == bits.bit_at(filled(writer), at) }
+  prove every at in size..8 * bytes.size { bits.bit_at(filled(writer), at) == 0 } by {
+    bit_is_in_word(filled(writer), 4, at - size + writer.pending)
+    filling_is_zeros(writer, at - size + writer.pending)
+  }
+
+  unfold agrees
+}
+
+proof fn finishing_trims(writer: bits.Writer) {
+  require filled(writer) returns _
+
+  claim (copy writer).finish()
+    == filled(writer)[..filled(writer).size - 4 + (writer.pending + 7) / 8]
+}
+
+proof fn filling_is_zeros(writer: bits.Writer, i: Int) {
+  require writer.pending <= i < 32
+
+  claim not has_bit(word_from_end(filled(writer), 4), 31 - i) by { unfold filled }
+}
