@@ -5,17 +5,29 @@ part of golomb
 
 // Returns a packet that follows the values as they drift, and counts their runs of zeros.
 pub simd fn encode_adaptive(values: [u64]) -> List<u8> {
-  var writer = bits.Writer.new(), state = Context {}, at: Size = 0
+  claim if values.size <= max_proved_count { is_packed(result, batch_digits(values)) }
+
+  var writer = new_writer(), state = Context {}, at: Size = 0
+  proof batch_fields(values)
   write_delta(edit writer, u64(values.size))
   while at < values.size {
+    invariant at <= values.size
+    invariant if values.size <= max_proved_count {
+      has_room(writer)
+        and written(writer) + rest_of_batch(state, values[at..]) == batch_digits(values)
+    }
+
     if state.is_in_run_mode() {
       zeros = values[at..].find_where(value => value != 0) else { values.size - at }
+      prove zeros == run_length(values[at..])
+      proof run_step(state, values, at)
       state.run_code().write(edit writer, u64(zeros))
       state = state.after_run(u64(zeros))
       at += zeros
       if at == values.size { break }
       Code.rice(state.values.shift()).write(edit writer, values[at] - 1)
     } else {
+      proof plain_step(state, values, at)
       Code.rice(state.values.shift()).write(edit writer, values[at])
     }
 
@@ -23,7 +35,7 @@ pub simd fn encode_adaptive(values: [u64]) -> List<u8> {
     at += 1
   }
 
-  writer.finish()
+  finish(writer)
 }
 
 // Returns the values in a packet from `encode_adaptive`. A few bytes can stand for a run that would
@@ -36,6 +48,36 @@ pub simd fn decode_adaptive(
   claim terminates
   claim if succeeds { result.size <= max_values }
 
+  // A packet gives back its values. If it's cut short, or anything but padding follows, it fails.
+  claim every expected: List<u64> {
+    if agrees(packet, 0, batch_digits(expected)) {
+      if expected.size > max_values {
+        fails
+      } else if is_packed(packet, batch_digits(expected)) {
+        succeeds and result == expected
+      } else if batch_digits(expected).size > 8 * packet.size {
+        fails Damaged.truncated
+      } else {
+        fails Damaged.trailing_bits
+      }
+    }
+  }
+
+  prove every expected: List<u64> {
+    if agrees(packet, 0, batch_digits(expected)) {
+      agrees(packet, 0, delta_digits(u64(expected.size)))
+        and follows_batch(packet, expected, [], Context {}, delta_digits(u64(expected.size)).size)
+    }
+  } by {
+    batch_fields(expected)
+    agrees_in_parts(
+      packet,
+      0,
+      delta_digits(u64(expected.size)),
+      rest_of_batch(Context {}, expected),
+    )
+  }
+
   var reader = bits.reader(packet)
   count = read_count(edit reader)
   if count > max_values { fail TooManyValues { count, max_values } }
@@ -45,6 +87,35 @@ pub simd fn decode_adaptive(
   var values = List<u64>(), state = Context {}
   values.reserve(min(count, reader.remaining()))
   while values.size < count {
+    invariant source(reader) == packet
+    invariant every expected: List<u64> {
+      if agrees(packet, 0, batch_digits(expected)) {
+        expected.size == count and follows_batch(packet, expected, values, state, reader.position)
+      }
+    }
+
+    prove every expected: List<u64> {
+      if agrees(packet, 0, batch_digits(expected)) {
+        is_next_in_batch(
+          packet,
+          expected,
+          values.size,
+          state,
+          reader.position,
+          batch_digits(expected).size,
+        )
+      }
+    } by {
+      batch_goes_on(
+        packet,
+        expected,
+        values.size,
+        state,
+        reader.position,
+        batch_digits(expected).size,
+      )
+    }
+
     var value = u64(0)
     if state.is_in_run_mode() {
       zeros = state.run_code().read(edit reader)

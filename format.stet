@@ -85,3 +85,52 @@ spec fn is_padding(bytes: [u8], start: Int) -> Bool {
 
 // The proofs about whole messages and packets go up to this many values, which is about a trillion.
 const max_proved_count = 1 << 40
+
+// A value in a stream, and the context that it's put in.
+data Item { context: Int, value: u64 }
+
+// A context, and whether the length of the run that it's in has been given.
+spec data Track { state: Context, is_run_open: Bool = false }
+
+spec fn Track.after(self, value: u64) -> Track {
+  Track { state: @state.after(value), is_run_open: @state.is_in_run_mode() and value == 0 }
+}
+
+// How many zeros a context gets before its next other value.
+spec fn zeros_ahead(items: [Item], context: Int) -> Int {
+  claim 0 <= result <= items.size
+
+  first = items.first() else return 0
+  if first.context == context and first.value > 0 { return 0 }
+  Int(first.context == context) + zeros_ahead(items[1..], context)
+}
+
+// The bits for one value, which starts a run of `zeros` if its context has to start one.
+spec fn Track.digits(self, value: u64, zeros: Int) -> [Int] {
+  code = Code.rice(@state.values.shift())
+  if not @state.is_in_run_mode() { return code.digits(value) }
+  run: [Int] = if @is_run_open { [] } else { @state.run_code().digits(u64.wrap(zeros)) }
+  if value == 0 { run } else { run + code.digits(value - 1) }
+}
+
+spec fn item_digits(tracks: [Track], items: [Item]) -> [Int] {
+  opaque
+
+  decreases items.size
+
+  Item { context, value } = items.first() else return []
+  track = tracks.get(context) else return []
+  track.digits(value, zeros_ahead(items, context))
+    + item_digits(tracks.with_item_at(context, track.after(value)), items[1..])
+}
+
+spec fn packet_digits(tracks: [Track], items: [Item]) -> [Int] {
+  delta_digits(u64.wrap(items.size)) + item_digits(tracks, items)
+}
+
+spec fn in_one_context(values: [u64]) -> [Item] { values.map(value => Item { context: 0, value }) }
+
+// A batch is the first packet of a stream that has one context.
+spec fn batch_digits(values: [u64]) -> [Int] {
+  packet_digits([Track { state: Context {} }], in_one_context(values))
+}

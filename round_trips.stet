@@ -34,3 +34,35 @@ pub proof fn longer_message_is_refused(values: [u64], code: Code, longer: [u8]) 
     start_agrees(message, longer, message_digits(values, code))
   }
 }
+
+pub proof fn batch_comes_back(values: [u64], max_values: Size) {
+  require values.size <= min(max_values, max_proved_count)
+
+  claim decode_adaptive(encode_adaptive(values), max_values) == values
+}
+
+pub proof fn cut_batch_is_refused(values: [u64], max_values: Size, size: Size) {
+  require values.size <= min(max_values, max_proved_count)
+
+  spec packet = encode_adaptive(values)
+
+  claim if size < packet.size {
+    decode_adaptive(packet[..size], max_values) fails Damaged.truncated
+  }
+
+  if size < packet.size { start_agrees(packet, packet[..size], batch_digits(values)) }
+}
+
+pub proof fn longer_batch_is_refused(values: [u64], max_values: Size, longer: [u8]) {
+  require values.size <= min(max_values, max_proved_count)
+
+  spec packet = encode_adaptive(values)
+
+  claim if longer.size > packet.size and longer[..packet.size] == packet {
+    decode_adaptive(longer, max_values) fails Damaged.trailing_bits
+  }
+
+  if longer.size > packet.size and longer[..packet.size] == packet {
+    start_agrees(packet, longer, batch_digits(values))
+  }
+}

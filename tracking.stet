@@ -63,5 +63,11 @@ inline fn Context.after(self, value: u64) -> Context {
 
 // Does what that many calls of `after(0)` do in run mode.
 fn Context.after_run(self, zeros: u64) -> Context {
+  claim if @is_in_run_mode() { result == @after_zeros(zeros) }
+
   Context { ..self, zeros: @zeros.saturating_add(zeros) }
+}
+
+spec fn Context.after_zeros(self, count: Int) -> Context {
+  if count <= 0 { self } else { @after_zeros(count - 1).after(0) }
 }
