@@ -138,6 +138,26 @@ pub fn Decoder.load(edit self, take packet: List<u8>) fails Damaged {
   claim @contexts.size == old @contexts.size
   claim every index, other in old @contexts { @contexts[index].state == other.state }
 
+  // It accepts any packet from an encoder that has learned the same, and then expects its items.
+  claim every items: List<Item> {
+    if old @remaining == 0 and agrees(packet, 0, packet_digits((old self).learned(), items)) {
+      if succeeds {
+        @expects(items)
+          and @is_whole(items) == is_packed(packet, packet_digits((old self).learned(), items))
+          and (items.size > 0 or @is_whole(items))
+      } else {
+        not is_packed(packet, packet_digits((old self).learned(), items))
+      }
+    }
+  } by {
+    agrees_in_parts(
+      packet,
+      0,
+      delta_digits(u64(items.size)),
+      item_digits((old self).learned(), items),
+    )
+  }
+
   if @remaining > 0 { fail :unread_values }
   var reader = bits.reader(packet)
   count = read_count(edit reader)
@@ -145,6 +165,7 @@ pub fn Decoder.load(edit self, take packet: List<u8>) fails Damaged {
   (@position, @remaining) = (reader.position, count)
   @packet = packet
   for edit context in @contexts { context.zeros_left = none }
+  prove @tracks() == (old self).learned()
 }
 
 // Returns the next value, and checks the end of the packet if it's the last.
@@ -162,6 +183,23 @@ pub fn Decoder.next(edit self, context: Int = 0) -> u64 fails Damaged {
     }
   }
 
+  // It gives the packet's values in order. It fails only if the packet is cut short or runs on, and
+  // then by the last value at the latest.
+  claim every items: List<Item> {
+    if (old self).expects(items) and items.size > 0 and items[0].context == context {
+      if succeeds {
+        result == items[0].value
+          and @expects(items[1..])
+          and @is_whole(items[1..]) == (old self).is_whole(items)
+          and (items.size > 1 or (old self).is_whole(items))
+      } else {
+        not (old self).is_whole(items)
+      }
+    }
+  } by {
+    decoder_meets_first(old self, items)
+  }
+
   if @remaining == 0 { fail :truncated }
   var reader = bits.reader(@packet)
   reader.skip(@position) catch _ { never }
@@ -177,10 +215,34 @@ pub fn Decoder.next(edit self, context: Int = 0) -> u64 fails Damaged {
   @position = reader.position
   @contexts[context] = current
   @remaining -= 1
+  prove @tracks() == (old self).tracks().with_item_at(context, current.track())
   value
 }
 
 inline fn DecoderContext.read(edit self, edit reader: bits.Reader) -> u64 fails Damaged {
+  spec track = (old self).track()
+
+  claim source(reader) == source(old reader)
+  claim if succeeds { @state == (old @state).after(result) }
+  claim every expected: u64 {
+    every ahead: Size {
+      if (old self).awaits(ahead)
+          and (ahead == 0) == (expected > 0)
+          and is_next(old reader, track.digits(expected, ahead)) {
+        if succeeds {
+          result == expected
+            and has_passed(old reader, reader, track.digits(expected, ahead))
+            and @track() == track.after(expected)
+            and @awaits(ahead - 1)
+        } else {
+          is_cut_short(old reader, track.digits(expected, ahead))
+        }
+      }
+    }
+  } by {
+    track_fields(source(old reader), (old reader).position, track, expected, ahead)
+  }
+
   var value = u64(0)
   if not @state.is_in_run_mode() {
     value = Code.rice(@state.values.shift()).read(edit reader)

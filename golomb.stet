@@ -9,15 +9,10 @@
 
 pub module
 
-part adaptive, adaptive_batch, codes, fitting, format, messages, quick, round_trips, tally, tracking
-part proofs/digits
-part proofs/fitting
-part proofs/messages
-part proofs/packets
-part proofs/parsing
-part proofs/quick
-part proofs/reader
-part proofs/spans, proofs/tally, proofs/writer
+part adaptive, adaptive_batch, codes, fitting, format, messages, quick, round_trips, tally
+part tracking
+part proofs/decoder, proofs/digits, proofs/fitting, proofs/messages, proofs/packets
+part proofs/parsing, proofs/quick, proofs/reader, proofs/spans, proofs/tally, proofs/writer
 
 must only panic explicitly
 
