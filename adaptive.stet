@@ -11,7 +11,7 @@ part of golomb
 
 // A run's length isn't known until it ends, and by then other contexts may have written more. So
 // runs are kept aside, and `flush` inserts each at its position in the body.
-data Run { position: Size, code: Code, length: u64 = 0 }
+data Run { position: Size, code: Code, length: u64 = 0, context: ProofOnly<Int> }
 
 // `open_run` is the index of the run that this context's zeros are being added to.
 data EncoderContext { state: Context = Context {}, open_run: Size? = none }
@@ -21,16 +21,20 @@ data EncoderContext { state: Context = Context {}, open_run: Size? = none }
 pub type Encoder {
   contexts: List<EncoderContext>,
   runs: List<Run> = [],
-  body: bits.Writer = bits.Writer.new(),
+  body: bits.Writer,
   body_bits: Size = 0,
   count: Size = 0,
 }
+  claim every context in @contexts {
+    if context.open_run is some(index) { index < @runs.size }
+  }
 
 pub fn Encoder.new(context_count: Size = 1) -> Encoder {
   claim result.contexts.size == context_count
   claim every context in result.contexts { context.state == Context {} }
+  claim result.is_empty()
 
-  Encoder { contexts: List.filled(context_count, EncoderContext {}) }
+  Encoder { contexts: List.filled(context_count, EncoderContext {}), body: new_writer() }
 }
 
 pub fn Encoder.context_count(self) -> Size { @contexts.size }
@@ -44,16 +48,23 @@ pub fn Encoder.put(edit self, value: u64, context: Int = 0) {
     @contexts[index].state == if index == context { other.state.after(value) } else { other.state }
   }
 
+  // Whatever is put later, the packet is the one that has this value before it.
+  claim if (old self).is_valid() and old @count < max_proved_count {
+    @is_valid() and @count == old @count + 1 and every rest: List<Item> {
+      @packet_with(rest) == (old self).packet_with([Item { context, value }] + rest)
+    }
+  }
+
   EncoderContext { state, open_run } = @contexts[context]
   var still_open: Size? = none
   if not state.is_in_run_mode() {
     @write(value, state.values.shift())
   } else {
-    index = open_run else { @start_run(state.run_code()) }
+    index = open_run else { @start_run(state.run_code(), context) }
     if value > 0 {
       @write(value - 1, state.values.shift())
     } else {
-      edit run = @runs.get(index) else panic("an open run is in the list")
+      edit run = @runs.get(index) else never
       run.length += 1
       still_open = index
     }
@@ -61,10 +72,19 @@ pub fn Encoder.put(edit self, value: u64, context: Int = 0) {
 
   @contexts[context] = EncoderContext { state: state.after(value), open_run: still_open }
   @count += 1
+  proof if (old self).is_valid() and old @count < max_proved_count {
+    prove is_after_put(old self, self, Item { context, value })
+    prove written(@body) == written(old @body) + body_digits(state, value)
+    prove every rest: List<Item> {
+      @packet_with(rest) == (old self).packet_with([Item { context, value }] + rest)
+    } by {
+      put_keeps_packet(old self, self, Item { context, value }, rest)
+    }
+  }
 }
 
-fn Encoder.start_run(edit self, code: Code) -> Size {
-  @runs.push(Run { position: @body_bits, code })
+fn Encoder.start_run(edit self, code: Code, context: Int) -> Size {
+  @runs.push(Run { position: @body_bits, code, context: proof_only(context) })
   @runs.size - 1
 }
 
@@ -79,27 +99,46 @@ inline fn Encoder.write(edit self, number: u64, shift: Shift) {
 pub fn Encoder.flush(edit self) -> List<u8> {
   claim @contexts.size == old @contexts.size
   claim every index, other in old @contexts { @contexts[index].state == other.state }
+  claim @is_empty()
+  claim if (old self).is_valid() { is_packed(result, (old self).packet_with([])) }
 
-  var packet = bits.Writer.new()
+  var packet = new_writer()
   write_delta(edit packet, u64(replace(edit @count, 0)))
-  body = replace(edit @body, bits.Writer.new()).finish()
+  body = finish(replace(edit @body, new_writer()))
   var copied: Size = 0
-  for run in @runs {
+  for at, run in @runs {
+    invariant copied == (old self).copied(at)
+    invariant if (old self).is_valid() {
+      has_room(packet)
+        and written(packet) == delta_digits(u64(old @count)) + (old self).flushed(at)
+        and written(packet).size <= 77 + copied + 129 * at
+    }
+
+    proof if (old self).is_valid() { flush_inserts(old self, body, at) }
     copy_bits(edit packet, body, copied, run.position)
     run.code.write(edit packet, run.length)
     copied = run.position
   }
 
+  proof if (old self).is_valid() { flush_ends(old self, body) }
   copy_bits(edit packet, body, copied, replace(edit @body_bits, 0))
   @runs.clear()
   for edit context in @contexts { context.open_run = none }
-  packet.finish()
+  finish(packet)
 }
 
-fn copy_bits(edit writer: bits.Writer, source: [u8], start: Size, end: Size) {
-  for at in start..end by 32 {
+fn copy_bits(edit writer: bits.Writer, bytes: [u8], start: Size, end: Size) {
+  claim appended(old writer, writer, bits_between(bytes, start, end))
+
+  var at = start
+  while at < end {
+    invariant start <= at <= max(start, end)
+      and appended(old writer, writer, bits_between(bytes, start, at))
+
     width = min(end - at, 32)
-    writer.put(Int(bits.peek_at(source, at) >> 32) >> (32 - width), width)
+    proof one_more_word(bytes, start, at, width)
+    put_bits(edit writer, Int(bits.peek_at(bytes, at) >> 32) >> (32 - width), width)
+    at += width
   }
 }
 

@@ -11,8 +11,9 @@ pub module
 
 part adaptive, adaptive_batch, codes, fitting, format, messages, quick, round_trips, tally
 part tracking
-part proofs/decoder, proofs/digits, proofs/fitting, proofs/messages, proofs/packets
-part proofs/parsing, proofs/quick, proofs/reader, proofs/spans, proofs/tally, proofs/writer
+part proofs/decoder, proofs/digits, proofs/encoder, proofs/fitting, proofs/messages
+part proofs/packets, proofs/parsing, proofs/quick, proofs/reader, proofs/spans, proofs/tally
+part proofs/writer
 
 must only panic explicitly
 

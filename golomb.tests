@@ -35,3 +35,15 @@ test "the shift starts at 0, stops at 59, and falls by about 1 for every 11 smal
   for _ in 0..110 { average = average.after(0) }
   expect average.shift() == 49
 }
+
+// The claims on these are about calls that return, so this shows that they do.
+test "the rules about a stream hold when they're run" (values: List<u8>, size: u8) {
+  items = values.map(value => Item { context: value % 3, value: value / 64 })
+  expect stream_comes_back([items, [], items], 3)
+  expect batch_is_first_packet(items.map(item => item.value))
+
+  var encoder = Encoder(3)
+  _ = send(edit encoder, items)
+  longer = send(edit encoder, items) + [0]
+  expect damaged_packet_is_refused([items], items, 3, longer.first_items(size))
+}

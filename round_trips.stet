@@ -66,3 +66,144 @@ pub proof fn longer_batch_is_refused(values: [u64], max_values: Size, longer: [u
     start_agrees(packet, longer, batch_digits(values))
   }
 }
+
+// A claim can't make a call that edits, so each rule about a stream is a function that returns
+// whether it held. Only proofs and tests call these.
+
+// Any packets come back, whatever their values and the order of their contexts.
+fn stream_comes_back(packets: [List<Item>], context_count: Size) -> Bool {
+  proved require every items in packets { can_send(items, context_count) }
+
+  claim result
+
+  var encoder = Encoder(context_count), decoder = Decoder(context_count)
+  exchange(edit encoder, edit decoder, packets)
+}
+
+// After any earlier packets, bytes that are only the start of the next, or that go on after it,
+// fail.
+fn damaged_packet_is_refused(
+  earlier: [List<Item>],
+  items: [Item],
+  context_count: Size,
+  bytes: [u8],
+) -> Bool {
+  proved require can_send(items, context_count),
+    every each in earlier { can_send(each, context_count) }
+
+  claim result
+
+  var encoder = Encoder(context_count), decoder = Decoder(context_count)
+  _ = exchange(edit encoder, edit decoder, earlier)
+  spec digits = packet_digits(encoder.learned(), items)
+  packet = send(edit encoder, items)
+  shared = min(packet.size, bytes.size)
+  if bytes.size == packet.size or bytes[..shared] != packet[..shared] { return true }
+  proof start_agrees(packet, bytes, digits)
+  _ = receives(edit decoder, bytes, items) catch _ { return true }
+  false
+}
+
+// `encode_adaptive` gives just the bytes that a new Encoder does.
+fn batch_is_first_packet(values: [u64]) -> Bool {
+  require values.size <= max_proved_count
+
+  claim result
+
+  var encoder = Encoder()
+  prove encoder.learned() == [Track { state: Context {} }]
+  items = values.map(value => Item { context: 0, value })
+  prove items == in_one_context(values)
+  (packet, batch) = (send(edit encoder, items), encode_adaptive(values))
+  proof packing_is_unique(packet, batch, batch_digits(values))
+  packet == batch
+}
+
+spec fn can_send(items: [Item], context_count: Int) -> Bool {
+  items.size <= max_proved_count and every item in items { 0 <= item.context < context_count }
+}
+
+// Whether both ends are between packets, and have learned the same.
+spec fn are_in_step(encoder: Encoder, decoder: Decoder) -> Bool {
+  encoder.is_empty() and decoder.remaining == 0 and encoder.learned() == decoder.learned()
+}
+
+fn exchange(edit encoder: Encoder, edit decoder: Decoder, packets: [List<Item>]) -> Bool {
+  proved require every items in packets { can_send(items, encoder.context_count()) }
+  proved require are_in_step(encoder, decoder)
+
+  claim result and are_in_step(encoder, decoder)
+  claim encoder.context_count() == (old encoder).context_count()
+
+  for items in packets {
+    invariant are_in_step(encoder, decoder)
+    invariant encoder.context_count() == (old encoder).context_count()
+
+    packet = send(edit encoder, items)
+    is_same = receives(edit decoder, packet, items) catch _ { return false }
+    if not is_same { return false }
+  }
+
+  true
+}
+
+fn send(edit encoder: Encoder, items: [Item]) -> List<u8> {
+  proved require can_send(items, encoder.context_count())
+  proved require encoder.is_empty()
+
+  spec start = (old encoder).learned()
+
+  claim is_packed(result, packet_digits(start, items))
+  claim encoder.is_empty() and encoder.learned() == learned_from(start, items)
+
+  proof empty_encoder_starts_packet(encoder, items)
+  for at, item in items {
+    invariant encoder.is_valid() and encoder.count == at
+    invariant encoder.context_count() == start.size
+    invariant encoder.learned() == learned_from(start, items[..at])
+    invariant encoder.packet_with(items[at..]) == packet_digits(start, items)
+
+    prove items[at..] == [item] + items[at + 1..]
+    encoder.put(item.value, item.context)
+  }
+
+  encoder.flush()
+}
+
+// Reads a whole packet in the items' contexts, and returns whether it had just their values.
+fn receives(edit decoder: Decoder, packet: [u8], items: [Item]) -> Bool fails Damaged {
+  proved require can_send(items, decoder.context_count())
+
+  spec start = (old decoder).learned()
+  spec digits = packet_digits(start, items)
+
+  proved require decoder.remaining == 0 and agrees(packet, 0, digits)
+
+  claim succeeds == is_packed(packet, digits)
+  claim if succeeds { result and decoder.learned() == learned_from(start, items) }
+  claim if succeeds { decoder.remaining == 0 }
+
+  decoder.load(packet)
+  for at, item in items {
+    invariant decoder.context_count() == start.size
+    invariant decoder.learned() == learned_from(start, items[..at])
+    invariant decoder.expects(items[at..])
+    invariant decoder.is_whole(items[at..]) == is_packed(packet, digits)
+    invariant at < items.size or is_packed(packet, digits)
+
+    prove items[at..][1..] == items[at + 1..]
+    if decoder.next(item.context) != item.value { return false }
+  }
+
+  decoder.remaining == 0
+}
+
+// The contexts once they've been shown the items.
+spec fn learned_from(start: [Track], items: [Item]) -> [Track] {
+  claim result.size == start.size
+
+  last = items.last() else return start
+  before = learned_from(start, items[..items.size - 1])
+  track = before.get(last.context) else return before
+  before.with_item_at(last.context, Track { state: track.state.after(last.value) })
+}

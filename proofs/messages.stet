@@ -133,3 +133,29 @@ proof fn start_agrees(packed: [u8], other: [u8], digits: [Int]) {
   prove every at in 0..8 * shared { bits.bit_at(other, at) == bits.bit_at(packed, at) }
   unfold agrees
 }
+
+proof fn packing_is_unique(a: [u8], b: [u8], digits: [Int]) {
+  require is_packed(a, digits), is_packed(b, digits)
+
+  claim a == b
+
+  prove every at in 0..8 * a.size { bits.bit_at(a, at) == bits.bit_at(b, at) } by { unfold agrees }
+  prove every i in 0..a.size { a[i] == b[i] } by {
+    byte_is_its_bits(a, i)
+    byte_is_its_bits(b, i)
+  }
+}
+
+proof fn byte_is_its_bits(bytes: [u8], i: Int) {
+  require 0 <= i < bytes.size
+
+  claim bytes[i]
+    == 128 * bits.bit_at(bytes, 8 * i)
+      + 64 * bits.bit_at(bytes, 8 * i + 1)
+      + 32 * bits.bit_at(bytes, 8 * i + 2)
+      + 16 * bits.bit_at(bytes, 8 * i + 3)
+      + 8 * bits.bit_at(bytes, 8 * i + 4)
+      + 4 * bits.bit_at(bytes, 8 * i + 5)
+      + 2 * bits.bit_at(bytes, 8 * i + 6)
+      + bits.bit_at(bytes, 8 * i + 7)
+}
