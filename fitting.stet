@@ -7,7 +7,7 @@ part of golomb
 
 // Returns how many bits `write_all` takes for the values.
 pub fn Code.total_bits(self, values: [u64]) -> Int {
-  claim result == values.sum(value => @bit_count(value))
+  claim result == code_bits(values, self)
   claim result == @all_digits(values).size by { length_of_all(self, values) }
 
   var total = 0
@@ -15,6 +15,9 @@ pub fn Code.total_bits(self, values: [u64]) -> Int {
 
   total
 }
+
+// The bits that the values take in any code.
+spec fn code_bits(values: [u64], code: Code) -> Int { values.sum(value => code.bit_count(value)) }
 
 // Returns the Rice code that takes the fewest bits for the values, of those whose shift is from
 // `low` to `high`. A tie goes to the smaller shift.
@@ -155,9 +158,17 @@ spec fn is_best_divisor(fitted: Divisor, values: [u64], low: Divisor, high: Divi
 // Returns the code that takes the fewest bits for the values, of all that this package has. If the
 // best divisor is a power of two, it's returned as a Rice code, which is quicker.
 pub fn fit(values: [u64]) -> Code {
+  claim every other: Code { code_bits(values, result) <= code_bits(values, other) } by {
+    as_golomb(values, other)
+  }
+
+  claim not (result is :golomb(fitted) and fitted.is_power_of_two())
+
   tally = Tally(values)
   divisor = best_divisor(tally, 1, max_divisor)
   rice = Code.rice(remainders_of(divisor).width)
+  proof as_golomb(values, rice)
+  proof as_golomb(values, :golomb(divisor))
   [rice, :golomb(divisor), :gamma, :delta].min_by(code => tally.total_bits(code)) else never
 }
 

@@ -32,6 +32,7 @@ fn Tally.new(values: [u64]) -> Tally {
   }
 
   for value, count in counts {
+    invariant tally.is_rising()
     invariant tally.is_right_up_to_last(values) and tally.ends_before(value)
     invariant every limit in 0..=value {
       if tally.ends_before(limit) { are_totals_below(tally.all(), values, limit) }
@@ -48,6 +49,7 @@ fn Tally.new(values: [u64]) -> Tally {
   }
 
   for at, value in large {
+    invariant tally.is_rising()
     invariant at == large.size or tally.ends_before(large[at] + 1)
     invariant every limit: i128 {
       if limit >= 0 and tally.ends_before(limit) {
@@ -104,8 +106,15 @@ fn Tally.below(self, limit: i128) -> Totals {
 
 // Returns how many bits a code takes for the batch.
 fn Tally.total_bits(self, code: Code) -> i128 {
+  proved require @describes(@batch)
+
+  claim result == code_bits(@batch, code) by { no_more_distinct(self, code) }
+
   var total = i128(0)
   for at, value in @distinct {
+    invariant total == bits_below(@batch, code, @limit_after(at))
+
+    proof one_more_distinct(self, code, at)
     total += i128(@totals[at + 1].count - @totals[at].count) * code.bit_count(value)
   }
 

@@ -49,3 +49,20 @@ proof fn joining_adds_own_bits(before: Group, after: Group, value: u64, shift: S
   same_group_same_quotient(before.sample, value, shift)
   same_group_same_quotient(value, before.sample, shift)
 }
+
+// A Rice code is the Golomb code of a power of two.
+proof fn as_golomb(values: [u64], code: Code) {
+  claim if code is :rice(shift) {
+    code_bits(values, code) == golomb_bits(values, u64(1) << shift)
+  }
+
+  claim if code is :golomb(divisor) { code_bits(values, code) == golomb_bits(values, divisor) }
+
+  if code is :rice(shift) {
+    prove every value: u64 {
+      code.bit_count(value) == golomb_bit_count(value, u64(1) << shift)
+    } by {
+      shift_is_division(value, shift)
+    }
+  }
+}

@@ -31,8 +31,12 @@ spec fn Tally.is_right_up_to_last(self, values: [u64]) -> Bool {
   }
 }
 
+spec fn Tally.is_rising(self) -> Bool {
+  every i in 1..@distinct.size { @distinct[i - 1] < @distinct[i] }
+}
+
 spec fn Tally.describes(self, values: [u64]) -> Bool {
-  @is_right_up_to_last(values) and every limit: i128 {
+  @is_rising() and @is_right_up_to_last(values) and every limit: i128 {
     if limit >= 0 and @ends_before(limit) { are_totals_below(@all(), values, limit) }
   }
 }
@@ -73,4 +77,66 @@ proof fn large_values_remain(
   claim count_below(values, limit) == count_below(values, small_limit) + count_below(large, limit)
   claim escape_bits_below(values, limit)
     == escape_bits_below(values, small_limit) + escape_bits_below(large, limit)
+}
+
+spec fn bits_below(values: [u64], code: Code, limit: Int) -> Int {
+  values.sum(value => if value < limit { code.bit_count(value) } else { 0 })
+}
+
+// The lowest limit that has this many of the distinct values below it.
+spec fn Tally.limit_after(self, count: Int) -> Int {
+  if @distinct.get(count - 1) is some(value) { value + 1 } else { 0 }
+}
+
+proof fn no_values_no_bits(values: [u64], code: Code, low: Int, high: Int) {
+  require low <= high
+
+  claim count_below(values, low) <= count_below(values, high)
+  claim if count_below(values, low) == count_below(values, high) {
+    bits_below(values, code, low) == bits_below(values, code, high)
+  }
+
+  if values.size > 0 {
+    no_values_no_bits(values[..values.size - 1], code, low, high)
+  }
+}
+
+proof fn copies_take_equal_bits(values: [u64], code: Code, value: u64) {
+  spec copies = count_below(values, value + 1) - count_below(values, value)
+
+  claim bits_below(values, code, value + 1)
+    == bits_below(values, code, value) + copies * code.bit_count(value)
+
+  if values.size > 0 {
+    copies_take_equal_bits(values[..values.size - 1], code, value)
+  }
+}
+
+proof fn one_more_distinct(tally: Tally, code: Code, at: Int) {
+  require tally.describes(tally.batch), 0 <= at < tally.distinct.size
+
+  spec copies = tally.totals[at + 1].count - tally.totals[at].count
+
+  claim bits_below(tally.batch, code, tally.limit_after(at + 1))
+    == bits_below(tally.batch, code, tally.limit_after(at))
+      + copies * code.bit_count(tally.distinct[at])
+
+  value = tally.distinct[at]
+  prove are_totals_below(tally.totals[at], tally.batch, tally.limit_after(at))
+  prove are_totals_below(tally.totals[at], tally.batch, value)
+  prove are_totals_below(tally.totals[at + 1], tally.batch, value + 1)
+  no_values_no_bits(tally.batch, code, tally.limit_after(at), value)
+  copies_take_equal_bits(tally.batch, code, value)
+}
+
+proof fn no_more_distinct(tally: Tally, code: Code) {
+  require tally.describes(tally.batch)
+
+  spec limit = tally.limit_after(tally.distinct.size)
+
+  claim bits_below(tally.batch, code, limit) == code_bits(tally.batch, code)
+
+  prove are_totals_below(tally.all(), tally.batch, limit)
+  prove are_totals_below(tally.all(), tally.batch, 1 << 64)
+  no_values_no_bits(tally.batch, code, limit, 1 << 64)
 }
