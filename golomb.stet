@@ -9,11 +9,11 @@
 
 pub module
 
-part adaptive, adaptive_batch, codes, fitting, format, messages, quick, round_trips, tally
-part tracking
+part adaptive, adaptive_batch, codes, fitting, format, lengths, messages, quick, round_trips
+part tally, tracking
 part proofs/decoder, proofs/digits, proofs/encoder, proofs/fitting, proofs/messages
-part proofs/packets, proofs/parsing, proofs/quick, proofs/reader, proofs/spans, proofs/tally
-part proofs/writer
+part proofs/packets, proofs/parsing, proofs/quick, proofs/reader, proofs/runs, proofs/spans
+part proofs/tally, proofs/writer
 
 must only panic explicitly
 

@@ -1,0 +1,72 @@
+// The rules about how many bits are written. `digits` and `all_digits` are what `write` and
+// `write_all` claim to add to a writer, and `packet_digits` is what a packet holds.
+
+part of golomb
+
+// The limits are spelled out, so that they can't move with `max_bit_count`.
+pub proof fn outlier_stays_short(code: Code, value: u64) {
+  claim code.digits(value).size <= match code {
+    :rice(_) | :golomb(_) => 101
+    :gamma => 129
+    :delta => 77
+  }
+}
+
+pub proof fn fit_rice_writes_fewest(values: [u64], low: Shift, high: Shift, other: Shift) {
+  require low <= other <= high
+
+  claim if fit_rice(values, low, high) returns fitted { is_no_longer(fitted, :rice(other), values) }
+
+  prove every shift: Shift {
+    Code.rice(shift).all_digits(values).size == rice_bits(values, shift)
+  } by {
+    length_of_all(:rice(shift), values)
+  }
+}
+
+pub proof fn fit_golomb_writes_fewest(values: [u64], low: Divisor, high: Divisor, other: Divisor) {
+  require low <= other <= high
+
+  claim if fit_golomb(values, low, high) returns fitted {
+    is_no_longer(fitted, :golomb(other), values)
+  }
+
+  prove every divisor: Divisor {
+    Code.golomb(divisor).all_digits(values).size == golomb_bits(values, divisor)
+  } by {
+    length_of_all(:golomb(divisor), values)
+  }
+}
+
+pub proof fn fit_writes_fewest(values: [u64], other: Code) {
+  claim if fit(values) returns fitted { is_no_longer(fitted, other, values) }
+
+  prove every code: Code { code.all_digits(values).size == code_bits(values, code) } by {
+    length_of_all(code, values)
+  }
+}
+
+spec fn is_no_longer(code: Code, other: Code, values: [u64]) -> Bool {
+  code.all_digits(values).size <= other.all_digits(values).size
+}
+
+pub proof fn silence_takes_few_bytes(values: [u64]) {
+  require values.size <= max_proved_count, every value in values { value == 0 }
+
+  claim encode_adaptive(values).size <= 18
+
+  batch_fields(values)
+  rest_of_silence(values, 0)
+}
+
+// However many zeros a packet has, they take at most 581 bits for each run that it could have.
+// There's one of those in each context, and one more after each value that isn't 0.
+pub proof fn zeros_are_not_paid_for(tracks: [Track], items: [Item]) {
+  require items.size <= max_proved_count
+
+  spec others = items.count(item => item.value != 0)
+
+  claim item_digits(tracks, items).size <= 101 * others + 581 * (tracks.size + others)
+
+  runs_are_paid_once(tracks, items)
+}
