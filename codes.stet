@@ -277,7 +277,7 @@ fn read_delta(edit reader: bits.Reader) -> u64 fails Damaged {
 }
 
 // Reader.unary does the same, but doesn't claim which bits it has passed.
-fn read_unary(edit reader: bits.Reader) -> Int fails Damaged {
+inline fn read_unary(edit reader: bits.Reader) -> Int fails Damaged {
   spec bytes = source(old reader)
   spec start = (old reader).position
 
@@ -299,9 +299,13 @@ fn read_unary(edit reader: bits.Reader) -> Int fails Damaged {
     decreases reader.remaining()
 
     proof leading_zeros_are_next(reader)
-    zeros = min(reader.peek().leading_zeros(), peek_limit)
-    reader.skip(min(zeros + 1, peek_limit)) catch _ { fail :truncated }
-    if zeros < peek_limit { return reader.position - first - 1 }
+    zeros = reader.peek().leading_zeros()
+    if zeros < peek_limit {
+      reader.skip(zeros + 1) catch _ { fail :truncated }
+      return reader.position - first - 1
+    }
+
+    reader.skip(peek_limit) catch _ { fail :truncated }
   }
 }
 

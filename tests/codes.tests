@@ -117,3 +117,20 @@ test "an escape around a value that didn't need one is accepted" {
   escaped = plain.packed("{"0".repeat(24)} {plain.codeword(:delta, 5)}")
   expect read_one(each(Code.rice(3), :golomb(10)), escaped) == 5
 }
+
+// The reader counts zeros a word at a time.
+test "too many zeros for gamma are too large if a 1 ends them, and otherwise cut short" {
+  for lead in 0..8 {
+    for zeros in 65..200 {
+      (ended, endless) = ("{"0".repeat(lead + zeros)}1", "0".repeat(lead + zeros))
+      expect read_after(lead, plain.packed(ended)) fails :too_large
+      expect read_after(lead, plain.packed(endless)) fails :truncated
+    }
+  }
+}
+
+fn read_after(lead: Int, bytes: [u8]) -> u64 {
+  var reader = bits.reader(bytes)
+  reader.skip(lead)
+  Code.gamma.read(edit reader)
+}
