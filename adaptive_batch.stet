@@ -11,7 +11,6 @@ pub simd fn encode_adaptive(values: [u64]) -> List<u8> {
   proof batch_fields(values)
   write_delta(edit writer, u64(values.size))
   while at < values.size {
-    invariant at <= values.size
     invariant if values.size <= max_proved_count {
       has_room(writer)
         and written(writer) + rest_of_batch(state, values[at..]) == batch_digits(values)

@@ -355,7 +355,6 @@ inline fn put_bits(edit writer: bits.Writer, number: Int, width: Int) {
 
   proof put_appends(writer, number, width)
   writer.put(number, width)
-  prove identical(writer, after_put(old writer, number, width))
 }
 
 fn read_bits(edit reader: bits.Reader, width: Width) -> u64 fails Damaged {

@@ -8,7 +8,7 @@ part of golomb
 // Returns how many bits `write_all` takes for the values.
 pub fn Code.total_bits(self, values: [u64]) -> Int {
   claim result == code_bits(values, self)
-  claim result == @all_digits(values).size by { length_of_all(self, values) }
+  claim result == @all_digits(values).size
 
   var total = 0
   for value in values { total += @bit_count(value) }
@@ -38,6 +38,8 @@ pub fn fit_rice(values: [u64], low: Shift = 0, high: Shift = 63) -> Code {
   var best = low, fewest = rice_total(groups, low)
   for shift in low + 1..high + 1 {
     invariant low <= best < shift and fewest == rice_bits(values, best)
+
+    // No shift that's been tried beats the best so far.
     invariant every other in low..shift { fewest <= rice_bits(values, other) }
 
     // From here on, every value takes at least shift + 1 bits.

@@ -55,7 +55,6 @@ pub proof fn silence_takes_few_bytes(values: [u64]) {
 
   claim encode_adaptive(values).size <= 18
 
-  batch_fields(values)
   rest_of_silence(values, 0)
 }
 

@@ -73,7 +73,6 @@ inline fn write_each(code: Code, edit writer: bits.Writer, values: [u64]) {
   for at, value in values {
     invariant appended(old writer, writer, code.all_digits(values[..at]))
 
-    proof one_more_value(code, values, at)
     code.write(edit writer, value)
   }
 }
@@ -257,7 +256,6 @@ fn check_padding(reader: bits.Reader) fails Damaged {
 inline fn new_writer() -> bits.Writer {
   claim has_room(result) and written(result) == []
 
-  proof new_writer_is_empty()
   bits.Writer.new()
 }
 

@@ -95,11 +95,9 @@ fn damaged_packet_is_refused(
 
   var encoder = Encoder(context_count), decoder = Decoder(context_count)
   _ = exchange(edit encoder, edit decoder, earlier)
-  spec digits = packet_digits(encoder.learned(), items)
   packet = send(edit encoder, items)
   shared = min(packet.size, bytes.size)
   if bytes.size == packet.size or bytes[..shared] != packet[..shared] { return true }
-  proof start_agrees(packet, bytes, digits)
   _ = receives(edit decoder, bytes, items) catch _ { return true }
   false
 }
@@ -111,9 +109,7 @@ fn batch_is_first_packet(values: [u64]) -> Bool {
   claim result
 
   var encoder = Encoder()
-  prove encoder.learned() == [Track { state: Context {} }]
   items = values.map(value => Item { context: 0, value })
-  prove items == in_one_context(values)
   (packet, batch) = (send(edit encoder, items), encode_adaptive(values))
   proof packing_is_unique(packet, batch, batch_digits(values))
   packet == batch
@@ -136,8 +132,8 @@ fn exchange(edit encoder: Encoder, edit decoder: Decoder, packets: [List<Item>])
   claim encoder.context_count() == (old encoder).context_count()
 
   for items in packets {
+    // Each packet leaves both ends ready for the next.
     invariant are_in_step(encoder, decoder)
-    invariant encoder.context_count() == (old encoder).context_count()
 
     packet = send(edit encoder, items)
     is_same = receives(edit decoder, packet, items) catch _ { return false }
@@ -156,7 +152,6 @@ fn send(edit encoder: Encoder, items: [Item]) -> List<u8> {
   claim is_packed(result, packet_digits(start, items))
   claim encoder.is_empty() and encoder.learned() == learned_from(start, items)
 
-  proof empty_encoder_starts_packet(encoder, items)
   for at, item in items {
     invariant encoder.is_valid() and encoder.count == at
     invariant encoder.context_count() == start.size

@@ -49,7 +49,6 @@ fn Tally.new(values: [u64]) -> Tally {
   }
 
   for at, value in large {
-    invariant tally.is_rising()
     invariant at == large.size or tally.ends_before(large[at] + 1)
     invariant every limit: i128 {
       if limit >= 0 and tally.ends_before(limit) {
@@ -112,6 +111,7 @@ fn Tally.total_bits(self, code: Code) -> i128 {
 
   var total = i128(0)
   for at, value in @distinct {
+    // The total covers every copy of the distinct values so far.
     invariant total == bits_below(@batch, code, @limit_after(at))
 
     proof one_more_distinct(self, code, at)

@@ -43,10 +43,6 @@ proof fn track_fields(bytes: [u8], at: Int, track: Track, value: u64, zeros: Int
       agrees(bytes, at, run) and agrees(bytes, at + run.size, run_end)
     }
   }
-
-  if track.state.is_in_run_mode() and value > 0 and not track.is_run_open {
-    agrees_in_parts(bytes, at, run, run_end)
-  }
 }
 
 // The first item's bits are next, and the other items' follow them.
@@ -68,7 +64,4 @@ proof fn decoder_meets_first(decoder: Decoder, items: [Item]) {
     zeros_ahead(items[1..], index) == zeros_ahead(items, index) - Int(index == context)
       or index == context and value > 0
   }
-
-  first_item(decoder.tracks(), items)
-  agrees_in_parts(decoder.packet, decoder.position, first, rest)
 }

@@ -6,8 +6,6 @@ proof fn binary_splits(number: u64, width: Int, low: Shift) {
   require low <= width
 
   claim binary(number, width) == binary(number >> low, width - low) + binary(number, low)
-
-  unfold binary
 }
 
 proof fn only_low_bits_count(a: u64, b: u64, width: Width) {
@@ -15,18 +13,7 @@ proof fn only_low_bits_count(a: u64, b: u64, width: Width) {
 
   claim binary(a, width) == binary(b, width)
 
-  prove every i in 0..width { has_bit(a, i) == has_bit(b, i) } by {
-    masked_bit(a, width, i)
-    masked_bit(b, width, i)
-  }
-
-  unfold binary
-}
-
-proof fn masked_bit(number: u64, width: Width, i: Int) {
-  require 0 <= i < width
-
-  claim has_bit(number & low_mask(width), i) == has_bit(number, i) by bits
+  prove every i in 0..width { has_bit(a, i) == has_bit(b, i) }
 }
 
 // A number whose leading 1 is followed by `width` bits.
@@ -38,7 +25,6 @@ proof fn marked_digits(number: u64, zeros: Int, width: Shift) {
 
   binary_splits(number, zeros + 1 + width, width)
   binary_splits(1, zeros + 1, 1)
-  only_low_bits_count(number, number & low_mask(width), width)
 }
 
 proof fn shift_is_division(value: u64, shift: Shift) {
@@ -68,7 +54,6 @@ proof fn built_rice_digits(value: u64, shift: Shift) {
 
   claim binary(built.number, built.length) == golomb_digits(value, u64(1) << shift)
 
-  shift_is_division(value, shift)
   marks(value & low_mask(shift), shift)
   marked_digits(built.number, value >> shift, shift)
 }
@@ -86,7 +71,6 @@ proof fn built_golomb_digits(value: u64, divisor: Divisor) {
     marks(remainder + short_count, width)
     marked_digits(built.number, value / divisor, width)
   } else {
-    prove width >= 1 and (u64(1) << width) >> 1 == u64(1) << (width - 1)
     marks(remainder, width - 1)
     marked_digits(built.number, value / divisor, width - 1)
   }
@@ -96,8 +80,6 @@ proof fn built_gamma_digits(value: u64) {
   require order_of(value) < 64
 
   claim binary(value +% 1, gamma_bit_count(value)) == gamma_digits(value)
-
-  marked_digits(value +% 1, order_of(value), order_of(value))
 }
 
 proof fn built_delta_digits(value: u64) {

@@ -91,16 +91,6 @@ proof fn splice_at_end(body: [Int], inserts: [Insert], digits: [Int]) {
     == spliced(body, inserts) + digits
 }
 
-proof fn empty_encoder_starts_packet(encoder: Encoder, items: [Item]) {
-  require encoder.is_empty()
-
-  claim encoder.is_valid() and encoder.packet_with(items) == packet_digits(encoder.learned(), items)
-
-  prove encoder.tracks() == encoder.learned()
-
-  unfold encoder.packet_with(items)
-}
-
 // What `put` does to the runs and the contexts.
 spec fn is_after_put(before: Encoder, after: Encoder, item: Item) -> Bool {
   require 0 <= item.context < before.contexts.size
@@ -154,12 +144,6 @@ proof fn put_keeps_inserts(before: Encoder, after: Encoder, item: Item, rest: [I
       before.inserts([item] + rest)
         + [Insert { position: before.body_bits, digits: run_code.digits(u64.wrap(zeros)) }]
     }
-
-  prove ([item] + rest)[1..] == rest
-  prove every at in 0..before.runs.size {
-    insert_for(after.runs, at, after.contexts, rest)
-      == insert_for(before.runs, at, before.contexts, [item] + rest)
-  }
 }
 
 proof fn put_keeps_packet(before: Encoder, after: Encoder, item: Item, rest: [Item]) {
@@ -188,8 +172,6 @@ proof fn put_keeps_packet(before: Encoder, after: Encoder, item: Item, rest: [It
   )
   prove spliced(written(after.body), after.inserts(rest))
     == spliced(written(before.body), before.inserts(items)) + track.digits(item.value, zeros)
-  unfold after.packet_with(rest)
-  unfold before.packet_with(items)
 }
 
 spec fn bits_between(bytes: [u8], start: Int, end: Int) -> [Int] {
@@ -211,19 +193,7 @@ proof fn one_more_word(bytes: [u8], start: Int, at: Int, width: Int) {
     binary(word >> (64 - width), width)[i] == bits.bit_at(bytes, at + i)
   } by {
     prove has_bit(word >> (64 - width), width - 1 - i) == has_bit(word, 63 - i)
-    unfold binary
   }
-
-  unfold bits_between
-}
-
-proof fn packed_bits_between(bytes: [u8], digits: [Int], start: Int, end: Int) {
-  require is_packed(bytes, digits), 0 <= start <= end <= digits.size
-
-  claim bits_between(bytes, start, end) == digits[start..end]
-
-  unfold agrees
-  unfold bits_between
 }
 
 // Where in the body `flush` has got to, once it has inserted this many runs.
@@ -250,12 +220,6 @@ proof fn flush_copies(encoder: Encoder, body: [u8], at: Int, end: Int) {
 
   claim encoder.flushed(at) + bits_between(body, encoder.copied(at), end)
     == spliced(digits[..end], encoder.inserts([])[..at])
-
-  copied = encoder.copied(at)
-  packed_bits_between(body, digits, copied, end)
-  prove digits[..copied] + digits[copied..end] == digits[..end]
-  splice_then_append(digits[..copied], encoder.inserts([])[..at], digits[copied..end])
-  unfold encoder.flushed(at)
 }
 
 proof fn flush_inserts(encoder: Encoder, body: [u8], at: Int) {
@@ -272,8 +236,6 @@ proof fn flush_inserts(encoder: Encoder, body: [u8], at: Int) {
   flush_copies(encoder, body, at, run.position)
   prove inserts[..at + 1]
     == inserts[..at] + [Insert { position: run.position, digits: run.code.digits(run.length) }]
-  splice_at_end(written(encoder.body)[..run.position], inserts[..at], run.code.digits(run.length))
-  unfold encoder.flushed(at + 1)
 }
 
 proof fn flush_ends(encoder: Encoder, body: [u8]) {
@@ -283,8 +245,4 @@ proof fn flush_ends(encoder: Encoder, body: [u8]) {
 
   claim encoder.packet_with([])
     == delta_digits(u64(encoder.count)) + encoder.flushed(encoder.runs.size) + rest
-
-  flush_copies(encoder, body, encoder.runs.size, encoder.body_bits)
-  prove item_digits(encoder.tracks(), []) == []
-  unfold encoder.packet_with([])
 }

@@ -61,8 +61,6 @@ proof fn as_golomb(values: [u64], code: Code) {
   if code is :rice(shift) {
     prove every value: u64 {
       code.bit_count(value) == golomb_bit_count(value, u64(1) << shift)
-    } by {
-      shift_is_division(value, shift)
     }
   }
 }

@@ -2,22 +2,11 @@
 
 part of golomb
 
-proof fn one_more_value(code: Code, values: [u64], at: Int) {
-  require 0 <= at < values.size
-
-  claim code.all_digits(values[..at + 1]) == code.all_digits(values[..at]) + code.digits(values[at])
-  claim code.all_digits(values)
-    == code.all_digits(values[..at + 1]) + code.all_digits(values[at + 1..])
-}
-
 proof fn length_of_all(code: Code, values: [u64]) {
   claim code.all_digits(values).size == values.sum(value => code.bit_count(value))
   claim values.size <= code.all_digits(values).size <= 129 * values.size
 
-  if values.size > 0 {
-    length_of_all(code, values[..values.size - 1])
-    one_more_value(code, values, values.size - 1)
-  }
+  if values.size > 0 { length_of_all(code, values[..values.size - 1]) }
 }
 
 proof fn message_fields(bytes: [u8], values: [u64], code: Code) {
@@ -28,9 +17,6 @@ proof fn message_fields(bytes: [u8], values: [u64], code: Code) {
 
   claim agrees(bytes, 0, header) and agrees(bytes, header.size, count)
   claim agrees(bytes, header.size + count.size, code.all_digits(values))
-
-  agrees_in_parts(bytes, 0, header + count, code.all_digits(values))
-  agrees_in_parts(bytes, 0, header, count)
 }
 
 proof fn header_fields(bytes: [u8], at: Int, code: Code) {
@@ -42,14 +28,6 @@ proof fn header_fields(bytes: [u8], at: Int, code: Code) {
     :golomb(divisor) =>
       agrees(bytes, at, binary(0b01, 2)) and agrees(bytes, at + 2, delta_digits(divisor - 1))
     else => true
-  }
-
-  if code is :rice(shift) {
-    agrees_in_parts(bytes, at, binary(0b00, 2), binary(u64(shift), 6))
-  }
-
-  if code is :golomb(divisor) {
-    agrees_in_parts(bytes, at, binary(0b01, 2), delta_digits(divisor - 1))
   }
 }
 
@@ -83,15 +61,6 @@ proof fn next_codeword(code: Code, bytes: [u8], start: Int, values: [u64], at: I
 
   claim agrees(bytes, start + before, code.digits(values[at]))
   claim after == before + code.bit_count(values[at]) and after <= code.all_digits(values).size
-
-  one_more_value(code, values, at)
-  agrees_in_parts(
-    bytes,
-    start,
-    code.all_digits(values[..at + 1]),
-    code.all_digits(values[at + 1..]),
-  )
-  agrees_in_parts(bytes, start, code.all_digits(values[..at]), code.digits(values[at]))
 }
 
 proof fn parsing_stays_on_track(
@@ -110,14 +79,12 @@ proof fn parsing_stays_on_track(
 
   claim is_on_track(code, bytes, start, expected, done + [parsed.number], position + parsed.length)
 
-  unfold is_on_track
   if done.size < expected.size
       and agrees(bytes, start, code.all_digits(expected))
       and position <= 8 * bytes.size {
     next_codeword(code, bytes, start, expected, done.size)
     if position + min(parsed.length, code.bit_count(expected[done.size])) <= 8 * bytes.size {
       parsed_is_right(code, word, bytes, position, expected[done.size])
-      prove done + [parsed.number] == expected[..done.size + 1]
     }
   }
 }
@@ -129,9 +96,6 @@ proof fn start_agrees(packed: [u8], other: [u8], digits: [Int]) {
   require is_packed(packed, digits), packed[..shared] == other[..shared]
 
   claim agrees(other, 0, digits)
-
-  prove every at in 0..8 * shared { bits.bit_at(other, at) == bits.bit_at(packed, at) }
-  unfold agrees
 }
 
 proof fn packing_is_unique(a: [u8], b: [u8], digits: [Int]) {
@@ -139,7 +103,6 @@ proof fn packing_is_unique(a: [u8], b: [u8], digits: [Int]) {
 
   claim a == b
 
-  prove every at in 0..8 * a.size { bits.bit_at(a, at) == bits.bit_at(b, at) } by { unfold agrees }
   prove every i in 0..a.size { a[i] == b[i] } by {
     byte_is_its_bits(a, i)
     byte_is_its_bits(b, i)

@@ -19,7 +19,6 @@ proof fn length_of_items(tracks: [Track], items: [Item]) {
   claim item_digits(tracks, items).size <= (129 + 101) * items.size
 
   if items.first() is some(first) and tracks.get(first.context) is some(track) {
-    first_item(tracks, items)
     length_of_items(tracks.with_item_at(first.context, track.after(first.value)), items[1..])
   }
 }
@@ -52,10 +51,6 @@ proof fn first_of_batch(track: Track, values: [u64]) {
   claim item_digits([track], in_one_context(values))
     == track.digits(values[0], zeros_ahead(in_one_context(values), 0))
       + item_digits([track.after(values[0])], in_one_context(values[1..]))
-
-  first_item([track], in_one_context(values))
-  prove in_one_context(values)[1..] == in_one_context(values[1..])
-  prove [track].with_item_at(0, track.after(values[0])) == [track.after(values[0])]
 }
 
 proof fn plain_step(state: Context, values: [u64], at: Int) {
@@ -64,9 +59,6 @@ proof fn plain_step(state: Context, values: [u64], at: Int) {
   claim rest_of_batch(state, values[at..])
     == Code.rice(state.values.shift()).digits(values[at])
       + rest_of_batch(state.after(values[at]), values[at + 1..])
-
-  first_of_batch(Track { state }, values[at..])
-  unfold rest_of_batch
 }
 
 // How many zeros the values start with.
@@ -94,7 +86,6 @@ proof fn run_step(state: Context, values: [u64], at: Int) {
     == state.run_code().digits(u64(zeros))
       + rest_after_run(state.after_run(u64(zeros)), values, at + zeros)
 
-  first_of_batch(Track { state }, values[at..])
   run_is_zeros_ahead(values[at..])
   if zeros > 0 { rest_of_open_run(state.after(0), values, at + 1) }
   prove state.after_run(0) == state
@@ -105,10 +96,7 @@ proof fn run_step(state: Context, values: [u64], at: Int) {
 proof fn run_is_zeros_ahead(values: [u64]) {
   claim zeros_ahead(in_one_context(values), 0) == run_length(values)
 
-  if values.size > 0 {
-    run_is_zeros_ahead(values[1..])
-    prove in_one_context(values)[1..] == in_one_context(values[1..])
-  }
+  if values.size > 0 { run_is_zeros_ahead(values[1..]) }
 }
 
 proof fn rest_of_open_run(state: Context, values: [u64], at: Int) {
@@ -125,9 +113,6 @@ proof fn rest_of_open_run(state: Context, values: [u64], at: Int) {
     if zeros > 0 {
       rest_of_open_run(state.after(0), values, at + 1)
       prove state.after(0).after_run(u64(zeros - 1)) == state.after_run(u64(zeros))
-    } else {
-      prove state.after_run(0) == state
-      unfold rest_of_batch
     }
   }
 }
@@ -233,11 +218,5 @@ proof fn batch_goes_on(
     }
   } else {
     plain_step(state, expected, at)
-    agrees_in_parts(
-      packet,
-      position,
-      code.digits(expected[at]),
-      rest_of_batch(state.after(expected[at]), expected[at + 1..]),
-    )
   }
 }

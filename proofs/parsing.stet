@@ -15,6 +15,8 @@ proof fn parsed_is_right(code: Code, word: u64, bytes: [u8], at: Int, value: u64
   parsed_is_built(code, word)
   built_digits(code, parsed.number)
   top_bits_agree(word, bytes, at, parsed.length)
+
+  // Both codewords agree with the bytes, so the general reader's one answer is the value of each.
   prove read_long_at(code, bytes, at) succeeds
   prove read_long_at(code, bytes, at) == parsed.number
 }
@@ -39,15 +41,6 @@ proof fn top_bits_agree(word: u64, bytes: [u8], at: Int, count: Int) {
   require 1 <= count <= 64, bits.word_matches(word, bytes, at, count)
 
   claim agrees(bytes, at, binary(word >> (64 - count), count))
-
-  prove every i in 0..count {
-    binary(word >> (64 - count), count)[i] == bits.bit_at(bytes, at + i)
-  } by {
-    prove has_bit(word >> (64 - count), count - 1 - i) == has_bit(word, 63 - i)
-    unfold binary
-  }
-
-  unfold agrees
 }
 
 proof fn parsed_is_built(code: Code, word: u64) {
@@ -89,8 +82,6 @@ proof fn parsed_rice_is_built(word: u64, shift: Shift) {
   from_leading_one(word, shift)
   top = word >> (64 - parsed.length)
   quotient_and_tail(top & low_mask(shift), word.leading_zeros(), shift)
-  prove parsed.number >> shift == word.leading_zeros()
-  prove parsed.number & low_mask(shift) == top & low_mask(shift)
 }
 
 proof fn quotient_and_tail(tail: u64, zeros: Int, shift: Shift) {
@@ -121,7 +112,6 @@ proof fn parsed_golomb_is_built(word: u64, divisor: Divisor) {
     from_leading_one(word, width - 1)
     one_more_bit(word, 63 - zeros - width, width)
     divides_back(zeros, long >> 1, divisor)
-    prove parsed.number == zeros * divisor + (long >> 1)
   }
 }
 
@@ -137,9 +127,7 @@ proof fn parsed_gamma_is_built(word: u64) {
 
   require parsed.length <= peek_limit
 
-  claim build_gamma(parsed.number) == top_bits(word, parsed.length) by {
-    cases word.leading_zeros()
-  }
+  claim build_gamma(parsed.number) == top_bits(word, parsed.length)
 }
 
 proof fn parsed_delta_is_built(word: u64) {
@@ -157,7 +145,6 @@ proof fn parsed_delta_is_built(word: u64) {
   prove top >> width == width + 1
   prove order_of(parsed.number) == width
   splits_at(top, width)
-  prove top == (u64(width) <<% width) + parsed.number + 1
 }
 
 proof fn splits_at(number: u64, width: Shift) {

@@ -39,11 +39,6 @@ proof fn agrees_in_parts(bytes: [u8], at: Int, first: [Int], second: [Int]) {
   require agrees(bytes, at, first + second)
 
   claim agrees(bytes, at, first) and agrees(bytes, at + first.size, second)
-
-  prove every i, digit in first { (first + second)[i] == digit }
-  prove every i, digit in second { (first + second)[first.size + i] == digit }
-
-  unfold agrees
 }
 
 proof fn binary_is_number(bytes: [u8], at: Int, number: u64, width: Width) {
@@ -53,12 +48,7 @@ proof fn binary_is_number(bytes: [u8], at: Int, number: u64, width: Width) {
 
   if width > 0 {
     binary_splits(number, width, 1)
-    agrees_in_parts(bytes, at, binary(number >> 1, width - 1), binary(number, 1))
     binary_is_number(bytes, at, number >> 1, width - 1)
-    prove bits.bit_at(bytes, at + width - 1) == number & 1 by {
-      prove binary(number, 1)[0] == number & 1
-      unfold agrees
-    }
 
     prove number & low_mask(width)
       == 2 * ((number >> 1) & low_mask(width - 1)) + (number & 1) by bits
@@ -74,38 +64,13 @@ proof fn halves_are_number(bytes: [u8], at: Int, number: u64, width: Width) {
   claim bits.number_at(bytes, at, high) * (1 << 32) + bits.number_at(bytes, at + high, width - high)
     == number & low_mask(width)
 
-  if width <= 32 {
-    binary_is_number(bytes, at, number, width)
-  } else {
+  if width > 32 {
     binary_splits(number, width, 32)
     agrees_in_parts(bytes, at, binary(number >> 32, high), binary(number, 32))
-    binary_is_number(bytes, at, number >> 32, high)
     binary_is_number(bytes, at + high, number, 32)
     prove ((number >> 32) & low_mask(high)) * (1 << 32) + (number & low_mask(32))
       == number & low_mask(width) by bits
   }
-}
-
-proof fn zeros_are_zeros(bytes: [u8], at: Int, count: Int) {
-  require agrees(bytes, at, binary(0, count))
-
-  claim are_zeros(bytes, at, at + count)
-
-  prove every i in at..at + count { binary(0, count)[i - at] == 0 }
-
-  unfold agrees
-}
-
-proof fn unary_is_zeros_and_one(bytes: [u8], at: Int, zeros: Int) {
-  require zeros >= 0, agrees(bytes, at, unary(zeros))
-
-  claim are_zeros(bytes, at, at + zeros)
-  claim at + zeros >= 8 * bytes.size or bits.bit_at(bytes, at + zeros) == 1
-
-  agrees_in_parts(bytes, at, binary(0, zeros), binary(1, 1))
-  zeros_are_zeros(bytes, at, zeros)
-  prove binary(1, 1)[0] == 1
-  unfold agrees
 }
 
 proof fn leading_zeros_are_next(reader: bits.Reader) {
@@ -124,19 +89,6 @@ proof fn word_has_zeros(word: u64, bytes: [u8], at: Int) {
 
   claim are_zeros(bytes, at, at + zeros)
   claim zeros == peek_limit or bits.bit_at(bytes, at + zeros) == 1
-
-  prove every i in at..at + zeros { bits.bit_at(bytes, i) == 0 } by {
-    leading_bits(word, i - at)
-    prove Int(has_bit(word, 63 - (i - at))) == bits.bit_at(bytes, at + (i - at))
-  }
-
-  leading_bits(word, zeros)
-}
-
-proof fn leading_bits(word: u64, i: Shift) {
-  require i <= word.leading_zeros()
-
-  claim has_bit(word, 63 - i) == (i == word.leading_zeros()) by bits
 }
 
 proof fn order_and_tail_give_value(value: u64) {
@@ -151,9 +103,6 @@ proof fn gamma_fields(bytes: [u8], at: Int, value: u64) {
   claim are_zeros(bytes, at, at + order)
   claim at + order >= 8 * bytes.size or bits.bit_at(bytes, at + order) == 1
   claim agrees(bytes, at + order + 1, binary(value +% 1, order))
-
-  agrees_in_parts(bytes, at, unary(order), binary(value +% 1, order))
-  unary_is_zeros_and_one(bytes, at, order)
 }
 
 proof fn delta_fields(bytes: [u8], at: Int, value: u64) {
@@ -163,9 +112,6 @@ proof fn delta_fields(bytes: [u8], at: Int, value: u64) {
 
   claim agrees(bytes, at, order)
   claim agrees(bytes, at + order.size, binary(value +% 1, order_of(value)))
-
-  prove delta_digits(value) == order + binary(value +% 1, order_of(value))
-  agrees_in_parts(bytes, at, order, binary(value +% 1, order_of(value)))
 }
 
 proof fn golomb_fields(bytes: [u8], at: Int, value: u64, divisor: Divisor) {
@@ -187,10 +133,8 @@ proof fn golomb_fields(bytes: [u8], at: Int, value: u64, divisor: Divisor) {
   unfold golomb_digits
   if zeros == escape_zeros {
     agrees_in_parts(bytes, at, binary(0, zeros), delta_digits(value))
-    zeros_are_zeros(bytes, at, zeros)
   } else {
     agrees_in_parts(bytes, at, unary(zeros), remainder)
-    unary_is_zeros_and_one(bytes, at, zeros)
   }
 }
 

@@ -45,7 +45,6 @@ proof fn runs_are_paid_once(tracks: [Track], items: [Item]) {
     <= tracks.sum(track => track.still_owes()) + (101 + 581) * items.count(item => item.value != 0)
 
   if items.first() is some(first) and tracks.get(first.context) is some(track) {
-    first_item(tracks, items)
     value_pays_its_share(track, first.value, zeros_ahead(items, first.context))
     runs_are_paid_once(tracks.with_item_at(first.context, track.after(first.value)), items[1..])
   }

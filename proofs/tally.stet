@@ -138,5 +138,4 @@ proof fn no_more_distinct(tally: Tally, code: Code) {
 
   prove are_totals_below(tally.all(), tally.batch, limit)
   prove are_totals_below(tally.all(), tally.batch, 1 << 64)
-  no_values_no_bits(tally.batch, code, limit, 1 << 64)
 }

@@ -53,7 +53,6 @@ proof fn put_appends(writer: bits.Writer, number: Int, width: Int) {
   claim appended(writer, after_put(writer, number, width), binary(u64.wrap(number), width))
 
   if has_room(writer) and written(writer).size + width < max_written_bits {
-    written_is_filled(writer)
     put_keeps_bytes(writer, number, width)
     after = after_put(writer, number, width)
     written_is_filled(after)
@@ -103,7 +102,6 @@ proof fn put_keeps_bit(writer: bits.Writer, number: Int, width: Int, at: Int) {
 
   claim bits.bit_at(after, at) == bits.bit_at(before, at)
 
-  put_keeps_bytes(writer, number, width)
   i = at - 8 * (before.size - 4)
   if i >= 0 {
     bit_is_in_word(before, 4, i)
@@ -125,7 +123,6 @@ proof fn put_adds_bit(writer: bits.Writer, number: Int, width: Int, i: Int) {
   claim bits.bit_at(after, 8 * (filled(writer).size - 4) + writer.pending + i)
     == Int(has_bit(u64.wrap(number), width - 1 - i))
 
-  put_keeps_bytes(writer, number, width)
   if writer.pending + width < 32 {
     bit_is_in_word(after, 4, writer.pending + i)
     added_to_same_word(writer, number, width, i)
@@ -142,9 +139,7 @@ proof fn bit_is_in_word(bytes: [u8], distance: Int, i: Int) {
   require 4 <= distance <= bytes.size <= 1 << 48, 0 <= i < 32
 
   claim bits.bit_at(bytes, 8 * (bytes.size - distance) + i)
-      == Int(has_bit(word_from_end(bytes, distance), 31 - i)) by {
-    cases i
-  }
+    == Int(has_bit(word_from_end(bytes, distance), 31 - i))
 }
 
 // A put may or may not fill the writer's word, and the prover needs each case by itself.
@@ -168,8 +163,6 @@ proof fn kept_in_full_word(writer: bits.Writer, number: Int, width: Int, i: Int)
   prove word_before_and_after(writer, number, width) returns _
 
   (before, after) = word_before_and_after(writer, number, width)
-  prove before == word_from_end(filled(writer), 4)
-  prove after == word_from_end(filled(after_put(writer, number, width)), 8)
   same_top_bits(before, after, writer.pending, i)
 }
 
@@ -224,10 +217,6 @@ proof fn added_to_next_word(writer: bits.Writer, number: Int, width: Int, i: Int
   }
 }
 
-proof fn new_writer_is_empty() {
-  claim has_room(bits.Writer.new()) and written(bits.Writer.new()) == []
-}
-
 proof fn finishing_pads(writer: bits.Writer) {
   require has_room(writer)
 
@@ -242,8 +231,6 @@ proof fn finishing_pads(writer: bits.Writer) {
     bit_is_in_word(filled(writer), 4, at - size + writer.pending)
     filling_is_zeros(writer, at - size + writer.pending)
   }
-
-  unfold agrees
 }
 
 proof fn finishing_trims(writer: bits.Writer) {
