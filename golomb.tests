@@ -37,7 +37,10 @@ test "the shift starts at 0, stops at 59, and falls by about 1 for every 11 smal
 }
 
 // The claims on these are about calls that return, so this shows that they do.
-test "the rules about a stream hold when they're run" (values: List<u8>, size: u8) {
+test "the round trips hold when they're run" (values: List<u8>, size: u8, code: Code, large: u64) {
+  flags = values.map(value => value % 2 == 1)
+  expect codeword_comes_back(code, large, flags, flags)
+
   items = values.map(value => Item { context: value % 3, value: value / 64 })
   expect stream_comes_back([items, [], items], 3)
   expect batch_is_first_packet(items.map(item => item.value))

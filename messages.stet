@@ -253,6 +253,8 @@ fn check_padding(reader: bits.Reader) fails Damaged {
   if reader.remaining() >= 8 or reader.peek() != 0 { fail :trailing_bits }
 }
 
+// These two say what the Writer's own calls don't: that it starts empty, and gives the bits it
+// holds.
 inline fn new_writer() -> bits.Writer {
   claim has_room(result) and written(result) == []
 

@@ -67,8 +67,39 @@ pub proof fn longer_batch_is_refused(values: [u64], max_values: Size, longer: [u
   }
 }
 
-// A claim can't make a call that edits, so each rule about a stream is a function that returns
+// A claim can't make a call that edits, so each of the other rules is a function that returns
 // whether it held. Only proofs and tests call these.
+
+// A codeword comes back from among any other bits, and takes just `bit_count` of them.
+fn codeword_comes_back(code: Code, value: u64, before: [Bool], after: [Bool]) -> Bool
+    fails Damaged {
+  require before.size + after.size <= max_proved_count
+
+  claim succeeds and result
+
+  var writer = new_writer()
+  write_flags(edit writer, before)
+  code.write(edit writer, value)
+  write_flags(edit writer, after)
+  bytes = finish(writer)
+  proof agrees_in_parts(bytes, 0, flag_digits(before) + code.digits(value), flag_digits(after))
+  proof agrees_in_parts(bytes, 0, flag_digits(before), code.digits(value))
+  var reader = bits.reader(bytes)
+  reader.skip(before.size) catch _ { return false }
+  code.read(edit reader) == value and reader.position == before.size + code.bit_count(value)
+}
+
+fn write_flags(edit writer: bits.Writer, flags: [Bool]) {
+  claim appended(old writer, writer, flag_digits(flags))
+
+  for at, flag in flags {
+    invariant appended(old writer, writer, flag_digits(flags[..at]))
+
+    put_bits(edit writer, Int(flag), 1)
+  }
+}
+
+spec fn flag_digits(flags: [Bool]) -> [Int] { flags.map(flag => Int(flag)) }
 
 // Any packets come back, whatever their values and the order of their contexts.
 fn stream_comes_back(packets: [List<Item>], context_count: Size) -> Bool {
