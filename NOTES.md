@@ -18,6 +18,7 @@
 - An outlier raises a context's shift by at most 2, and the shift falls by about 1 for every 11 small values.
 - The adaptive shift stops at 59, so values that fill all 64 bits cost more than they would in a fitted code.
 - A context goes into run mode after 8 zeros in a row, or at once if its recent runs average about 2 or more.
+- The 8 zeros that come before run mode are coded with the context's shift, so after very large values they can take up to 60 bytes.
 - A reader accepts an escape around a value that didn't need one, since it has only one meaning.
 - A call of `Decoder.next` or `Decoder.load` that fails leaves the decoder as it was.
 - Asking for a value past a packet's last fails as `truncated`, and a run that's longer than its packet as `trailing_bits`.

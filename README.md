@@ -71,17 +71,35 @@ Decoders fail with `Damaged` on bytes that are cut short, run on, or hold an imp
 On one core of a shared Xeon server, with 20 million values of up to about 20 bits, encoding or decoding takes 3 to 7 ns a value in Rice, up to 12 ns in the other codes or an adaptive batch, and up to 20 ns through an Encoder or a Decoder. `fit_rice` takes under 4 ns a value. A search of every divisor takes about 2 ns a value if they're under 65,536, and 50 to 130 ns if they're larger and have to be sorted. bench/main.stet measures these.
 
 ## What's proved
-- No parameter in the range takes fewer bits than the one from `fit_rice` or `fit_golomb`, and no smaller one ties with it.
-- No value takes more bits than the table above gives for its code.
-- Those two rules count bits by `bit_count`. That the writer writes just that many is only tested.
-- An Encoder and a Decoder start alike. Putting a value and getting that value change its context in the same way, and nothing else that they do changes what a context has learned.
-- No bytes can make a decoder panic or loop forever, short of running out of memory. `decode` returns at most 8 values for each byte, and `decode_adaptive` at most `max_values`.
-- A codeword of up to 56 bits, as it's built in a register, parses back to its value and length, whatever bits follow it.
+round_trips.stet and lengths.stet state the main rules, and format.stet gives the bits that they're about.
+
+**All values come back exactly,** including escaped ones and runs:
+- `Code.read` gives back what `Code.write` wrote, whatever bits are around it, and so does `read_all` for `write_all`.
+- `decode` undoes `encode` in every code, and `decode_adaptive` undoes `encode_adaptive` if `max_values` allows that many values.
+- A Decoder gives back any series of an Encoder's packets, if it has as many contexts, gets every packet in order, and is asked for each value in the context that it was put in.
 - `unzigzag` undoes `zigzag`.
 
+**Both ends change alike.**
+- An Encoder and a Decoder start alike. Putting a value and getting that value change its context in the same way, and nothing else that they do changes what a context has learned.
+- `encode_adaptive` gives just the bytes of a new Encoder's first packet. Taking a run in one step, as it and `decode_adaptive` do, changes the context as that many single zeros would.
+
+**Lengths,** counted in the bits that are written:
+- `write` and `write_all` write just as many bits as `bit_count` and `total_bits` say.
+- No value takes more bits than the table above gives for its code.
+- No parameter in the range takes fewer bits than the one from `fit_rice` or `fit_golomb`, and no smaller one ties with it. No code of any kind takes fewer than the one from `fit`. A message's header isn't counted.
+- A batch of nothing but zeros takes at most 18 bytes. Besides its count and padding, any packet takes at most 581 bits for each context and 682 for each value other than 0, however many zeros it has.
+
+**Damaged bytes.**
+- A message or a packet that's cut short is refused, and so is one with more bytes after it. A Decoder fails by the packet's last value at the latest, and the values that it gave until then are right.
+- A call of `Decoder.load` or `next` that fails changes nothing.
+- No bytes can make a decoder panic or loop forever. `decode` returns at most 8 values for each byte, and `decode_adaptive` at most `max_values`.
+
+**Where the proofs stop.**
+- They cover a message or a packet of up to 2^40 values, and bare codewords in a writer that holds under 128 TiB. They assume that memory doesn't run out, and rely on the claims of Stet's own libraries.
+- For the encoders and the fits, they're about the calls that return. Their indexes, shifts and sums are proved safe, apart from a few counts that are checked at run time, and that no batch which fits in memory could overflow.
+- That a context is in range, and that a search's `low` isn't above its `high`, are checked at run time.
+
 ## What's only tested
-- **That all values come back,** through the bytes, longer codewords, escapes, runs and packets. The bytes are compared with a slow, separate version of the format in tests/plain.tests, and with examples worked by hand.
-- That `encode_adaptive` and `decode_adaptive` agree with an Encoder and a Decoder.
-- That `fit` picks the best kind of code.
-- That bytes which are cut short or run on are refused.
+- **That the format is the one described here, and stays so.** format.stet shares the adaptive rules and a few small helpers with the code, so a change to those could keep every proof and still make older packets unreadable. The bytes are compared with a slow, separate version in tests/plain.tests, and with examples worked by hand.
+- What becomes of bytes that no encoder writes: that an impossible number or a run that's longer than its packet is refused, and that a needless escape is accepted.
 - How well it compresses: 100,000 zeros take 9 bytes, and steady geometric values take within 2% of their fitted Rice code.
