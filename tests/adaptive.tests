@@ -251,3 +251,14 @@ test "a spare byte after a packet is refused, wherever the last value ends" {
     expect decode_adaptive(packet) fails :trailing_bits
   }
 }
+
+// Visiting every context for each packet would take billions of steps, which is more than a test
+// is allowed.
+test "a small packet is quick, however many contexts it leaves alone" {
+  var encoder = Encoder(200_000), decoder = Decoder(200_000)
+  for context in 0..200_000 by 10 {
+    for _ in 0..10 { encoder.put(0, context) }
+    decoder.load(encoder.flush())
+    for _ in 0..10 { expect decoder.next(context) == 0 }
+  }
+}
