@@ -48,6 +48,9 @@ pub fn Encoder.put(edit self, value: u64, context: Int = 0) {
     @contexts[index].state == if index == context { other.state.after(value) } else { other.state }
   }
 
+  // Its work doesn't depend on how many contexts there are.
+  claim cost.steps() <= 16
+
   // Whatever is put later, the packet is the one that has this value before it.
   claim if (old self).is_valid() and old @count < max_proved_count {
     @is_valid() and @count == old @count + 1 and every rest: List<Item> {
@@ -101,6 +104,9 @@ pub fn Encoder.flush(edit self) -> List<u8> {
   claim every index, other in old @contexts { @contexts[index].state == other.state }
   claim @is_empty()
   claim if (old self).is_valid() { is_packed(result, (old self).packet_with([])) }
+
+  // Its work depends on the packet, and not on how many contexts there are.
+  claim if (old self).is_valid() { cost.steps() <= 256 * (old @count + 1) }
 
   var packet = new_writer()
   write_delta(edit packet, u64(replace(edit @count, 0)))
@@ -177,6 +183,9 @@ pub fn Decoder.load(edit self, take packet: List<u8>) fails Damaged {
   claim @contexts.size == old @contexts.size
   claim every index, other in old @contexts { @contexts[index].state == other.state }
 
+  // Its work depends on this packet and the last, and not on how many contexts there are.
+  claim cost.steps() <= 16 * (packet.size + old @packet.size + 1)
+
   // It accepts any packet from an encoder that has learned the same, and then expects its items.
   claim every items: List<Item> {
     if old @remaining == 0 and agrees(packet, 0, packet_digits((old self).learned(), items)) {
@@ -221,6 +230,9 @@ pub fn Decoder.next(edit self, context: Int = 0) -> u64 fails Damaged {
         == if index == context { other.state.after(result) } else { other.state }
     }
   }
+
+  // Its work doesn't depend on how many contexts there are.
+  claim cost.steps() <= 16 * (@packet.size + 1)
 
   // It gives the packet's values in order. It fails only if the packet is cut short or runs on, and
   // then by the last value at the latest.

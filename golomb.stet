@@ -17,6 +17,7 @@ part proofs/tally, proofs/writer
 
 must only panic explicitly
 
+import cost
 import system
 import cursor/bits
 
