@@ -11,7 +11,7 @@ part of golomb
 
 // A run's length isn't known until it ends, and by then other contexts may have written more. So
 // runs are kept aside, and `flush` inserts each at its position in the body.
-data Run { position: Size, code: Code, length: u64 = 0, context: ProofOnly<Int> }
+data Run { position: Size, code: Code, length: u64 = 0, context: Size }
 
 // `open_run` is the index of the run that this context's zeros are being added to.
 data EncoderContext { state: Context = Context {}, open_run: Size? = none }
@@ -25,8 +25,9 @@ pub type Encoder {
   body_bits: Size = 0,
   count: Size = 0,
 }
-  claim every context in @contexts {
-    if context.open_run is some(index) { index < @runs.size }
+  claim every run in @runs { run.context < @contexts.size }
+  claim every index, context in @contexts {
+    if context.open_run is some(at) { at < @runs.size and @runs[at].context == index }
   }
 
 pub fn Encoder.new(context_count: Size = 1) -> Encoder {
@@ -86,8 +87,10 @@ pub fn Encoder.put(edit self, value: u64, context: Int = 0) {
   }
 }
 
-fn Encoder.start_run(edit self, code: Code, context: Int) -> Size {
-  @runs.push(Run { position: @body_bits, code, context: proof_only(context) })
+fn Encoder.start_run(edit self, code: Code, context: Size) -> Size {
+  proved require context < @contexts.size
+
+  @runs.push(Run { position: @body_bits, code, context })
   @runs.size - 1
 }
 
@@ -114,6 +117,7 @@ pub fn Encoder.flush(edit self) -> List<u8> {
   var copied: Size = 0
   for at, run in @runs {
     invariant copied == (old self).copied(at)
+    invariant if (old self).is_valid() { cost.steps() <= 100 + copied + 100 * at }
     invariant if (old self).is_valid() {
       has_room(packet)
         and written(packet) == delta_digits(u64(old @count)) + (old self).flushed(at)
@@ -128,8 +132,8 @@ pub fn Encoder.flush(edit self) -> List<u8> {
 
   proof if (old self).is_valid() { flush_ends(old self, body) }
   copy_bits(edit packet, body, copied, replace(edit @body_bits, 0))
+  for run in @runs { @contexts[run.context].open_run = none }
   @runs.clear()
-  for edit context in @contexts { context.open_run = none }
   finish(packet)
 }
 
@@ -158,11 +162,16 @@ data DecoderContext { state: Context = Context {}, zeros_left: u64? = none }
 // start again, with a new Encoder and Decoder.
 pub type Decoder {
   contexts: List<DecoderContext>,
+
+  // The context of each run that this packet has begun. The others have no run to check or clear.
+  run_contexts: List<Size> = [],
   packet: List<u8> = [],
   position: Size = 0,
   pub readonly remaining: Size = 0,
 }
-  claim @position <= 8 * @packet.size
+  claim @run_contexts.size <= @position <= 8 * @packet.size
+  claim every index in @run_contexts { index < @contexts.size }
+  claim every index, context in @contexts { context.zeros_left is none or @run_contexts.has(index) }
 
 // It needs the same number of contexts as the encoder has.
 pub fn Decoder.new(context_count: Size = 1) -> Decoder {
@@ -212,7 +221,8 @@ pub fn Decoder.load(edit self, take packet: List<u8>) fails Damaged {
   if count == 0 { check_padding(reader) }
   (@position, @remaining) = (reader.position, count)
   @packet = packet
-  for edit context in @contexts { context.zeros_left = none }
+  for index in @run_contexts { @contexts[index].zeros_left = none }
+  @run_contexts.clear()
   prove @tracks() == (old self).learned()
 }
 
@@ -258,9 +268,11 @@ pub fn Decoder.next(edit self, context: Int = 0) -> u64 fails Damaged {
   value = current.read(edit reader)
   if @remaining == 1 {
     check_padding(reader)
-    for index, other in @contexts {
-      check_run_is_over(if index == context { current } else { other })
-    }
+    if current.has_zeros_left() or @has_other_zeros_left(context) { fail :trailing_bits }
+  }
+
+  if @contexts[context].zeros_left is none and current.zeros_left is not none {
+    @run_contexts.push(context)
   }
 
   @position = reader.position
@@ -274,6 +286,10 @@ inline fn DecoderContext.read(edit self, edit reader: bits.Reader) -> u64 fails 
   spec track = (old self).track()
 
   claim source(reader) == source(old reader)
+  claim if succeeds {
+    reader.position >= (old reader).position + Int(old @zeros_left is none)
+  }
+
   claim if succeeds { @state == (old @state).after(result) }
   claim every expected: u64 {
     every ahead: Size {
@@ -311,6 +327,11 @@ fn read_run_end(edit reader: bits.Reader, shift: Shift) -> u64 fails Damaged {
   Code.rice(shift).read(edit reader).checked_add(1) else fail :too_large
 }
 
-fn check_run_is_over(context: DecoderContext) fails Damaged {
-  if context.zeros_left is some(zeros) and zeros > 0 { fail :trailing_bits }
+fn DecoderContext.has_zeros_left(self) -> Bool { @zeros_left is some(zeros) and zeros > 0 }
+
+// Whether any context but this one is partway through a run.
+fn Decoder.has_other_zeros_left(self, context: Int) -> Bool {
+  claim result == any index, other in @contexts { index != context and other.has_zeros_left() }
+
+  @run_contexts.any(index => index != context and @contexts[index].has_zeros_left())
 }

@@ -78,6 +78,7 @@ pub inline fn Code.read(self, edit reader: bits.Reader) -> u64 fails Damaged {
   claim never panics
   claim terminates
   claim source(reader) == source(old reader)
+  claim if succeeds { reader.position > (old reader).position }
 
   // It reads back what `write` writes, whatever follows that, and fails if it's cut short.
   claim every value: u64 {
@@ -107,6 +108,7 @@ pub inline fn Code.read(self, edit reader: bits.Reader) -> u64 fails Damaged {
 
 fn Code.read_long(self, edit reader: bits.Reader) -> u64 fails Damaged {
   claim source(reader) == source(old reader)
+  claim if succeeds { reader.position > (old reader).position }
   claim every value: u64 {
     if is_next(old reader, @digits(value)) {
       if succeeds {
@@ -162,6 +164,7 @@ fn write_golomb(edit writer: bits.Writer, value: u64, divisor: Divisor) {
 
 fn read_golomb(edit reader: bits.Reader, divisor: Divisor) -> u64 fails Damaged {
   claim source(reader) == source(old reader)
+  claim if succeeds { reader.position > (old reader).position }
   claim every value: u64 {
     if is_next(old reader, golomb_digits(value, divisor)) {
       if succeeds {
@@ -185,6 +188,7 @@ fn read_golomb(edit reader: bits.Reader, divisor: Divisor) -> u64 fails Damaged 
 
 fn read_remainder(edit reader: bits.Reader, divisor: Divisor) -> u64 fails Damaged {
   claim source(reader) == source(old reader)
+  claim if succeeds { reader.position >= (old reader).position }
   claim every value: u64 {
     if value < divisor and is_next(old reader, remainder_digits(value, divisor)) {
       if succeeds {
@@ -242,6 +246,7 @@ fn write_delta(edit writer: bits.Writer, value: u64) {
 
 fn read_gamma(edit reader: bits.Reader) -> u64 fails Damaged {
   claim source(reader) == source(old reader)
+  claim if succeeds { reader.position > (old reader).position }
   claim every value: u64 {
     if is_next(old reader, gamma_digits(value)) {
       if succeeds {
@@ -260,6 +265,7 @@ fn read_gamma(edit reader: bits.Reader) -> u64 fails Damaged {
 
 fn read_delta(edit reader: bits.Reader) -> u64 fails Damaged {
   claim source(reader) == source(old reader)
+  claim if succeeds { reader.position > (old reader).position }
   claim every value: u64 {
     if is_next(old reader, delta_digits(value)) {
       if succeeds {
@@ -312,6 +318,7 @@ inline fn read_unary(edit reader: bits.Reader) -> Int fails Damaged {
 // Reads the bits that follow the leading 1 of value + 1, and returns the value.
 fn read_of_order(edit reader: bits.Reader, order: Width) -> u64 fails Damaged {
   claim source(reader) == source(old reader)
+  claim if succeeds { reader.position >= (old reader).position }
   claim every value: u64 {
     if order_of(value) == order and is_next(old reader, binary(value +% 1, order)) {
       if succeeds {
