@@ -192,6 +192,9 @@ pub fn Decoder.load(edit self, take packet: List<u8>) fails Damaged {
   claim @contexts.size == old @contexts.size
   claim every index, other in old @contexts { @contexts[index].state == other.state }
 
+  // No value is skipped.
+  claim if old @remaining > 0 { fails :unread_values }
+
   // Its work depends on this packet and the last, and not on how many contexts there are.
   claim cost.steps() <= 16 * (packet.size + old @packet.size + 1)
 
@@ -239,6 +242,14 @@ pub fn Decoder.next(edit self, context: Int = 0) -> u64 fails Damaged {
       @contexts[index].state
         == if index == context { other.state.after(result) } else { other.state }
     }
+  }
+
+  // Whatever the bytes, it gives no more values than the packet's count, and a run that goes on
+  // after the last of them is refused.
+  claim if old @remaining == 0 { fails :truncated }
+  claim if succeeds { @remaining == old @remaining - 1 }
+  claim if succeeds and @remaining == 0 {
+    every other in @contexts { not other.has_zeros_left() }
   }
 
   // Its work doesn't depend on how many contexts there are.

@@ -100,9 +100,12 @@ test "a packet that's cut short or too long is refused" {
 test "a decoder refuses to skip values, or to make them up" {
   var decoder = Decoder()
   expect decoder.next() fails :truncated
-  decoder.load(packet_of([7]))
-  expect decoder.load(packet_of([8])) fails :unread_values
-  expect decoder.next() == 7
+  decoder.load(packet_of([7, 6, 5]))
+  for value in [u64(7), 6, 5] {
+    expect decoder.load(packet_of([8])) fails :unread_values
+    expect decoder.next() == value
+  }
+
   expect decoder.next() fails :truncated
 }
 
@@ -166,9 +169,10 @@ test "a run that's too long for its packet is refused, as is too large a value a
 
 test "a run that's left unfinished in another context is refused" {
   var decoder = Decoder(2)
+  silent = each(0, 1)
   decoder.load(plain.packed("{plain.codeword(:delta, 10)} 11111111 011 1"))
-  for _ in 0..9 { expect decoder.next(0) == 0 }
-  expect decoder.next(1) fails :trailing_bits
+  for _ in 0..9 { expect decoder.next(silent) == 0 }
+  expect decoder.next(1 - silent) fails :trailing_bits
 }
 
 fn check_batch(values: [u64]) {
