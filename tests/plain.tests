@@ -1,6 +1,6 @@
 // A slow, obvious version of the format, which writes bits as the characters 0 and 1. It calls none
 // of the package's code, so the two can't share a mistake.
-import golomb { Code }
+import golomb { Code, Divisor }
 
 pub fn message(values: [u64], code: Code) -> List<u8> {
   header = match code {
@@ -40,16 +40,20 @@ pub fn packet(edit contexts: List<Context>, items: [(Int, u64)]) -> List<u8> {
       }
     }
 
-    if value == 0 {
-      context.zeros += 1
-    } else {
-      learn(edit context.run_sum, context.zeros)
-      context.zeros = 0
-      _ = in_run.swap_remove(index)
-    }
+    count_zeros(edit context, value)
+    if value > 0 { _ = in_run.swap_remove(index) }
   }
 
   packed(digits)
+}
+
+fn count_zeros(edit context: Context, value: u64) {
+  if value == 0 {
+    context.zeros += 1
+  } else {
+    learn(edit context.run_sum, context.zeros)
+    context.zeros = 0
+  }
 }
 
 fn zeros_ahead(items: [(Int, u64)], context: Int) -> Int {
@@ -130,3 +134,106 @@ pub fn packed(spaced: Str) -> List<u8> {
 
   bytes
 }
+
+// The rest reads the format, from any bytes. Each reader returns none for what has to be refused.
+pub type Input { digits: Text, pub readonly at: Int = 0 }
+
+pub fn input(bytes: [u8]) -> Input {
+  Input { digits: bytes.map(byte => byte.to_radix(2, 8)).join("") }
+}
+
+pub fn read_message(bytes: [u8]) -> List<u64>? {
+  var from = input(bytes), values = List<u64>()
+  code: Code = match try from.number(2) {
+    0 => :rice(Int(try from.number(6)))
+    1 => :golomb(try Divisor.of(try from.delta()))
+    2 => :gamma
+    else => :delta
+  }
+
+  count = try from.codeword(:delta)
+  while u64(values.size) < count { values.push(try from.codeword(code)) }
+  if from.is_padding() { values } else { none }
+}
+
+// Reads a stream's first packet, whose values take these contexts in turn.
+pub fn read_packet(bytes: [u8], turns: [Int], max_values: Size) -> List<u64>? {
+  var from = input(bytes), values = List<u64>()
+  var contexts = Map<Int, Context>(), zeros_left = Map<Int, u64>()
+  count = try from.codeword(:delta)
+  if count > u64(max_values) { return none }
+  for at in 0..Int(count) {
+    index = turns[at % turns.size]
+    edit context = contexts.get_or_insert(index, Context {})
+    run_divisor = u64(divisor_for(context.run_sum))
+    var value = u64(0)
+    if context.zeros < 8 and run_divisor == 1 {
+      value = try from.adaptive_codeword(edit context.value_sum)
+    } else {
+      run_code: Code = if run_divisor == 1 { :gamma } else { :golomb(run_divisor) }
+      zeros = zeros_left.swap_remove(index) else { try from.codeword(run_code) }
+      if zeros > 0 {
+        zeros_left[index] = zeros - 1
+      } else {
+        value = try u64.of(i128(try from.adaptive_codeword(edit context.value_sum)) + 1)
+      }
+    }
+
+    count_zeros(edit context, value)
+    values.push(value)
+  }
+
+  if from.is_padding() and zeros_left.all((_, zeros) => zeros == 0) { values } else { none }
+}
+
+fn Input.adaptive_codeword(edit self, edit sum: i128) -> u64? {
+  number = try @codeword(:golomb(u64(divisor_for(sum))))
+  learn(edit sum, number)
+  number
+}
+
+pub fn Input.codeword(edit self, code: Code) -> u64? {
+  u64.of(match code {
+    :rice(shift) => try @golomb(i128(1) << shift)
+    :golomb(divisor) => try @golomb(divisor)
+    :gamma => (try @gamma()) - 1
+    :delta => (try @delta()) - 1
+  })
+}
+
+fn Input.golomb(edit self, divisor: i128) -> i128? {
+  var quotient = 0
+  while (try @number(1)) == 0 {
+    quotient += 1
+    if quotient == 24 { return (try @delta()) - 1 }
+  }
+
+  width = binary(divisor).size - 1
+  unused = (i128(2) << width) - divisor
+  start = try @number(width)
+  remainder = if start < unused { start } else { 2 * start + (try @number(1)) - unused }
+  quotient * divisor + remainder
+}
+
+fn Input.gamma(edit self) -> i128? {
+  var zeros = 0
+  while (try @number(1)) == 0 { zeros += 1 }
+  @after_leading_one(zeros)
+}
+
+fn Input.delta(edit self) -> i128? { @after_leading_one((try @gamma()) - 1) }
+
+// A number of over 100 bits is far more than any field may hold.
+fn Input.after_leading_one(edit self, width: i128) -> i128? {
+  if width > 100 { return none }
+  (i128(1) << Int(width)) + try @number(Int(width))
+}
+
+fn Input.number(edit self, width: Int) -> i128? {
+  var number = i128(0)
+  for digit in try @digits.bytes.slice(@at, @at + width) { number = 2 * number + Int(digit == '1') }
+  @at += width
+  number
+}
+
+fn Input.is_padding(self) -> Bool { @digits.size - @at < 8 and not @digits[@at..].has('1') }
