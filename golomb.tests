@@ -1,3 +1,5 @@
+import ./tests/plain
+
 test zigzag {
   0               => 0
   -1              => 1
@@ -49,4 +51,58 @@ test "the round trips hold when they're run" (values: List<u8>, size: u8, code: 
   _ = send(edit encoder, items)
   longer = send(edit encoder, items) + [0]
   expect damaged_packet_is_refused([items], items, 3, longer.first_items(size))
+}
+
+// No test has time for the runs that would teach a context most of these states.
+test "a context that has learned anything follows the plain version" (
+  sums: (u64, u64, u64),
+  scales: (u8, u8, u8),
+  parts: List<(u8, u64)>,
+) {
+  (value_sum, run_sum) = (sums.0 >> (scales.0 % 64), sums.1 >> (scales.1 % 64))
+  check_from(value_sum, run_sum, Int(sums.2 >> (2 + scales.2 % 62)), parts.first_items(6))
+}
+
+test "a context follows the plain version at every shift, and after runs of every size" {
+  for width in 0..63 {
+    sum = u64(3) << width
+    check_from(sum, 0, 0, [(0, sum), (9, 1), (0, 0), (2, u64.max_value())])
+    for zeros in [0, 1 << width] { check_from(0, sum, zeros, [(3, 1), (0, 2), (11, 1)]) }
+  }
+}
+
+// Each part is some zeros, and a value after them.
+fn check_from(value_sum: u64, run_sum: u64, zeros: Int, parts: [(u8, u64)]) {
+  values = parts.flat_map(((run, value)) => List.filled(run % 12, u64(0)) + [value])
+  var encoder = Encoder()
+  var model: List<plain.Context> = [plain.Context { value_sum, run_sum, zeros }]
+  encoder.contexts[0].state = Context {
+    values: Average { sum: value_sum },
+    runs: Average { sum: run_sum },
+    zeros: u64(zeros),
+  }
+
+  for value in values { encoder.put(value) }
+  expect encoder.flush() == plain.packet(edit model, values.map(value => (0, value)))
+  state = encoder.contexts[0].state
+  expect model[0] == plain.Context {
+    value_sum: state.values.sum,
+    run_sum: state.runs.sum,
+    zeros: Int(state.zeros),
+  }
+}
+
+test "a packet can go on past the count of values that the proofs stop at" {
+  var encoder = Encoder(), decoder = Decoder()
+  for _ in 0..10 { encoder.put(0) }
+
+  // This stands for putting 2^50 more zeros.
+  encoder.count += 1 << 50
+  encoder.runs[0].length += 1 << 50
+  for value in [u64(0), 3] { encoder.put(value) }
+  count = plain.codeword(:delta, (1 << 50) + 12)
+  packet = encoder.flush()
+  expect packet == plain.packed("{count} 11111111 {plain.codeword(:gamma, (1 << 50) + 3)} 001")
+  decoder.load(packet)
+  expect decoder.remaining == (1 << 50) + 12
 }
