@@ -103,6 +103,8 @@ inline fn Encoder.write(edit self, number: u64, shift: Shift) {
 // Returns a packet of the values that were put since the last one. The contexts keep what they've
 // learned, so the decoder needs every packet, in order.
 pub fn Encoder.flush(edit self) -> List<u8> {
+  claim never panics
+  claim terminates
   claim @contexts.size == old @contexts.size
   claim every index, other in old @contexts { @contexts[index].state == other.state }
   claim @is_empty()

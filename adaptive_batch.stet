@@ -5,6 +5,8 @@ part of golomb
 
 // Returns a packet that follows the values as they drift, and counts their runs of zeros.
 pub simd fn encode_adaptive(values: [u64]) -> List<u8> {
+  claim never panics
+  claim terminates
   claim if values.size <= max_proved_count { is_packed(result, batch_digits(values)) }
 
   var writer = new_writer(), state = Context {}, at: Size = 0

@@ -54,6 +54,8 @@ pub fn Code.max_bit_count(self) -> Int {
 
 // Writes one codeword. It can go between fields of your own, or codewords of another code.
 pub inline fn Code.write(self, edit writer: bits.Writer, value: u64) {
+  claim never panics
+  claim terminates
   claim appended(old writer, writer, @digits(value))
 
   codeword = @build(value)

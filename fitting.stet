@@ -24,6 +24,8 @@ spec fn code_bits(values: [u64], code: Code) -> Int { values.sum(value => code.b
 pub fn fit_rice(values: [u64], low: Shift = 0, high: Shift = 63) -> Code {
   require low <= high
 
+  claim never panics
+  claim terminates
   claim result is :rice(fitted) and low <= fitted <= high
   claim if result is :rice(fitted) {
     every other in low..=high {
@@ -138,6 +140,8 @@ fn group_bits(group: Group, shift: Shift) -> i128 {
 pub fn fit_golomb(values: [u64], low: Divisor = 1, high: Divisor = max_divisor) -> Code {
   require low <= high
 
+  claim never panics except [to_total]
+  claim terminates
   claim result is :golomb(fitted) and is_best_divisor(fitted, values, low, high)
 
   :golomb(best_divisor(Tally(values), low, high))
@@ -160,6 +164,8 @@ spec fn is_best_divisor(fitted: Divisor, values: [u64], low: Divisor, high: Divi
 // Returns the code that takes the fewest bits for the values, of all that this package has. If the
 // best divisor is a power of two, it's returned as a Rice code, which is quicker.
 pub fn fit(values: [u64]) -> Code {
+  claim never panics except [to_total]
+  claim terminates
   claim every other: Code { code_bits(values, result) <= code_bits(values, other) } by {
     as_golomb(values, other)
   }

@@ -10,6 +10,8 @@ part of golomb
 
 // Returns a message that holds the code and the values.
 pub fn encode(values: [u64], code: Code) -> List<u8> {
+  claim never panics
+  claim terminates
   claim if values.size <= max_proved_count { is_packed(result, message_digits(values, code)) } by {
     length_of_all(code, values)
   }
@@ -56,6 +58,8 @@ pub fn decode(message: [u8]) -> List<u64> fails Damaged {
 
 // Writes a codeword for each value, and no header.
 pub simd fn Code.write_all(self, edit writer: bits.Writer, values: [u64]) {
+  claim never panics
+  claim terminates
   claim appended(old writer, writer, @all_digits(values))
 
   // Each code gets a loop of its own.

@@ -21,6 +21,13 @@ inline fn Average.after(self, number: u64) -> Average {
   // However large or small a number is, it moves the shift by only a step or two.
   claim @shift() - 1 <= result.shift() <= @shift() + 2
 
+  // It follows the numbers: it moves toward each, unless it's at its top, and never past it.
+  spec before = @sum >> window_shift
+
+  claim min(before, number) <= result.sum >> window_shift <= max(before, number)
+  claim if number < before { result.sum < @sum }
+  claim if number > before and @shift() < 59 { result.sum > @sum }
+
   limit = (u64(1) << min(@shift() + 5, 64 - window_shift)) - 1
   Average { sum: @sum - (@sum >> window_shift) + min(number, limit) }
 }
