@@ -102,4 +102,4 @@ round_trips.stet and lengths.stet state the main rules, and format.stet gives th
 ## What's only tested
 - **That the format is the one described here, and stays so.** format.stet shares the adaptive rules and a few small helpers with the code, so a change to those could keep every proof and still make older packets unreadable. The bytes are compared with a slow, separate version in tests/plain.tests, and with examples worked by hand.
 - What becomes of bytes that no encoder writes: that an impossible number or a run that's longer than its packet is refused, and that a needless escape is accepted.
-- How well it compresses: 100,000 zeros take 9 bytes, and steady geometric values take within 2% of their fitted Rice code.
+- How well it compresses: 100,000 zeros take 9 bytes, and 5,000 steady geometric values take within 3.5% of their fitted Rice code, or within 2% unless their mean is between about 1 and 1.5. A short batch pays more for the shift's climb from 0, such as 25% for 100 values near a million.

@@ -62,9 +62,17 @@ test "the shift can climb to the largest values and come back down" {
   check_packets([values.map(value => (0, value))], 1)
 }
 
-test "steady values take within 2% of their fitted Rice code" {
+test "steady values of most means take within 2% of their fitted Rice code" {
   values = samples.geometric(1, 5000, each(0.7, 1.5, 3.0, 10.0, 100.0, 1e6))
   expect 8 * packet_of(values).size * 100 <= fitted_bits(values) * 102
+}
+
+// The shift wavers between two that are about as good, which costs most at a mean of about 1.3.
+test "steady values of any small mean take within 3.5% of their fitted Rice code" {
+  for step in 0..24 {
+    values = samples.geometric(step, 5000, 2.0.pow(F64(step) / 6.0 - 1.0))
+    expect 8 * encode_adaptive(values).size * 1000 <= fitted_bits(values) * 1035
+  }
 }
 
 test "drifting values take fewer bits than any one code gives them" {
