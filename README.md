@@ -68,7 +68,7 @@ Gamma and delta code value + 1, so that 0 has a codeword. Rice and Golomb escape
 Decoders fail with `Damaged` on bytes that are cut short, run on, or hold an impossible number. There's no checksum, so a flipped bit, a lost packet or the wrong context can just give wrong values.
 
 ## Speed
-On one core of a shared Xeon server, with 20 million values of up to about 20 bits, encoding or decoding takes 3 to 7 ns a value in Rice, up to 12 ns in the other codes or an adaptive batch, and up to 20 ns through an Encoder or a Decoder. `fit_rice` takes under 4 ns a value. A search of every divisor takes about 2 ns a value if they're under 65,536, and 50 to 130 ns if they're larger and have to be sorted. bench/main.stet measures these.
+On one core of a shared Xeon server, with 20 million values of up to about 20 bits, encoding or decoding takes 3 to 7 ns a value in Rice, up to 12 ns in the other codes or an adaptive batch, and up to 20 ns through an Encoder or a Decoder. `fit_rice` takes under 4 ns a value. A search of every divisor takes about 2 ns a value if they're under 65,536, and 50 to 130 ns if they're larger and have to be sorted. Large values that tie many divisors exactly can take it up to 10 µs each, so use `fit_rice` if someone hostile could choose them. bench/main.stet measures these.
 
 ## What's proved
 round_trips.stet and lengths.stet state the main rules, and format.stet gives the bits that they're about.

@@ -65,6 +65,17 @@ fn geometric(edit rng: random.Rng, scale: F64) -> u64 {
   u64((-scale * (1.0 - rng.float()).ln()).floor().to_int() else panic("the scale is too large"))
 }
 
+// Pairs of a value and its complement in 59 bits, and one value that's larger.
+fn mirrored(edit rng: random.Rng, count: Int) -> List<u64> {
+  var values: List<u64> = [12 << 58]
+  while values.size < count {
+    value = u64(rng.below(1 << 57))
+    values.extend([value, value ^ ((1 << 59) - 1)])
+  }
+
+  values
+}
+
 fn main() {
   count = if Env.args() is [arg] { arg.to_int() else fail BadCount {} } else { 1_000_000 }
   if count < 1 { fail BadCount {} }
@@ -74,6 +85,9 @@ fn main() {
   time_all("Values near a million", List.filled_by(count, _ => geometric(edit rng, 1e6)))
   time_all("99% zeros", List.filled_by(count, _ => u64(rng.chance(0.01))))
 
-  // Half the divisors of one width are then all but tied, which is the worst for their search.
+  // Half the divisors of one width are then all but tied.
   time_all("Evenly spaced values", List.filled_by(count, at => u64(at) * ((7 << 40) / u64(count))))
+
+  // Each pair's total is the same for all those divisors, which the search takes far longer to see.
+  time_all("A twentieth as many mirrored values", mirrored(edit rng, count / 20))
 }
