@@ -57,7 +57,7 @@ Gamma and delta code value + 1, so that 0 has a codeword. Rice and Golomb escape
 | Call | What it does |
 |-|-|
 | `fit_rice(values, low, high)`, `fit_golomb(values, low, high)` | Return the code whose parameter takes the fewest bits, and the smallest if several tie. Leave out the range to search every parameter. |
-| `fit(values)` | Returns the best of all four kinds. Fits count the codewords, and not a message's header. |
+| `fit(values)` | Returns the best of all four kinds. Fits count the codewords, and not a message's header, where a large Golomb divisor takes up to 9 bytes more than a Rice shift. So `fit_rice` can give the shorter message. |
 | `encode(values, code)`, `decode(message)` | Code a batch in one code. |
 | `encode_adaptive(values)`, `decode_adaptive(packet, max_values)` | Code a batch adaptively, in one context. There's no limit unless you give one. |
 | `Encoder.put`, `flush`; `Decoder.load`, `next`, `remaining` | Code a stream adaptively. The contexts carry over from packet to packet, so the decoder needs every packet, in order. |
@@ -66,6 +66,8 @@ Gamma and delta code value + 1, so that 0 has a codeword. Rice and Golomb escape
 | `zigzag`, `unzigzag` | Map signed numbers to small unsigned ones, and back. |
 
 Decoders fail with `Damaged` on bytes that are cut short, run on, or hold an impossible number. There's no checksum, so a flipped bit, a lost packet or the wrong context can just give wrong values.
+
+An adaptive packet of 20 bytes can stand for more zeros than the memory holds. If packets come from outside, give `decode_adaptive` a `max_values`, and check a Decoder's `remaining` after each `load`.
 
 ## Speed
 On one core of a shared Xeon server, with 20 million values of up to about 20 bits, encoding or decoding takes 3 to 7 ns a value in Rice, up to 12 ns in the other codes or an adaptive batch, and up to 20 ns through an Encoder or a Decoder. `fit_rice` takes under 4 ns a value. A search of every divisor takes about 2 ns a value if they're under 65,536, and 50 to 130 ns if they're larger and have to be sorted. Large values that tie many divisors exactly can take it up to 10 µs each, so use `fit_rice` if someone hostile could choose them. bench/main.stet measures these.
@@ -82,6 +84,7 @@ round_trips.stet and lengths.stet state the main rules, and format.stet gives th
 **Both ends change alike.**
 - An Encoder and a Decoder start alike. Putting a value and getting that value change its context in the same way, and nothing else that they do changes what a context has learned.
 - `encode_adaptive` gives just the bytes of a new Encoder's first packet. Taking a run in one step, as it and `decode_adaptive` do, changes the context as that many single zeros would.
+- The average that sets a context's shift moves toward each number that's coded with it, until the shift reaches 59, and never past that number.
 
 **Lengths,** counted in the bits that are written:
 - `write` and `write_all` write just as many bits as `bit_count` and `total_bits` say.
@@ -92,14 +95,19 @@ round_trips.stet and lengths.stet state the main rules, and format.stet gives th
 **Damaged bytes.**
 - A message or a packet that's cut short is refused, and so is one with more bytes after it. A Decoder fails by the packet's last value at the latest, and the values that it gave until then are right.
 - A call of `Decoder.load` or `next` that fails changes nothing.
-- No bytes can make a decoder panic or loop forever. `decode` returns at most 8 values for each byte, and `decode_adaptive` at most `max_values`.
+- Whatever the bytes, a Decoder gives no more values than a packet's count, refuses the last of them if any run is unfinished, and won't load a packet until it has given them all.
+- No bytes can make a decoder panic or loop forever. `decode` returns at most 8 values for each byte, and `decode_adaptive` at most `max_values`. With no such limit, it can run out of memory, which stops the program.
+
+**Work.**
+- The encoders and the fits never loop forever or panic, apart from the run-time checks below.
+- The steps that `put`, `flush`, `load` and `next` take don't depend on the number of contexts. They're limited by the size of the packet, and for `load`, of the one before it too.
 
 **Where the proofs stop.**
 - They cover a message or a packet of up to 2^40 values, and bare codewords in a writer that holds under 128 TiB. They assume that memory doesn't run out, and rely on the claims of Stet's own libraries.
-- For the encoders and the fits, they're about the calls that return. Their indexes, shifts and sums are proved safe, apart from a few counts that are checked at run time, and that no batch which fits in memory could overflow.
+- `Encoder.put`, `fit_golomb` and `fit` check at run time that their counts of values and bits don't overflow, which would take over 2^48 values.
 - That a context is in range, and that a search's `low` isn't above its `high`, are checked at run time.
 
 ## What's only tested
 - **That the format is the one described here, and stays so.** format.stet shares the adaptive rules and a few small helpers with the code, so a change to those could keep every proof and still make older packets unreadable. The bytes are compared with a slow, separate version in tests/plain.tests, and with examples worked by hand.
-- What becomes of bytes that no encoder writes: that an impossible number or a run that's longer than its packet is refused, and that a needless escape is accepted.
-- How well it compresses: 100,000 zeros take 9 bytes, and 5,000 steady geometric values take within 3.5% of their fitted Rice code, or within 2% unless their mean is between about 1 and 1.5. A short batch pays more for the shift's climb from 0, such as 25% for 100 values near a million.
+- Which other bytes that no encoder writes are refused, such as an impossible number, and which are accepted, such as a needless escape. tests/damage.tests compares each decoder with a slow, separate one.
+- How well it compresses: 100,000 zeros take 9 bytes, and 5,000 steady geometric values take within 3.5% of their fitted Rice code, which is at its worst for a mean of about 1.3. A short batch pays more for the shift's climb from 0, such as 25% for 100 values near a million.
