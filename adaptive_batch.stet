@@ -71,12 +71,6 @@ pub simd fn decode_adaptive(
     }
   } by {
     batch_fields(expected)
-    agrees_in_parts(
-      packet,
-      0,
-      delta_digits(u64(expected.size)),
-      rest_of_batch(Context {}, expected),
-    )
   }
 
   var reader = bits.reader(packet)

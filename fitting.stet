@@ -117,6 +117,7 @@ fn rice_total(groups: [Group], shift: Shift) -> i128 {
 
   var total = i128(0)
   for at, group in groups {
+    // The total covers the groups so far.
     invariant total == grouped_bits(groups[..at], shift)
     invariant -at * (1 << 71) <= total <= at * (1 << 71)
 

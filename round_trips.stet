@@ -82,7 +82,6 @@ fn codeword_comes_back(code: Code, value: u64, before: [Bool], after: [Bool]) ->
   code.write(edit writer, value)
   write_flags(edit writer, after)
   bytes = finish(writer)
-  proof agrees_in_parts(bytes, 0, flag_digits(before) + code.digits(value), flag_digits(after))
   proof agrees_in_parts(bytes, 0, flag_digits(before), code.digits(value))
   var reader = bits.reader(bytes)
   reader.skip(before.size) catch _ { return false }

@@ -131,6 +131,8 @@ proof fn golomb_fields(bytes: [u8], at: Int, value: u64, divisor: Divisor) {
   }
 
   unfold golomb_digits
+
+  // Escaped or not, the codeword is two fields.
   if zeros == escape_zeros {
     agrees_in_parts(bytes, at, binary(0, zeros), delta_digits(value))
   } else {

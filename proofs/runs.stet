@@ -11,6 +11,7 @@ proof fn rest_of_silence(values: [u64], at: Int) {
 
   claim rest_of_batch(state, values[at..]).size <= zeros_before_run - at + 81
 
+  // Each of the first zeros takes one bit, and the rest are one run.
   if at < values.size {
     if at < zeros_before_run {
       plain_step(state, values, at)
