@@ -1,7 +1,7 @@
 # Notes
 
 ## Open questions
-- Is a run of zeros after large values cheap enough for rule 5? The 8 zeros before run mode are coded with the context's shift, so 100,000 zeros cost 15 bytes after values near 1,000, 25 after a million, and 64 at worst. Entering run mode sooner when the shift is large would save most of that, but older packets would then decode wrongly, and a packet has no version.
+- Is a run of zeros after large values cheap enough for rule 5? The 8 zeros before run mode are coded with the context's shift, so 100,000 zeros cost 15 bytes after values near 1,000, 25 after a million, and about 65 at worst. Entering run mode sooner when the shift is large would save most of that, but older packets would then decode wrongly, and a packet has no version.
 - Should `fit` count a message's header? It counts just the codewords, which is right for `write_all`. But `encode(values, fit(values))` is often a few bytes longer than it would be with `fit_rice`, if the batch is short and its values are large.
 - SPEC.md says that values "have no upper limit". They're taken to be any u64, or any Int for signed ones. Are larger ones needed?
 - SPEC.md names no existing format to match, so the escape, the headers and the adaptive rules are this package's own. Does it have to read another program's streams?

@@ -104,7 +104,7 @@ round_trips.stet and lengths.stet state the main rules, and format.stet gives th
 
 **Where the proofs stop.**
 - They cover a message or a packet of up to 2^40 values, and bare codewords in a writer that holds under 128 TiB. They assume that memory doesn't run out, and rely on the claims of Stet's own libraries.
-- `Encoder.put`, `fit_golomb` and `fit` check at run time that their counts of values and bits don't overflow, which would take over 2^48 values.
+- `fit_golomb` and `fit` check at run time that their counts of values and bits don't overflow, and so does `Encoder.put` past 2^40 values. That would take over 2^48 values.
 - That a context is in range, and that a search's `low` isn't above its `high`, are checked at run time.
 
 ## What's only tested

@@ -25,7 +25,7 @@ pub type Encoder {
   body_bits: Size = 0,
   count: Size = 0,
 }
-  claim every run in @runs { run.context < @contexts.size }
+  claim every run in @runs { run.context < @contexts.size and run.length <= @count }
   claim every index, context in @contexts {
     if context.open_run is some(at) { at < @runs.size and @runs[at].context == index }
   }

@@ -179,6 +179,7 @@ fn send(edit encoder: Encoder, items: [Item]) -> List<u8> {
 
   spec start = (old encoder).learned()
 
+  claim never panics
   claim is_packed(result, packet_digits(start, items))
   claim encoder.is_empty() and encoder.learned() == learned_from(start, items)
 
