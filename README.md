@@ -98,9 +98,7 @@ round_trips.stet and lengths.stet state the main rules, and format.stet gives th
 - Whatever the bytes, a Decoder gives no more values than a packet's count, refuses the last of them if any run is unfinished, and won't load a packet until it has given them all.
 - No bytes can make a decoder panic or loop forever. `decode` returns at most 8 values for each byte, and `decode_adaptive` at most `max_values`. With no such limit, it can run out of memory, which stops the program.
 
-**Work.**
-- The encoders and the fits never loop forever or panic, apart from the run-time checks below.
-- The steps that `put`, `flush`, `load` and `next` take don't depend on the number of contexts. They're limited by the size of the packet, and for `load`, of the one before it too.
+**The encoders and the fits never loop forever or panic,** apart from the run-time checks below.
 
 **Where the proofs stop.**
 - They cover a message or a packet of up to 2^40 values, and bare codewords in a writer that holds under 128 TiB. They assume that memory doesn't run out, and rely on the claims of Stet's own libraries.
@@ -110,4 +108,5 @@ round_trips.stet and lengths.stet state the main rules, and format.stet gives th
 ## What's only tested
 - **That the format is the one described here, and stays so.** format.stet shares the adaptive rules and a few small helpers with the code, so a change to those could keep every proof and still make older packets unreadable. The bytes are compared with a slow, separate version in tests/plain.tests, and with examples worked by hand.
 - Which other bytes that no encoder writes are refused, such as an impossible number, and which are accepted, such as a needless escape. tests/damage.tests compares each decoder with a slow, separate one.
+- That the time for a packet doesn't depend on the number of contexts.
 - How well it compresses: 100,000 zeros take 9 bytes, and 5,000 steady geometric values take within 3.5% of their fitted Rice code, which is at its worst for a mean of about 1.3. A short batch pays more for the shift's climb from 0, such as 25% for 100 values near a million.

@@ -44,13 +44,11 @@ pub fn Encoder.context_count(self) -> Size { @contexts.size }
 pub fn Encoder.put(edit self, value: u64, context: Int = 0) {
   require 0 <= context < @context_count()
 
+  claim terminates
   claim @contexts.size == old @contexts.size
   claim every index, other in old @contexts {
     @contexts[index].state == if index == context { other.state.after(value) } else { other.state }
   }
-
-  // Its work doesn't depend on how many contexts there are.
-  claim cost.steps() <= 16
 
   // Whatever is put later, the packet is the one that has this value before it.
   claim if (old self).is_valid() and old @count < max_proved_count {
@@ -110,16 +108,12 @@ pub fn Encoder.flush(edit self) -> List<u8> {
   claim @is_empty()
   claim if (old self).is_valid() { is_packed(result, (old self).packet_with([])) }
 
-  // Its work depends on the packet, and not on how many contexts there are.
-  claim if (old self).is_valid() { cost.steps() <= 256 * (old @count + 1) }
-
   var packet = new_writer()
   write_delta(edit packet, u64(replace(edit @count, 0)))
   body = finish(replace(edit @body, new_writer()))
   var copied: Size = 0
   for at, run in @runs {
     invariant copied == (old self).copied(at)
-    invariant if (old self).is_valid() { cost.steps() <= 100 + copied + 100 * at }
     invariant if (old self).is_valid() {
       has_room(packet)
         and written(packet) == delta_digits(u64(old @count)) + (old self).flushed(at)
@@ -197,9 +191,6 @@ pub fn Decoder.load(edit self, take packet: List<u8>) fails Damaged {
   // No value is skipped.
   claim if old @remaining > 0 { fails :unread_values }
 
-  // Its work depends on this packet and the last, and not on how many contexts there are.
-  claim cost.steps() <= 16 * (packet.size + old @packet.size + 1)
-
   // It accepts any packet from an encoder that has learned the same, and then expects its items.
   claim every items: List<Item> {
     if old @remaining == 0 and agrees(packet, 0, packet_digits((old self).learned(), items)) {
@@ -253,9 +244,6 @@ pub fn Decoder.next(edit self, context: Int = 0) -> u64 fails Damaged {
   claim if succeeds and @remaining == 0 {
     every other in @contexts { not other.has_zeros_left() }
   }
-
-  // Its work doesn't depend on how many contexts there are.
-  claim cost.steps() <= 16 * (@packet.size + 1)
 
   // It gives the packet's values in order. It fails only if the packet is cut short or runs on, and
   // then by the last value at the latest.

@@ -17,7 +17,6 @@ part proofs/tally, proofs/writer
 
 must only panic explicitly
 
-import cost
 import system
 import cursor/bits
 

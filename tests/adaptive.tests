@@ -264,13 +264,17 @@ test "a spare byte after a packet is refused, wherever the last value ends" {
   }
 }
 
-// Visiting every context for each packet would take billions of steps, which is more than a test
+// Visiting every context for each packet would take 10^11 passes, which is more than a test
 // is allowed.
 test "a small packet is quick, however many contexts it leaves alone" {
-  var encoder = Encoder(200_000), decoder = Decoder(200_000)
-  for context in 0..200_000 by 10 {
-    for _ in 0..10 { encoder.put(0, context) }
+  var encoder = Encoder(1_000_000), decoder = Decoder(1_000_000)
+
+  // A packet can be empty, have no run, end in a run, or have one that has ended.
+  packets: List<List<u64>> = [[], [5], zeros(10), zeros(10) + [5]]
+  values = packets[each(0..4)]
+  for context in 0..1_000_000 by 10 {
+    for value in values { encoder.put(value, context) }
     decoder.load(encoder.flush())
-    for _ in 0..10 { expect decoder.next(context) == 0 }
+    for value in values { expect decoder.next(context) == value }
   }
 }
