@@ -1,20 +1,19 @@
 # Notes
 
 ## Open questions
-- Is a run of zeros after large values cheap enough for rule 5? The 8 zeros before run mode are coded with the context's shift, so 100,000 zeros cost 15 bytes after values near 1,000, 25 after a million, and about 65 at worst. Entering run mode sooner when the shift is large would save most of that, but older packets would then decode wrongly, and a packet has no version.
-- Should `fit` count a message's header? It counts just the codewords, which is right for `write_all`. But `encode(values, fit(values))` is often a few bytes longer than it would be with `fit_rice`, if the batch is short and its values are large.
-- SPEC.md says that values "have no upper limit". They're taken to be any u64, or any Int for signed ones. Are larger ones needed?
-- SPEC.md names no existing format to match, so the escape, the headers and the adaptive rules are this package's own. Does it have to read another program's streams?
-- "Elias codes" is taken to mean gamma and delta. Is omega wanted too?
+There are none.
 
 ## Rules that must always hold
 1. Every value comes back exactly as it went in, whatever the code, the context or the run it's in.
 2. The encoder and the decoder make the same parameter change at the same value, and a value changes only its own context.
 3. No parameter in the range that I searched takes fewer bits than the fitted one.
 4. However large an outlier is, its codeword stays within a fixed length.
-5. A long run of zeros costs me a few bytes, and not a bit for each zero.
-6. Damaged bytes never crash or hang my program, as long as I limit how many values they may expand to, and a message that's cut short is never taken for a whole one.
+5. A long run of zeros costs me a few bytes, and not a bit for each zero. That may be about 65 after very large values, and in a series it's a few for each block.
+6. Damaged bytes never crash or hang my program, as long as I limit how many values they may expand to, and a message or a series that's cut short is never taken for a whole one.
 7. A packet's time depends on what it holds, and not on how many contexts there are.
+8. Every value of a series comes back exactly, and is the same whether I read it alone, in a range or with all the rest.
+9. A read's time depends on the blocks that it touches, and not on the length of the series.
+10. A series is never larger than the shorter of each block's best fitted message and its adaptive packet, summed, plus 8 bytes a block, plus 24.
 
 ## Other rules
 - Every context starts with a shift of 0, so a stream of large values begins with some escapes while its average climbs.
@@ -25,4 +24,10 @@
 - A reader accepts an escape around a value that didn't need one, since it has only one meaning.
 - A call of `Decoder.next` or `Decoder.load` that fails leaves the decoder as it was.
 - Asking for a value past a packet's last fails as `truncated`, and a run that's longer than its packet as `trailing_bits`.
-- A context that's out of range, or a search whose `low` is above its `high`, is the caller's mistake, and panics.
+- A context that's out of range, a block size that isn't from 1 to 65,536, or a search whose `low` is above its `high`, is the caller's mistake, and panics.
+- The same values and block size always give the same series.
+- A block of equal values or equal steps takes at most 48 bytes, and one outlier doesn't make the rest of its block costly.
+- A block's "best fitted message" is the shortest of those from `fit`, `fit_rice` and `fit_golomb`.
+- A negative position is refused, as one past the count is.
+- An empty series is still signed or unsigned, and a read of the wrong kind is refused as that, whatever else is wrong with it.
+- A block that holds more or fewer values than the series says is damage, and never a read that went over its limit.
