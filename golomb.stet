@@ -6,11 +6,13 @@
 // `fit`, `fit_rice` and `fit_golomb` choose a Code for a batch. `encode_adaptive` follows values
 // that drift, and counts runs of zeros. Encoder and Decoder do that for a stream, in several
 // contexts. To put codewords in a format of your own, use `Code.write` and `Code.read`.
+//
+// `encode_series` stores any values in blocks, and a Series reads them back.
 
 pub module
 
-part adaptive, adaptive_batch, codes, fitting, format, lengths, messages, quick, round_trips
-part tally, tracking
+part adaptive, adaptive_batch, blocks, codes, fitting, format, lengths, messages, quick
+part round_trips, series, tally, tracking
 part proofs/decoder, proofs/digits, proofs/encoder, proofs/fitting, proofs/messages
 part proofs/packets, proofs/parsing, proofs/quick, proofs/reader, proofs/runs, proofs/spans
 part proofs/tally, proofs/writer
@@ -35,7 +37,7 @@ Damaged is Shown {
   }
 }
 
-// A packet says that it has `count` values, which is more than the caller allowed.
+// A packet or a series says that it has `count` values, which is more than the caller allowed.
 pub data TooManyValues { count: Size, max_values: Size }
 
 TooManyValues is Shown {

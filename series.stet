@@ -1,0 +1,125 @@
+// A stored list of values, in blocks that are coded separately. It has these fields, whose numbers
+// go highest byte first:
+//
+//   1 byte       1 if the values are signed, and otherwise 0
+//   2 bytes      the block size, less 1
+//   8 bytes      the count of values
+//   the index    6 bytes for each block, which say how far past the index it ends
+//   the blocks   as in blocks.stet
+
+part of golomb
+
+pub const default_block_size = 1024
+pub const max_block_size = 65_536
+
+type BlockSize = Int where 1 <= it <= max_block_size
+
+const series_header_size = 11
+
+// That's enough for any list of bytes, and leaves a block's first byte within its allowance of 8.
+const index_entry_size = 6
+
+// Returns a series that holds the values. Smaller blocks are quicker to read one value from, and
+// take more room.
+pub fn encode_series(values: [u64], block_size: Int = default_block_size) -> List<u8> {
+  require 1 <= block_size <= max_block_size
+
+  write_series(values, false, block_size)
+}
+
+// Does what `encode_series` does, for signed values.
+pub fn encode_signed_series(values: [Int], block_size: Int = default_block_size) -> List<u8> {
+  require 1 <= block_size <= max_block_size
+
+  write_series(values.map(zigzag), true, block_size)
+}
+
+fn write_series(values: [u64], is_signed: Bool, block_size: BlockSize) -> List<u8> {
+  var index = List<u8>(), blocks = List<u8>()
+  for block in values.chunks(block_size) {
+    blocks.extend(encode_block(block))
+    index.put_be16(u16(blocks.size >> 32))
+    index.put_be32(u32.wrap(blocks.size))
+  }
+
+  var header: List<u8> = [u8(is_signed)]
+  header.put_be16(u16(block_size - 1))
+  header.put_be64(u64(values.size))
+  header + index + blocks
+}
+
+// The caller asked a series for something that it doesn't have. Its bytes may be perfectly good.
+pub type BadRead = wrong_signedness
+
+BadRead is Shown {
+  fn text(self) -> Text {
+    match self {
+      :wrong_signedness => "signed values can't be read as unsigned, or unsigned ones as signed"
+    }
+  }
+}
+
+// An open series. It borrows its bytes, and no read changes it.
+pub type Series {
+  pub readonly count: Size,
+  pub readonly block_size: BlockSize,
+  pub readonly is_signed: Bool,
+  index: [u8],
+  blocks: [u8],
+} where index.size == index_entry_size * count.ceil_div(block_size)
+
+// Checks that the bytes are as long as they say. It decodes no values and copies nothing, so it
+// takes the same time for any series.
+pub fn Series.open(bytes: [u8]) -> Series fails Damaged {
+  if bytes.size < series_header_size { fail :truncated }
+  if bytes[0] > 1 { fail :too_large }
+  block_size = Int(bytes.load_be16(1)) + 1
+  count = Size.of(bytes.load_be64(3)) else fail :too_large
+  block_count = count.ceil_div(block_size)
+  index_end = series_header_size + index_entry_size * block_count
+  if index_end > bytes.size { fail :truncated }
+  (index, blocks) = (bytes[series_header_size..index_end], bytes[index_end..])
+  end = block_start(index, block_count)
+  if end > blocks.size { fail :truncated }
+  if end < blocks.size { fail :trailing_bits }
+  Series { count, block_size, is_signed: bytes[0] == 1, index, blocks }
+}
+
+// Returns all the values. A few bytes can stand for a whole block, so pass `max_values` if they
+// come from outside.
+pub fn Series.all(self, max_values: Size = system.default_decode_limit) -> List<u64>
+    fails Damaged | BadRead | TooManyValues {
+  @read_all(false, max_values)
+}
+
+// Does what `all` does, for signed values.
+pub fn Series.all_signed(self, max_values: Size = system.default_decode_limit) -> List<Int>
+    fails Damaged | BadRead | TooManyValues {
+  @read_all(true, max_values).map(unzigzag)
+}
+
+fn Series.read_all(self, as_signed: Bool, max_values: Size) -> List<u64>
+    fails Damaged | BadRead | TooManyValues {
+  if as_signed != @is_signed { fail BadRead.wrong_signedness }
+  if @count > max_values { fail TooManyValues { count: @count, max_values } }
+  var values = List<u64>()
+  for number in 0..@count.ceil_div(@block_size) { values.extend(@read_block(number)) }
+  values
+}
+
+fn Series.read_block(self, number: Size) -> List<u64> fails Damaged {
+  require number * @block_size < @count
+
+  block =
+    @blocks.slice(block_start(@index, number), block_start(@index, number + 1)) else fail :too_large
+  decode_block(block, min(@block_size, @count - number * @block_size))
+}
+
+// Each block starts where the one before it ends.
+fn block_start(index: [u8], number: Size) -> Int {
+  require index_entry_size * number <= index.size
+
+  if number == 0 { return 0 }
+  at = index_entry_size * (number - 1)
+  Int(index.load_be16(at)) * (1 << 32) + index.load_be32(at + 2)
+}
