@@ -7,7 +7,7 @@
 // that drift, and counts runs of zeros. Encoder and Decoder do that for a stream, in several
 // contexts. To put codewords in a format of your own, use `Code.write` and `Code.read`.
 //
-// `encode_series` stores any values in blocks, and a Series reads them back.
+// `encode_series` stores any values in blocks, and a Series reads them from any position.
 
 pub module
 

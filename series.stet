@@ -49,11 +49,12 @@ fn write_series(values: [u64], is_signed: Bool, block_size: BlockSize) -> List<u
 }
 
 // The caller asked a series for something that it doesn't have. Its bytes may be perfectly good.
-pub type BadRead = wrong_signedness
+pub type BadRead = out_of_range | wrong_signedness
 
 BadRead is Shown {
   fn text(self) -> Text {
     match self {
+      :out_of_range => "the position or the range isn't within the series"
       :wrong_signedness => "signed values can't be read as unsigned, or unsigned ones as signed"
     }
   }
@@ -85,6 +86,25 @@ pub fn Series.open(bytes: [u8]) -> Series fails Damaged {
   Series { count, block_size, is_signed: bytes[0] == 1, index, blocks }
 }
 
+// Returns the value at a position, counted from 0. That decodes the value's whole block, so read
+// neighbors with `range`.
+pub fn Series.get(self, position: Int) -> u64 fails Damaged | BadRead { @read_one(false, position) }
+
+// Does what `get` does, for signed values.
+pub fn Series.get_signed(self, position: Int) -> Int fails Damaged | BadRead {
+  unzigzag(@read_one(true, position))
+}
+
+// Returns the values from `start` up to, but not including, `end`.
+pub fn Series.range(self, start: Int, end: Int) -> List<u64> fails Damaged | BadRead {
+  @read_range(false, start, end)
+}
+
+// Does what `range` does, for signed values.
+pub fn Series.range_signed(self, start: Int, end: Int) -> List<Int> fails Damaged | BadRead {
+  @read_range(true, start, end).map(unzigzag)
+}
+
 // Returns all the values. A few bytes can stand for a whole block, so pass `max_values` if they
 // come from outside.
 pub fn Series.all(self, max_values: Size = system.default_decode_limit) -> List<u64>
@@ -98,13 +118,34 @@ pub fn Series.all_signed(self, max_values: Size = system.default_decode_limit) -
   @read_all(true, max_values).map(unzigzag)
 }
 
+fn Series.read_one(self, as_signed: Bool, position: Int) -> u64 fails Damaged | BadRead {
+  if as_signed != @is_signed { fail BadRead.wrong_signedness }
+  if not (0 <= position < @count) { fail BadRead.out_of_range }
+  @read_block(position / @block_size)[position % @block_size]
+}
+
+fn Series.read_range(self, as_signed: Bool, start: Int, end: Int) -> List<u64>
+    fails Damaged | BadRead {
+  if as_signed != @is_signed { fail BadRead.wrong_signedness }
+  if not (0 <= start <= end <= @count) { fail BadRead.out_of_range }
+
+  // The count may be false, so the values are only given memory as their blocks are decoded.
+  var values = List<u64>(), at = start
+  while at < end {
+    block = @read_block(at / @block_size)
+    wanted = block[at % @block_size..].first_items(end - at)
+    values.extend(wanted)
+    at += wanted.size
+  }
+
+  values
+}
+
 fn Series.read_all(self, as_signed: Bool, max_values: Size) -> List<u64>
     fails Damaged | BadRead | TooManyValues {
   if as_signed != @is_signed { fail BadRead.wrong_signedness }
   if @count > max_values { fail TooManyValues { count: @count, max_values } }
-  var values = List<u64>()
-  for number in 0..@count.ceil_div(@block_size) { values.extend(@read_block(number)) }
-  values
+  @read_range(as_signed, 0, @count)
 }
 
 fn Series.read_block(self, number: Size) -> List<u64> fails Damaged {

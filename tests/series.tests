@@ -10,6 +10,10 @@ fn check_unsigned(values: [u64], block_size: Int) {
   series = Series.open(bytes)
   expect (series.count, series.block_size, series.is_signed) == (values.size, block_size, false)
   expect series.all() == values
+  for at, value in values { expect series.get(at) == value }
+  for end in 0..=values.size {
+    for start in 0..=end { expect series.range(start, end) == values[start..end] }
+  }
 }
 
 fn check_signed(values: [Int], block_size: Int) {
@@ -17,6 +21,10 @@ fn check_signed(values: [Int], block_size: Int) {
   series = Series.open(bytes)
   expect (series.count, series.block_size, series.is_signed) == (values.size, block_size, true)
   expect series.all_signed() == values
+  for at, value in values { expect series.get_signed(at) == value }
+  for end in 0..=values.size {
+    for start in 0..=end { expect series.range_signed(start, end) == values[start..end] }
+  }
 }
 
 test "empty, single and extreme values come back" {
@@ -42,7 +50,37 @@ test "blocks hold 1,024 values unless another size is given" {
 test "the largest blocks come back, and so does one value after them" {
   values = samples.geometric(1, 2 * 65_536 + 1, 100.0)
   bytes = encode_series(values, 65_536)
-  expect Series.open(bytes).all() == values
+  series = Series.open(bytes)
+  expect series.all() == values
+  expect series.get(65_535) == values[65_535] and series.get(131_072) == values[131_072]
+  expect series.range(65_535, 131_073) == values[65_535..]
+}
+
+test "reads can come in any order, and a refused one changes nothing" {
+  bytes = encode_series(tens, 3)
+  series = Series.open(bytes)
+  expect series.count == 7 and series.block_size == 3
+  expect series.get(6) == 70
+  expect series.get(0) == 10
+  expect series.get(7) fails BadRead.out_of_range
+  expect series.range(2, 5) == [30, 40, 50]
+  expect series.range(7, 7) == []
+}
+
+test "a position or a range that's outside the series is refused" {
+  unsigned_bytes = encode_series(tens, 3)
+  signed_bytes = encode_signed_series(List.filled(7, -1), 3)
+  (unsigned, signed) = (Series.open(unsigned_bytes), Series.open(signed_bytes))
+  (lowest, highest) = (Int.min_value(), Int.max_value())
+  for position in [7, 8, 9, -1, lowest, highest] {
+    expect unsigned.get(position) fails BadRead.out_of_range
+    expect signed.get_signed(position) fails BadRead.out_of_range
+  }
+
+  for (start, end) in [(5, 8), (5, 4), (8, 8), (-1, 3), (-1, -1), (lowest, highest)] {
+    expect unsigned.range(start, end) fails BadRead.out_of_range
+    expect signed.range_signed(start, end) fails BadRead.out_of_range
+  }
 }
 
 test "reading it all keeps to the caller's limit" {
@@ -58,6 +96,10 @@ test "signed values can't be read as unsigned, or the reverse, even if there are
   unsigned_bytes = encode_series(tens[..count], 3)
   signed_bytes = encode_signed_series(List.filled(count, 1), 3)
   (unsigned, signed) = (Series.open(unsigned_bytes), Series.open(signed_bytes))
+  expect unsigned.get_signed(0) fails BadRead.wrong_signedness
+  expect signed.get(0) fails BadRead.wrong_signedness
+  expect unsigned.range_signed(0, 0) fails BadRead.wrong_signedness
+  expect signed.range(0, 0) fails BadRead.wrong_signedness
   expect unsigned.all_signed(each(0, 7)) fails BadRead.wrong_signedness
   expect signed.all(each(0, 7)) fails BadRead.wrong_signedness
 }
@@ -70,6 +112,29 @@ test "opening refuses bytes that are cut short or have more after them" {
 }
 
 test "a refusal says what's wrong" {
-  expect BadRead.all.map(refusal => "{refusal}")
-    == ["signed values can't be read as unsigned, or unsigned ones as signed"]
+  expect BadRead.all.map(refusal => "{refusal}") == [
+    "the position or the range isn't within the series",
+    "signed values can't be read as unsigned, or unsigned ones as signed",
+  ]
+}
+
+// A block of zeros takes one byte, so this damages the end of the block in the middle.
+test "a read decodes only the blocks that it touches" {
+  var bytes = encode_series([0, 0, 1, 0, 0, 0], 2)
+  bytes[bytes.size - 2] = 0
+  series = Series.open(bytes)
+  expect series.get(each(2, 3)) fails Damaged.truncated
+  expect series.range(1, 3) fails Damaged.truncated
+  expect series.all() fails Damaged.truncated
+  expect series.range(0, 2) == [0, 0] and series.range(4, 6) == [0, 0]
+  expect series.range(3, 3) == [] and series.get(1) == 0 and series.get(4) == 0
+}
+
+// Walking the index for each would take 10^10 passes, which is more than a test is allowed.
+test "opening and reading are quick, however many blocks are left alone" {
+  bytes = encode_series(List.filled(200_000, u64(0)), 1)
+  for position in 0..200_000 by 2 {
+    series = Series.open(bytes)
+    expect series.get(position) == 0 and series.range(position, position + 2) == [0, 0]
+  }
 }
