@@ -1,7 +1,9 @@
 // One block of a series, which is decoded without any other. It has these fields:
 //
-//   a byte       1 if the body is an adaptive packet, and 0 if it's a message
-//   the body     the values, or no bytes if they're all 0
+//   a byte       twice the head's size in bytes, plus 1 if the body is an adaptive packet
+//   the head     a message with a prediction's head, or no bytes if nothing is predicted
+//   the body     a message or a packet with the prediction's errors, or else with the values. It has
+//                no bytes if they're all 0
 //
 // Signed values get here already mapped by `zigzag`.
 
@@ -9,9 +11,21 @@ part of golomb
 
 data Body { is_adaptive: Bool, bytes: List<u8> }
 
-fn encode_block(values: [u64]) -> List<u8> {
-  body = shortest_body(values)
-  var block: List<u8> = [u8(body.is_adaptive)]
+// The values as they stand are always tried, which keeps a block within a byte of coding by hand.
+fn encode_block(values: [u64], is_signed: Bool) -> List<u8> {
+  var best = block_of([], shortest_body(values))
+  for order in 0..min(max_order + 1, values.size) {
+    Prediction { head, errors } = predict(values, is_signed, order)
+    block = block_of(encode(head, :delta), shortest_body(errors))
+    if block.size < best.size { best = block }
+  }
+
+  best
+}
+
+fn block_of(head: [u8], body: Body) -> List<u8> {
+  var block: List<u8> = [u8(2 * head.size + Int(body.is_adaptive))]
+  block.extend(head)
   block.extend(body.bytes)
   block
 }
@@ -37,13 +51,18 @@ fn header_bits(code: Code) -> Int {
   }
 }
 
-fn decode_block(block: [u8], count: BlockSize) -> List<u64> fails Damaged {
+fn decode_block(block: [u8], is_signed: Bool, count: BlockSize) -> List<u64> fails Damaged {
   // A damaged index could pass off the whole series as one block, and a message that long would
   // expand to far more than the caller allowed.
   if block.size > max_block_bytes(count) { fail :trailing_bits }
   form = block.first() else fail :truncated
-  if form > 1 { fail :too_large }
-  decode_body(block[1..], form == 1, count)
+  (head_end, is_adaptive) = (1 + Int(form / 2), form % 2 == 1)
+  body = block.slice(head_end, block.size) else fail :truncated
+  if head_end == 1 { return decode_body(body, is_adaptive, count) }
+  head = decode(block[1..head_end])
+  order = head.size - 1
+  if order < 0 or order > max_order or order >= count { fail :too_large }
+  restore(head, decode_body(body, is_adaptive, count - order), is_signed)
 }
 
 // No block is longer than its first byte and a message in delta, at 77 bits for each value.

@@ -37,7 +37,7 @@ pub fn encode_signed_series(values: [Int], block_size: Int = default_block_size)
 fn write_series(values: [u64], is_signed: Bool, block_size: BlockSize) -> List<u8> {
   var index = List<u8>(), blocks = List<u8>()
   for block in values.chunks(block_size) {
-    blocks.extend(encode_block(block))
+    blocks.extend(encode_block(block, is_signed))
     index.put_be16(u16(blocks.size >> 32))
     index.put_be32(u32.wrap(blocks.size))
   }
@@ -153,7 +153,7 @@ fn Series.read_block(self, number: Size) -> List<u64> fails Damaged {
 
   block =
     @blocks.slice(block_start(@index, number), block_start(@index, number + 1)) else fail :too_large
-  decode_block(block, min(@block_size, @count - number * @block_size))
+  decode_block(block, @is_signed, min(@block_size, @count - number * @block_size))
 }
 
 // Each block starts where the one before it ends.

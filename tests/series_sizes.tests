@@ -1,5 +1,6 @@
 // How small a series is.
 import golomb { Series, encode, encode_adaptive, encode_series, encode_signed_series }
+import random
 import ./samples
 
 // Returns the size of the series, once its values have come back.
@@ -47,4 +48,108 @@ test "values that suit each kind of coding are within 8 bytes a block of it" {
 
 test "100,000 zeros take a few bytes for each block" {
   expect size_of(List.filled(100_000, u64(0))) <= 1000
+}
+
+// Each step is drawn evenly from `low` to `high`.
+fn walk(start: Int, low: Int, high: Int, count: Size = 100_000) -> List<Int> {
+  var rng = random.new(1), values: List<Int> = [start]
+  for at in 1..count {
+    values.push(values[at - 1] +% (low + rng.below(high - low + 1)))
+  }
+
+  values
+}
+
+fn readings(level: Int, count: Size = 100_000) -> List<Int> {
+  var rng = random.new(1)
+  List.filled_by(count, _ => level +% (rng.below(7) - 3))
+}
+
+fn wave(count: Size = 100_000) -> List<Int> {
+  List.filled_by(count, at => (1e4 * (F64(at) / 50.0).sin()).round().to_int() else never)
+}
+
+fn unsigned(values: [Int]) -> List<u64> { values.map(value => u64.wrap(value)) }
+
+test "timestamps about a second apart are small, whether they rise or fall" {
+  timestamps = unsigned(walk(1_700_000_000_000, 998, 1002))
+  expect size_of(timestamps) <= 39_000
+  expect size_of(timestamps.reversed()) <= 39_000
+}
+
+test "timestamps exactly a minute apart take a few bytes for each block" {
+  bytes = encode_series(unsigned(walk(1_700_000_000, 60, 60)))
+  expect bytes.size <= 2000
+  expect Series.open(bytes).get(99_999) == 1_705_999_940
+  expect Series.open(bytes).all() == List.filled_by(100_000, at => u64(1_700_000_000 + 60 * at))
+}
+
+test "sorted ids are small" { expect size_of(unsigned(walk(0, 1, 100))) <= 92_000 }
+
+test "readings near a level are small, and two outliers add little" {
+  var values = unsigned(readings(1_000_000))
+  size = size_of(values)
+  expect size <= 45_000
+  values[500] = 0
+  values[70_000] = u64.max_value()
+  expect size_of(values) <= size + 100
+}
+
+test "a smooth signal is small" { expect signed_size_of(wave()) <= 55_000 }
+
+// A level of 64 bits takes 10 bytes in the head.
+test "a level costs the same wherever it is, even where the top bit changes" {
+  allowed = signed_size_of(readings(0, 1024), 1024) + 11
+  for level in [3, 1 << 40, Int.max_value(), Int.min_value(), -4] {
+    expect size_of(unsigned(readings(level, 1024))) <= allowed
+  }
+
+  for level in [1, -1, -(1 << 40), Int.max_value() - 3, Int.min_value() + 3] {
+    expect signed_size_of(readings(level, 1024)) <= allowed
+  }
+}
+
+test "steps cost the same whether they rise, fall or cross zero" {
+  allowed = signed_size_of(walk(0, -2, 2, 1024)) + 22
+  for (start, step) in [(-500_000, 1000), (500_000, -1000), (Int.min_value(), 1 << 53)] {
+    expect signed_size_of(walk(start, step - 2, step + 2, 1024)) <= allowed
+    expect size_of(unsigned(walk(start, step - 2, step + 2, 1024))) <= allowed
+  }
+}
+
+// The 48 bytes are enough for the whole series.
+fn check_equal_steps(start: Int, step: Int, count: Size) {
+  values = List.filled_by(count, at => start +% at *% step)
+  expect signed_size_of(values, count) <= 48
+  expect size_of(unsigned(values), count) <= 48
+}
+
+test "any block of equal steps takes at most 48 bytes" (start: Int, step: Int, count: u8) {
+  check_equal_steps(start, step, 1 + Int(count))
+}
+
+test "the largest block of equal values or equal steps takes at most 48 bytes" {
+  check_equal_steps(Int.min_value(), each(0, 1, Int.min_value()), 65_536)
+}
+
+// An outlier spoils up to three errors, and each can take an escape of 13 bytes.
+test "one outlier anywhere leaves the rest of its block cheap" {
+  shapes = [
+    readings(1_000_000, 1024),
+    walk(1 << 40, 0, 0, 1024),
+    walk(1 << 40, 60, 60, 1024),
+    walk(1 << 40, -1002, -998, 1024),
+    wave(1024).map(value => value + 20_000),
+  ]
+
+  values = shapes[each(0..5)]
+  (signed_size, unsigned_size) = (signed_size_of(values), size_of(unsigned(values)))
+  for at in [0, 1, 2, 500, 1022, 1023] {
+    for outlier in [0, -1, Int.min_value(), Int.max_value(), 1 << 61] {
+      var spoiled = copy values
+      spoiled[at] = outlier
+      expect signed_size_of(spoiled) <= signed_size + 50
+      expect size_of(unsigned(spoiled)) <= unsigned_size + 50
+    }
+  }
 }
