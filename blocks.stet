@@ -9,38 +9,60 @@
 
 part of golomb
 
-data Body { is_adaptive: Bool, bytes: List<u8> }
+data Block { head: List<u8>, is_adaptive: Bool, body: List<u8> }
 
-// The values as they stand are always tried, which keeps a block within a byte of coding by hand.
+fn Block.size(self) -> Int { 1 + @head.size + @body.size }
+
+fn Block.bytes(self) -> List<u8> {
+  concat([[u8(2 * @head.size + Int(@is_adaptive))], @head, @body])
+}
+
+// Fitting a code takes far longer than writing a packet. So packets choose the prediction, and only
+// the winner is fitted.
 fn encode_block(values: [u64], is_signed: Bool) -> List<u8> {
-  var best = block_of([], shortest_body(values))
+  var best = adaptive_block([], values), best_errors = List<u64>()
   for order in 0..min(max_order + 1, values.size) {
     Prediction { head, errors } = predict(values, is_signed, order)
-    block = block_of(encode(head, :delta), shortest_body(errors))
-    if block.size < best.size { best = block }
+    block = adaptive_block(encode(head, :delta), errors)
+    if block.size() < best.size() { (best, best_errors) = (block, errors) }
   }
 
-  best
+  if not best.head.is_empty() { best.try_message(best.head, best_errors) }
+
+  // Whichever won, this keeps the block within two bytes of coding by hand.
+  best.try_message([], values)
+  best.bytes()
 }
 
-fn block_of(head: [u8], body: Body) -> List<u8> {
-  var block: List<u8> = [u8(2 * head.size + Int(body.is_adaptive))]
-  block.extend(head)
-  block.extend(body.bytes)
-  block
+fn adaptive_block(take head: List<u8>, numbers: [u64]) -> Block {
+  if numbers.all(number => number == 0) { return Block { head, is_adaptive: false, body: [] } }
+  Block { head, is_adaptive: true, body: encode_adaptive(numbers) }
 }
 
-fn shortest_body(numbers: [u64]) -> Body {
-  if numbers.all(number => number == 0) { return Body { is_adaptive: false, bytes: [] } }
-  (message, packet) = (shortest_message(numbers), encode_adaptive(numbers))
-  is_adaptive = packet.size < message.size
-  Body { is_adaptive, bytes: if is_adaptive { packet } else { message } }
+// Becomes the block with this head and a message of the numbers, if that's shorter.
+fn Block.try_message(edit self, head: [u8], numbers: [u64]) {
+  // No code writes a number in fewer bits than it has, which often saves the search.
+  if 1 + head.size + numbers.sum(number => max(number.bit_width(), 1)) / 8 >= @size() { return }
+  block = Block { head, is_adaptive: false, body: encode(numbers, code_for_message(numbers)) }
+  if block.size() < @size() { self = block }
 }
+
+// A Golomb code saves at most a bit for each number over a Rice code, and so at most a byte for
+// this many, header included. A block has that byte to spare, and the fits are slow on so few.
+const max_unfitted_count = 6
+
+const codes_without_divisor = List.filled_by(64, shift => Code.rice(shift)) + [:gamma, :delta]
 
 // `fit` doesn't count a message's header, so a code with a shorter one can beat it.
-fn shortest_message(numbers: [u64]) -> List<u8> {
-  codes = [fit_rice(numbers), fit(numbers), :gamma, :delta]
-  encode(numbers, codes.min_by(code => header_bits(code) + code.total_bits(numbers)) else never)
+fn code_for_message(numbers: [u64]) -> Code {
+  if numbers.size <= max_unfitted_count { return shortest_of(codes_without_divisor, numbers) }
+  shortest_of([fit_rice(numbers), fit(numbers), :gamma, :delta], numbers)
+}
+
+fn shortest_of(codes: [Code], numbers: [u64]) -> Code {
+  require codes.size > 0
+
+  codes.min_by(code => header_bits(code) + code.total_bits(numbers)) else never
 }
 
 fn header_bits(code: Code) -> Int {

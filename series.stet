@@ -16,7 +16,7 @@ type BlockSize = Int where 1 <= it <= max_block_size
 
 const series_header_size = 11
 
-// That's enough for any list of bytes, and leaves a block's first byte within its allowance of 8.
+// That's enough for any list of bytes, and leaves a block 2 bytes of its allowance of 8.
 const index_entry_size = 6
 
 // Returns a series that holds the values. Smaller blocks are quicker to read one value from, and

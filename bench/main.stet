@@ -1,6 +1,6 @@
 // Times each part of the package on a few kinds of data, and checks that the values come back.
 // Its argument is the number of values, which is a million by default.
-import golomb { Code, Decoder, Encoder }
+import golomb { Code, Decoder, Encoder, Series }
 import random
 
 data BadCount {}
@@ -59,6 +59,10 @@ fn time_all(title: Str, values: [u64]) {
   mixed = timed("Encoder, 4 contexts", values, input => encode_in_contexts(input))
   unmixed = timed("Decoder", values, _ => decode_in_contexts(mixed))
   if unmixed != values { panic("the contexts changed the values") }
+
+  stored = timed("encode_series", values, input => golomb.encode_series(input))
+  restored = timed("Series.all", values, _ => Series.open(stored).all(values.size))
+  if restored != values { panic("the series changed the values") }
 }
 
 fn geometric(edit rng: random.Rng, scale: F64) -> u64 {

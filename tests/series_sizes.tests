@@ -37,13 +37,21 @@ test "any series is within 8 bytes a block of coding by hand" (values: List<u64>
 }
 
 test "values that suit each kind of coding are within 8 bytes a block of it" {
-  block_size = each(1, 2, 7, 1024)
+  block_size = each(1, 2, 6, 7, 1024)
   count = min(50 * block_size, 3000)
   check_bound(samples.edges(), block_size)
   check_bound(samples.sparse(1, count, 0.02, 1000), block_size)
   for scale in [0.7, 16.0, 1e6, 1e17] {
     check_bound(samples.geometric(1, count, scale), block_size)
   }
+}
+
+test "a block that's too short to be fitted is still within its 8 bytes" (
+  parts: [u8; 7],
+  shift: u8,
+) {
+  values = parts.map(part => u64(part % 40) << (shift % 59))
+  for block_size in 1..=7 { check_bound(values, block_size) }
 }
 
 test "100,000 zeros take a few bytes for each block" {
