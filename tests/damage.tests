@@ -1,6 +1,6 @@
 // Bytes that no encoder writes, which the proofs say little about. Each decoder has to refuse just
 // what the plain version does, and otherwise give the same values.
-import golomb { Code, Decoder, Encoder }
+import golomb { Code, Damaged, Decoder, Encoder, Series, TooManyValues }
 import cursor/bits
 import ./plain
 import ./samples
@@ -99,4 +99,101 @@ test "a damaged packet is read as the plain version does" (seed: u16, harms: Lis
 test "a false count is given no memory, even if there's no limit" {
   packet = plain.packed("{plain.codeword(:delta, 1 << 47)} 111")
   expect golomb.decode_adaptive(packet) fails :truncated
+}
+
+// Returns none if the series is damaged, or has too many values.
+fn read_series(bytes: [u8]) -> List<i128>? {
+  series = Series.open(bytes) catch _ { return none }
+  if series.count > max_values { return none }
+  values = {
+    if series.is_signed {
+      series.all_signed().map(value => i128(value))
+    } else {
+      series.all().map(value => i128(value))
+    }
+  } catch Damaged(_) {
+    return none
+  }
+
+  // Even a wrong value is the same however it's read.
+  for at in 0..values.size by 7 {
+    alone: i128 = if series.is_signed { series.get_signed(at) } else { series.get(at) }
+    expect alone == values[at]
+  }
+
+  values
+}
+
+// Its blocks of 24 have zeros, small values, runs, a level, near steps, a curve and equal steps.
+fn varied_series(is_signed: Bool) -> List<u8> {
+  noise = samples.geometric(1, 24, 3.0).map(value => Int(value))
+  values = List.filled(24, 0)
+    + noise
+    + List.filled(23, 0)
+    + [900]
+    + noise.map(value => value - 70_000)
+    + List.filled_by(24, at => 5000 * at + noise[at])
+    + List.filled_by(24, at => at * at * (at + 900))
+    + [Int.max_value() - 1, Int.max_value(), Int.min_value()]
+  if is_signed { return golomb.encode_signed_series(values, 24) }
+  golomb.encode_series(values.map(value => u64.wrap(value)), 24)
+}
+
+test "a damaged series is read as the plain version does" (is_signed: Bool, harms: List<Harm>) {
+  bytes = damaged(varied_series(is_signed), harms)
+  expect read_series(bytes) == plain.read_series(bytes, max_values)
+}
+
+test "a series with any one bit flipped is read as the plain version does" {
+  whole = varied_series(each(false, true))
+  expect read_series(whole) is not none
+  for place in 0..8 * whole.size {
+    bytes = damaged(whole, [:flip(u16(place))])
+    expect read_series(bytes) == plain.read_series(bytes, max_values)
+  }
+}
+
+// An unsigned series of two values, in this one block.
+fn series_around(block: [u8]) -> List<u8> {
+  concat([[0, 0, 1], u64(2).be_bytes(), u64(block.size).be_bytes()[2..], block])
+}
+
+fn read_around(form: Int, rest: [u8]) -> List<u64> {
+  bytes = series_around(concat([[u8(form)], rest]))
+  Series.open(bytes).all()
+}
+
+test "a block with the wrong number of values is damage, and not a read over its limit" {
+  expect read_around(0, golomb.encode([1, 2], :gamma)) == [1, 2]
+  expect read_around(0, golomb.encode([1], :gamma)) fails Damaged.truncated
+  expect read_around(0, golomb.encode([1, 2, 3], :gamma)) fails Damaged.trailing_bits
+  expect read_around(1, golomb.encode_adaptive([1])) fails Damaged.truncated
+  expect read_around(1, golomb.encode_adaptive([1, 2, 3])) fails Damaged.trailing_bits
+}
+
+test "an impossible head is refused" {
+  heads: List<List<u64>> = [[], [1, 2, 3], [1, 2, 3, 4]]
+  head = golomb.encode(heads[each(0..3)], :delta)
+  expect read_around(2 * head.size, head) fails Damaged.too_large
+  expect read_around(2 * head.size + 2, head) fails Damaged.truncated
+}
+
+// If the message were decoded, it would fail as cut short.
+test "a block that's too long for its values is refused before it's decoded" {
+  message = golomb.encode(List.filled(1000, u64(0)), :gamma)
+  expect read_around(0, message[..40]) fails Damaged.trailing_bits
+}
+
+test "a series with a false count is given no memory" {
+  for count in [u64(1) << 47, 1 << 56] {
+    bytes = concat([[0, 0xff, 0xff], count.be_bytes(), [0; 60]])
+    expect Series.open(bytes) fails Damaged.truncated
+  }
+
+  expect Series.open(concat([[0, 0, 0], [0xff; 8]])) fails Damaged.too_large
+
+  // These 100,000 empty blocks would take 50 GB if they held what the count says.
+  empty = concat([[0, 0xff, 0xff], u64(65_536 * 100_000).be_bytes(), List.filled(600_000, u8(0))])
+  expect Series.open(empty).all() fails Damaged.truncated
+  expect Series.open(empty).all(1000) fails TooManyValues { .. }
 }

@@ -237,3 +237,65 @@ fn Input.number(edit self, width: Int) -> i128? {
 }
 
 fn Input.is_padding(self) -> Bool { @digits.size - @at < 8 and not @digits[@at..].has('1') }
+
+// Reads a series, whose values are returned as the numbers that they stand for.
+pub fn read_series(bytes: [u8], max_values: Size) -> List<i128>? {
+  var from = input(bytes), values = List<i128>()
+  (kind, block_size, count) = (try from.number(8), 1 + try from.number(16), try from.number(64))
+  if kind > 1 or count > max_values { return none }
+  var ends: List<Int> = [0]
+  while (ends.size - 1) * block_size < count { ends.push(Int(try from.number(48))) }
+  blocks = bytes[from.at / 8..]
+  if ends.last() != blocks.size { return none }
+  for at in 1..ends.size {
+    block = try blocks.slice(ends[at - 1], ends[at])
+    values.extend(try read_block(block, kind == 1, Int(min(block_size, count - values.size))))
+  }
+
+  values
+}
+
+fn read_block(block: [u8], is_signed: Bool, count: Size) -> List<i128>? {
+  if block.size > 12 + 10 * count { return none }
+  form = Int(try block.first())
+  body = try block.slice(1 + form / 2, block.size)
+  if form < 2 {
+    values = try read_body(body, form == 1, count)
+    return values.map(value => if is_signed { signed(value) } else { i128(value) })
+  }
+
+  head = (try read_message(block[1..1 + form / 2])).map(signed)
+  if head.size < 1 or head.size > min(3, count) { return none }
+  errors = try read_body(body, form % 2 == 1, count + 1 - head.size)
+  lowest = if is_signed { -(i128(1) << 63) } else { 0 }
+  predicted(head, errors.map(signed)).map(value => lowest + (value - lowest).floor_mod(1 << 64))
+}
+
+// Works out each value from the one or two before it, with nothing wrapped.
+fn predicted(head: [i128], errors: [i128]) -> List<i128> {
+  var values = List<i128>()
+  if head.size > 1 { values.push(head[0]) }
+  if head.size > 2 { values.push(head[0] + head[1]) }
+  for error in errors {
+    at = values.size
+    values.push(
+      error + match head {
+        [level] => level
+        [_, step] => values[at - 1] + step
+        else => 2 * values[at - 1] - values[at - 2] + head[2]
+      }
+    )
+  }
+
+  values
+}
+
+fn read_body(body: [u8], is_adaptive: Bool, count: Size) -> List<u64>? {
+  if body.is_empty() { return List.filled(count, u64(0)) }
+  numbers = try if is_adaptive { read_packet(body, [0], count) } else { read_message(body) }
+  if numbers.size == count { numbers } else { none }
+}
+
+fn signed(value: u64) -> i128 {
+  if value % 2 == 0 { value / 2 } else { -i128(value / 2) - 1 }
+}

@@ -1,5 +1,6 @@
 // Writing a series, opening it, and what each read gives or refuses.
 import golomb { BadRead, Damaged, Series, TooManyValues, encode_series, encode_signed_series }
+import ./plain
 import ./samples
 
 const top = u64.max_value()
@@ -10,6 +11,7 @@ fn check_unsigned(values: [u64], block_size: Int) {
   series = Series.open(bytes)
   expect (series.count, series.block_size, series.is_signed) == (values.size, block_size, false)
   expect series.all() == values
+  expect plain.read_series(bytes, values.size) == values.map(value => i128(value))
   for at, value in values { expect series.get(at) == value }
   for end in 0..=values.size {
     for start in 0..=end { expect series.range(start, end) == values[start..end] }
@@ -21,10 +23,34 @@ fn check_signed(values: [Int], block_size: Int) {
   series = Series.open(bytes)
   expect (series.count, series.block_size, series.is_signed) == (values.size, block_size, true)
   expect series.all_signed() == values
+  expect plain.read_series(bytes, values.size) == values.map(value => i128(value))
   for at, value in values { expect series.get_signed(at) == value }
   for end in 0..=values.size {
     for start in 0..=end { expect series.range_signed(start, end) == values[start..end] }
   }
+}
+
+// The fields of a series that has one block of up to 1,024 values.
+fn around(is_signed: Bool, count: u8, form: u8, head: Str, body: Str) -> List<u8> {
+  block = concat([[form], plain.packed(head), plain.packed(body)])
+  concat([[u8(is_signed), 3, 0xff], [0; 7], [count], [0; 5], [u8(block.size)], block])
+}
+
+test "series, worked by hand" {
+  expect encode_series([]) == [0, 3, 0xff, 0, 0, 0, 0, 0, 0, 0, 0]
+  expect encode_series([0, 0, 0], 2)
+    == concat([[0, 0, 1], [0; 7], [3], [0, 0, 0, 0, 0, 1], [0, 0, 0, 0, 0, 2], [0, 0]])
+
+  // A packet, and a message in gamma.
+  expect encode_signed_series([0, -1]) == around(true, 2, 1, "", "0101 1 01")
+  expect encode_series([0, 30, 0]) == around(false, 3, 0, "", "10 01100 1 000011111 1")
+
+  // A level of -100, a first value of 10 with steps of 10, and the squares from 9.
+  expect encode_signed_series([-100, -100, -100])
+    == around(true, 3, 6, "11 0100 0001000 1001000", "")
+  expect encode_series(tens) == around(false, 7, 6, "11 0101 00101 0101 00101 0101", "")
+  expect encode_series([9, 16, 25, 36, 49, 64])
+    == around(false, 6, 8, "11 01100 00101 0011 00100 111 011 01", "")
 }
 
 test "empty, single and extreme values come back" {
