@@ -9,7 +9,10 @@
 
 part of golomb
 
-data Block { head: List<u8>, is_adaptive: Bool, body: List<u8> }
+// Its size has to fit in the block's first byte.
+type Head = List<u8> where it.size < 128
+
+data Block { head: Head, is_adaptive: Bool, body: List<u8> }
 
 fn Block.size(self) -> Int { 1 + @head.size + @body.size }
 
@@ -20,10 +23,12 @@ fn Block.bytes(self) -> List<u8> {
 // Fitting a code takes far longer than writing a packet. So packets choose the prediction, and only
 // the winner is fitted.
 fn encode_block(values: [u64], is_signed: Bool) -> List<u8> {
+  require 1 <= values.size <= max_block_size
+
   var best = adaptive_block([], values), best_errors = List<u64>()
   for order in 0..min(max_order + 1, values.size) {
     Prediction { head, errors } = predict(values, is_signed, order)
-    block = adaptive_block(encode(head, :delta), errors)
+    block = adaptive_block(encode_head(head), errors)
     if block.size() < best.size() { (best, best_errors) = (block, errors) }
   }
 
@@ -34,13 +39,20 @@ fn encode_block(values: [u64], is_signed: Bool) -> List<u8> {
   best.bytes()
 }
 
-fn adaptive_block(take head: List<u8>, numbers: [u64]) -> Block {
+fn encode_head(head: [u64]) -> Head {
+  require head.size <= max_order + 1
+
+  proof length_of_all(:delta, head)
+  encode(head, :delta)
+}
+
+fn adaptive_block(take head: Head, numbers: [u64]) -> Block {
   if numbers.all(number => number == 0) { return Block { head, is_adaptive: false, body: [] } }
   Block { head, is_adaptive: true, body: encode_adaptive(numbers) }
 }
 
 // Becomes the block with this head and a message of the numbers, if that's shorter.
-fn Block.try_message(edit self, head: [u8], numbers: [u64]) {
+fn Block.try_message(edit self, head: Head, numbers: [u64]) {
   // No code writes a number in fewer bits than it has, which often saves the search.
   if 1 + head.size + numbers.sum(number => max(number.bit_width(), 1)) / 8 >= @size() { return }
   block = Block { head, is_adaptive: false, body: encode(numbers, code_for_message(numbers)) }
@@ -74,6 +86,8 @@ fn header_bits(code: Code) -> Int {
 }
 
 fn decode_block(block: [u8], is_signed: Bool, count: BlockSize) -> List<u64> fails Damaged {
+  claim if succeeds { result.size == count }
+
   // A damaged index could pass off the whole series as one block, and a message that long would
   // expand to far more than the caller allowed.
   if block.size > max_block_bytes(count) { fail :trailing_bits }
@@ -91,6 +105,8 @@ fn decode_block(block: [u8], is_signed: Bool, count: BlockSize) -> List<u64> fai
 fn max_block_bytes(count: BlockSize) -> Int { 12 + 10 * count }
 
 fn decode_body(body: [u8], is_adaptive: Bool, count: BlockSize) -> List<u64> fails Damaged {
+  claim if succeeds { result.size == count }
+
   if body.is_empty() { return List.filled(count, u64(0)) }
   numbers = if is_adaptive {
     decode_adaptive(body, count) catch TooManyValues(_) { fail Damaged.trailing_bits }

@@ -19,6 +19,8 @@ data Prediction { head: List<u64>, errors: List<u64> }
 fn predict(values: [u64], is_signed: Bool, order: Size) -> Prediction {
   require order < values.size
 
+  claim result.head.size == order + 1 and result.errors.size == values.size - order
+
   var numbers = values.map(value => to_number(value, is_signed)), head = List<u64>()
   for _ in 0..order {
     head.push(zigzag(numbers[0]))
@@ -34,6 +36,8 @@ fn predict(values: [u64], is_signed: Bool, order: Size) -> Prediction {
 // Undoes `predict`.
 fn restore(head: [u64], errors: [u64], is_signed: Bool) -> List<u64> {
   require head.size > 0
+
+  claim result.size == errors.size + head.size - 1
 
   order = head.size - 1
   level = unzigzag(head[order])

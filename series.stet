@@ -24,12 +24,18 @@ const index_entry_size = 6
 pub fn encode_series(values: [u64], block_size: Int = default_block_size) -> List<u8> {
   require 1 <= block_size <= max_block_size
 
+  claim never panics except [to_total, write_index_entry]
+  claim terminates
+
   write_series(values, false, block_size)
 }
 
 // Does what `encode_series` does, for signed values.
 pub fn encode_signed_series(values: [Int], block_size: Int = default_block_size) -> List<u8> {
   require 1 <= block_size <= max_block_size
+
+  claim never panics except [to_total, write_index_entry]
+  claim terminates
 
   write_series(values.map(zigzag), true, block_size)
 }
@@ -38,14 +44,18 @@ fn write_series(values: [u64], is_signed: Bool, block_size: BlockSize) -> List<u
   var index = List<u8>(), blocks = List<u8>()
   for block in values.chunks(block_size) {
     blocks.extend(encode_block(block, is_signed))
-    index.put_be16(u16(blocks.size >> 32))
-    index.put_be32(u32.wrap(blocks.size))
+    write_index_entry(edit index, blocks.size)
   }
 
   var header: List<u8> = [u8(is_signed)]
   header.put_be16(u16(block_size - 1))
   header.put_be64(u64(values.size))
   header + index + blocks
+}
+
+fn write_index_entry(edit index: List<u8>, end: Size) {
+  index.put_be16(u16.of(end >> 32) else panic("a series that fits in memory has under 2^48 bytes"))
+  index.put_be32(u32.wrap(end))
 }
 
 // The caller asked a series for something that it doesn't have. Its bytes may be perfectly good.
@@ -72,6 +82,9 @@ pub type Series {
 // Checks that the bytes are as long as they say. It decodes no values and copies nothing, so it
 // takes the same time for any series.
 pub fn Series.open(bytes: [u8]) -> Series fails Damaged {
+  claim never panics
+  claim terminates
+
   if bytes.size < series_header_size { fail :truncated }
   if bytes[0] > 1 { fail :too_large }
   block_size = Int(bytes.load_be16(1)) + 1
@@ -88,20 +101,34 @@ pub fn Series.open(bytes: [u8]) -> Series fails Damaged {
 
 // Returns the value at a position, counted from 0. That decodes the value's whole block, so read
 // neighbors with `range`.
-pub fn Series.get(self, position: Int) -> u64 fails Damaged | BadRead { @read_one(false, position) }
+pub fn Series.get(self, position: Int) -> u64 fails Damaged | BadRead {
+  claim never panics
+  claim terminates
+
+  @read_one(false, position)
+}
 
 // Does what `get` does, for signed values.
 pub fn Series.get_signed(self, position: Int) -> Int fails Damaged | BadRead {
+  claim never panics
+  claim terminates
+
   unzigzag(@read_one(true, position))
 }
 
 // Returns the values from `start` up to, but not including, `end`.
 pub fn Series.range(self, start: Int, end: Int) -> List<u64> fails Damaged | BadRead {
+  claim never panics
+  claim terminates
+
   @read_range(false, start, end)
 }
 
 // Does what `range` does, for signed values.
 pub fn Series.range_signed(self, start: Int, end: Int) -> List<Int> fails Damaged | BadRead {
+  claim never panics
+  claim terminates
+
   @read_range(true, start, end).map(unzigzag)
 }
 
@@ -109,12 +136,20 @@ pub fn Series.range_signed(self, start: Int, end: Int) -> List<Int> fails Damage
 // come from outside.
 pub fn Series.all(self, max_values: Size = system.default_decode_limit) -> List<u64>
     fails Damaged | BadRead | TooManyValues {
+  claim never panics
+  claim terminates
+  claim if succeeds { result.size <= max_values }
+
   @read_all(false, max_values)
 }
 
 // Does what `all` does, for signed values.
 pub fn Series.all_signed(self, max_values: Size = system.default_decode_limit) -> List<Int>
     fails Damaged | BadRead | TooManyValues {
+  claim never panics
+  claim terminates
+  claim if succeeds { result.size <= max_values }
+
   @read_all(true, max_values).map(unzigzag)
 }
 
@@ -126,12 +161,17 @@ fn Series.read_one(self, as_signed: Bool, position: Int) -> u64 fails Damaged | 
 
 fn Series.read_range(self, as_signed: Bool, start: Int, end: Int) -> List<u64>
     fails Damaged | BadRead {
+  claim if succeeds { result.size == end - start }
+
   if as_signed != @is_signed { fail BadRead.wrong_signedness }
   if not (0 <= start <= end <= @count) { fail BadRead.out_of_range }
 
   // The count may be false, so the values are only given memory as their blocks are decoded.
   var values = List<u64>(), at = start
   while at < end {
+    invariant start <= at <= end and values.size == at - start
+    decreases end - at
+
     block = @read_block(at / @block_size)
     wanted = block[at % @block_size..].first_items(end - at)
     values.extend(wanted)
@@ -150,6 +190,10 @@ fn Series.read_all(self, as_signed: Bool, max_values: Size) -> List<u64>
 
 fn Series.read_block(self, number: Size) -> List<u64> fails Damaged {
   require number * @block_size < @count
+
+  claim if succeeds {
+    result.size == min(@block_size, @count - number * @block_size)
+  }
 
   block =
     @blocks.slice(block_start(@index, number), block_start(@index, number + 1)) else fail :too_large
