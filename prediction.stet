@@ -20,9 +20,14 @@ fn predict(values: [u64], is_signed: Bool, order: Size) -> Prediction {
   require order < values.size
 
   claim result.head.size == order + 1 and result.errors.size == values.size - order
+  claim restored(result.head, result.errors, is_signed) == values
 
   var numbers = values.map(value => to_number(value, is_signed)), head = List<u64>()
-  for _ in 0..order {
+  spec original = numbers
+  for taken in 0..order {
+    invariant head.size == taken and numbers.size == values.size - taken
+    invariant summed_from_each(head, numbers) == original
+
     head.push(zigzag(numbers[0]))
     numbers = steps_of(numbers)
   }
@@ -30,7 +35,10 @@ fn predict(values: [u64], is_signed: Bool, order: Size) -> Prediction {
   // Unlike a mean or a minimum, a median isn't moved by an outlier.
   level = median(numbers, is_signed or order > 0)
   head.push(zigzag(level))
-  Prediction { head, errors: numbers.map(number => zigzag(number -% level)) }
+  errors = numbers.map(number => zigzag(number -% level))
+  prove errors.map(error => Int.wrap(level + unzigzag(error))) == numbers
+  prove original.map(each => from_number(Int.wrap(each), is_signed)) == values
+  Prediction { head, errors }
 }
 
 // Undoes `predict`.
@@ -38,17 +46,27 @@ fn restore(head: [u64], errors: [u64], is_signed: Bool) -> List<u64> {
   require head.size > 0
 
   claim result.size == errors.size + head.size - 1
+  claim result == restored(head, errors, is_signed)
 
   order = head.size - 1
   level = unzigzag(head[order])
   var numbers = errors.map(error => level +% unzigzag(error))
-  for at in reverse 0..order { numbers = running_sums(unzigzag(head[at]), numbers) }
+  spec last = numbers
+  prove last == errors.map(error => Int.wrap(level + unzigzag(error)))
+  for at in reverse 0..order {
+    invariant numbers.size == errors.size + order - at
+    invariant summed_from_each(head[..at], numbers) == summed_from_each(head[..order], last)
+
+    numbers = running_sums(unzigzag(head[at]), numbers)
+  }
 
   numbers.map(number => from_number(number, is_signed))
 }
 
 // A signed value is the number that the caller gave, and an unsigned one keeps its bits.
 fn to_number(value: u64, is_signed: Bool) -> Int {
+  claim from_number(result, is_signed) == value
+
   if is_signed { unzigzag(value) } else { Int.wrap(value) }
 }
 
@@ -59,12 +77,19 @@ fn from_number(number: Int, is_signed: Bool) -> u64 {
 fn steps_of(numbers: [Int]) -> List<Int> {
   require numbers.size > 0
 
+  claim result.size == numbers.size - 1
+  claim summed(numbers[0], result) == numbers by { sums_undo_steps(result, numbers) }
+
   List.filled_by(numbers.size - 1, at => numbers[at + 1] -% numbers[at])
 }
 
 fn running_sums(first: Int, steps: [Int]) -> List<Int> {
+  claim result == summed(first, steps)
+
   var sums = List.filled(steps.size + 1, first), sum = first
   for at, step in steps {
+    invariant sums[..at + 1] == summed(first, steps[..at]) and sum == sums[at]
+
     sum = sum +% step
     sums[at + 1] = sum
   }
