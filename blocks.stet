@@ -25,37 +25,77 @@ fn Block.bytes(self) -> List<u8> {
 fn encode_block(values: [u64], is_signed: Bool) -> List<u8> {
   require 1 <= values.size <= max_block_size
 
+  claim is_block_of(result, values, is_signed)
+  claim 8 * (result.size - 1) <= batch_digits(values).size + 7
+  claim rivals_messages(result.size - 1, values)
+
   var best = adaptive_block([], values), best_errors = List<u64>()
+  spec var numbers = values
   for order in 0..min(max_order + 1, values.size) {
+    invariant best.has_body(numbers) and stands_for(best.head, numbers, values, is_signed)
+    invariant best.head.is_empty() or numbers == best_errors
+    invariant 8 * (best.size() - 1) <= batch_digits(values).size + 7
+
     Prediction { head, errors } = predict(values, is_signed, order)
     block = adaptive_block(encode_head(head), errors)
-    if block.size() < best.size() { (best, best_errors) = (block, errors) }
+    if block.size() < best.size() {
+      spec numbers = errors
+      (best, best_errors) = (block, errors)
+    }
   }
 
   if not best.head.is_empty() { best.try_message(best.head, best_errors) }
 
   // Whichever won, this keeps the block within two bytes of coding by hand.
+  spec predicted = best
   best.try_message([], values)
-  best.bytes()
+  bytes = best.bytes()
+  spec held = if best == predicted { numbers } else { values }
+  prove best.has_body(held) and stands_for(best.head, held, values, is_signed)
+  proof delta_is_short(values)
+  prove could_be_fitted(:delta, values) and bytes.size <= max_block_bytes(values.size)
+  proof fields_make_block(best, bytes, held, values, is_signed)
+  bytes
 }
 
 fn encode_head(head: [u64]) -> Head {
   require head.size <= max_order + 1
+
+  claim not result.is_empty() and is_packed(result, message_digits(head, :delta))
 
   proof length_of_all(:delta, head)
   encode(head, :delta)
 }
 
 fn adaptive_block(take head: Head, numbers: [u64]) -> Block {
+  require 1 <= numbers.size <= max_block_size
+
+  claim result.head == head and result.has_body(numbers)
+  claim 8 * result.body.size <= batch_digits(numbers).size + 7
+
   if numbers.all(number => number == 0) { return Block { head, is_adaptive: false, body: [] } }
   Block { head, is_adaptive: true, body: encode_adaptive(numbers) }
 }
 
 // Becomes the block with this head and a message of the numbers, if that's shorter.
 fn Block.try_message(edit self, head: Head, numbers: [u64]) {
+  require 1 <= numbers.size <= max_block_size
+
+  claim self == old self or (@head == head and @has_body(numbers))
+  claim @size() <= (old self).size()
+  claim rivals_messages(@size() - 1 - head.size, numbers)
+
+  prove every code: Code {
+    numbers.sum(number => max(number.bit_width(), 1)) <= code_bits(numbers, code)
+  } by {
+    codewords_are_no_shorter_than_numbers(numbers, code)
+  }
+
   // No code writes a number in fewer bits than it has, which often saves the search.
   if 1 + head.size + numbers.sum(number => max(number.bit_width(), 1)) / 8 >= @size() { return }
-  block = Block { head, is_adaptive: false, body: encode(numbers, code_for_message(numbers)) }
+  chosen = code_for_message(numbers)
+  proof message_has_its_bits(numbers, chosen)
+  block = Block { head, is_adaptive: false, body: encode(numbers, chosen) }
   if block.size() < @size() { self = block }
 }
 
@@ -67,12 +107,43 @@ const codes_without_divisor = List.filled_by(64, shift => Code.rice(shift)) + [:
 
 // `fit` doesn't count a message's header, so a code with a shorter one can beat it.
 fn code_for_message(numbers: [u64]) -> Code {
+  claim every other: Code {
+    if could_be_fitted(other, numbers) {
+      message_bits(numbers, result) <= message_bits(numbers, other) + 8
+    }
+  } by {
+    as_golomb(numbers, other)
+    if other is :golomb(divisor) {
+      rice_is_near_golomb(numbers, divisor)
+      has_each_code_without_divisor(:rice(remainders_of(divisor).width))
+    } else {
+      has_each_code_without_divisor(other)
+    }
+  }
+
   if numbers.size <= max_unfitted_count { return shortest_of(codes_without_divisor, numbers) }
-  shortest_of([fit_rice(numbers), fit(numbers), :gamma, :delta], numbers)
+  (rice, best) = (fit_rice(numbers), fit(numbers))
+  prove every shift: Shift {
+    code_bits(numbers, :rice(shift)) == rice_bits(numbers, shift)
+  }
+
+  prove every shift: Shift {
+    message_bits(numbers, rice) <= message_bits(numbers, :rice(shift))
+  }
+
+  prove every divisor: Divisor {
+    if is_best_divisor(divisor, numbers, 1, max_divisor) {
+      message_bits(numbers, best) <= message_bits(numbers, :golomb(divisor)) + 8
+    }
+  }
+
+  shortest_of([rice, best, :gamma, :delta], numbers)
 }
 
 fn shortest_of(codes: [Code], numbers: [u64]) -> Code {
   require codes.size > 0
+
+  claim every code in codes { message_bits(numbers, result) <= message_bits(numbers, code) }
 
   codes.min_by(code => header_bits(code) + code.total_bits(numbers)) else never
 }
@@ -87,6 +158,11 @@ fn header_bits(code: Code) -> Int {
 
 fn decode_block(block: [u8], is_signed: Bool, count: BlockSize) -> List<u64> fails Damaged {
   claim if succeeds { result.size == count }
+  claim every values: List<u64> {
+    if values.size == count and is_block_of(block, values, is_signed) {
+      succeeds and result == values
+    }
+  }
 
   // A damaged index could pass off the whole series as one block, and a message that long would
   // expand to far more than the caller allowed.
@@ -106,6 +182,11 @@ fn max_block_bytes(count: BlockSize) -> Int { 12 + 10 * count }
 
 fn decode_body(body: [u8], is_adaptive: Bool, count: BlockSize) -> List<u64> fails Damaged {
   claim if succeeds { result.size == count }
+  claim every expected: List<u64> {
+    if expected.size == count and is_body_of(body, is_adaptive, expected) {
+      succeeds and result == expected
+    }
+  }
 
   if body.is_empty() { return List.filled(count, u64(0)) }
   numbers = if is_adaptive {

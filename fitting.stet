@@ -172,6 +172,7 @@ pub fn fit(values: [u64]) -> Code {
   }
 
   claim not (result is :golomb(fitted) and fitted.is_power_of_two())
+  claim if result is :golomb(fitted) { is_best_divisor(fitted, values, 1, max_divisor) }
 
   tally = Tally(values)
   divisor = best_divisor(tally, 1, max_divisor)

@@ -1,0 +1,135 @@
+// What a block of a series holds, and lemmas about how long it is.
+
+part of golomb
+
+spec fn is_block_of(bytes: [u8], values: [u64], is_signed: Bool) -> Bool {
+  opaque
+
+  form = bytes.first() else return false
+  head_end = 1 + form / 2
+  head_end <= bytes.size <= 12 + 10 * values.size and any numbers: List<u64> {
+    is_body_of(bytes[head_end..], form % 2 == 1, numbers)
+      and stands_for(bytes[1..head_end], numbers, values, is_signed)
+  }
+}
+
+spec fn is_body_of(body: [u8], is_adaptive: Bool, numbers: [u64]) -> Bool {
+  opaque
+
+  if numbers.size > max_block_size { return false }
+  if body.is_empty() {
+    return every number in numbers { number == 0 }
+  }
+
+  if is_adaptive { return is_packed(body, batch_digits(numbers)) }
+  any code: Code { is_packed(body, message_digits(numbers, code)) }
+}
+
+// Whether a block that has this head, and these numbers in its body, stands for the values.
+spec fn stands_for(head: [u8], numbers: [u64], values: [u64], is_signed: Bool) -> Bool {
+  opaque
+
+  if head.is_empty() { return numbers == values }
+  numbers.size > 0 and any fields: List<u64> {
+    1 <= fields.size <= max_order + 1
+      and is_packed(head, message_digits(fields, :delta))
+      and numbers.size == values.size - (fields.size - 1)
+      and restored(fields, numbers, is_signed) == values
+  }
+}
+
+spec fn Block.has_body(self, numbers: [u64]) -> Bool { is_body_of(@body, @is_adaptive, numbers) }
+
+proof fn fields_make_block(
+  block: Block,
+  bytes: [u8],
+  numbers: List<u64>,
+  values: [u64],
+  is_signed: Bool,
+) {
+  require bytes.size <= 12 + 10 * values.size
+  require bytes == [u8(2 * block.head.size + Int(block.is_adaptive))] + block.head + block.body
+  require block.has_body(numbers), stands_for(block.head, numbers, values, is_signed)
+
+  claim is_block_of(bytes, values, is_signed)
+
+  prove bytes[1..1 + block.head.size] == block.head and bytes[1 + block.head.size..] == block.body
+}
+
+proof fn has_each_code_without_divisor(code: Code) {
+  require code is not :golomb(_)
+
+  claim codes_without_divisor.has(code)
+
+  at = match code {
+    :rice(shift) => shift
+    :gamma => 64
+    else => 65
+  }
+
+  prove codes_without_divisor[at] == code
+}
+
+// The bits in a message, apart from its padding.
+spec fn message_bits(numbers: [u64], code: Code) -> Int {
+  header_bits(code) + delta_bit_count(u64.wrap(numbers.size)) + code_bits(numbers, code)
+}
+
+// Every code but the Golomb codes that don't have the best divisor. So it's true of all that a fit
+// could return.
+spec fn could_be_fitted(code: Code, numbers: [u64]) -> Bool {
+  if code is :golomb(divisor) { is_best_divisor(divisor, numbers, 1, max_divisor) }
+}
+
+// Whether a body of this size is at most a byte longer than any fitted message.
+spec fn rivals_messages(size: Int, numbers: [u64]) -> Bool {
+  every code: Code {
+    if could_be_fitted(code, numbers) { 8 * size <= message_bits(numbers, code) + 15 }
+  }
+}
+
+proof fn message_has_its_bits(numbers: [u64], code: Code) {
+  require numbers.size <= max_block_size
+
+  claim message_digits(numbers, code).size == message_bits(numbers, code)
+
+  length_of_all(code, numbers)
+}
+
+proof fn codewords_are_no_shorter_than_numbers(numbers: [u64], code: Code) {
+  claim numbers.sum(number => max(number.bit_width(), 1)) <= code_bits(numbers, code)
+
+  prove every number in numbers { number.bit_width() <= code.bit_count(number) } by {
+    codeword_is_no_shorter_than_number(number, code)
+  }
+}
+
+proof fn codeword_is_no_shorter_than_number(number: u64, code: Code) {
+  claim number.bit_width() <= code.bit_count(number)
+}
+
+proof fn delta_is_short(numbers: [u64]) { claim code_bits(numbers, :delta) <= 77 * numbers.size }
+
+proof fn rice_is_near_golomb(numbers: [u64], divisor: Divisor) {
+  spec shift = remainders_of(divisor).width
+
+  claim code_bits(numbers, :rice(shift)) <= code_bits(numbers, :golomb(divisor)) + numbers.size
+  claim if divisor == 1 {
+    code_bits(numbers, :rice(0)) == code_bits(numbers, :golomb(1))
+  }
+
+  prove every number in numbers {
+    rice_bit_count(number, shift) <= golomb_bit_count(number, divisor) + 1
+  } by {
+    rice_codeword_is_near_golomb(number, divisor)
+  }
+}
+
+proof fn rice_codeword_is_near_golomb(number: u64, divisor: Divisor) {
+  spec shift = remainders_of(divisor).width
+
+  claim rice_bit_count(number, shift) <= golomb_bit_count(number, divisor) + 1
+
+  shift_is_division(number, shift)
+  prove number >> shift <= number / divisor
+}
