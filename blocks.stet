@@ -26,8 +26,7 @@ fn encode_block(values: [u64], is_signed: Bool) -> List<u8> {
   require 1 <= values.size <= max_block_size
 
   claim is_block_of(result, values, is_signed)
-  claim 8 * (result.size - 1) <= batch_digits(values).size + 7
-  claim rivals_messages(result.size - 1, values)
+  claim rivals_coding_by_hand(result.size, values)
 
   var best = adaptive_block([], values), best_errors = List<u64>()
   spec var numbers = values

@@ -53,6 +53,12 @@ test "the round trips hold when they're run" (values: List<u8>, size: u8, code: 
   expect damaged_packet_is_refused([items], items, 3, longer.first_items(size))
 }
 
+test "the rules for a series hold when they're run" (values: List<u64>, size: u8, start: u8) {
+  (block_size, count) = (1 + size % 9, values.size)
+  expect series_comes_back(values, block_size, min(start, count), count, count)
+  expect signed_series_comes_back(values.map(unzigzag), block_size, min(start, count), count, count)
+}
+
 // No test has time for the runs that would teach a context most of these states.
 test "a context that has learned anything follows the plain version" (
   sums: (u64, u64, u64),

@@ -67,8 +67,57 @@ pub proof fn longer_batch_is_refused(values: [u64], max_values: Size, longer: [u
   }
 }
 
-// A claim can't make a call that edits, so each of the other rules is a function that returns
-// whether it held. Only proofs and tests call these.
+// Of any bytes that open as a series, no shorter start does, and nor does anything longer.
+pub proof fn cut_or_longer_series_is_refused(bytes: [u8], other: [u8]) {
+  spec shared = min(bytes.size, other.size)
+
+  require Series.open(bytes) succeeds, bytes[..shared] == other[..shared]
+
+  claim if other.size < bytes.size { Series.open(other) fails :truncated }
+  claim if other.size > bytes.size { Series.open(other) fails :trailing_bits }
+}
+
+// A claim can't make a call that edits, or suppose that a series fits in memory. So each of the
+// other rules is a function that returns whether it held. Only proofs and tests call these.
+
+// A series gives the same values whole, in any range, and at any position.
+fn series_comes_back(
+  values: [u64],
+  block_size: BlockSize,
+  start: Size,
+  end: Size,
+  max_values: Size,
+) -> Bool fails Damaged | BadRead | TooManyValues {
+  require start <= end <= values.size <= max_values
+
+  claim succeeds and result
+
+  bytes = encode_series(values, block_size)
+  series = Series.open(bytes)
+  (series.count, series.block_size, series.is_signed) == (values.size, block_size, false)
+    and series.all(max_values) == values
+    and series.range(start, end) == values[start..end]
+    and (start == values.size or series.get(start) == values[start])
+}
+
+fn signed_series_comes_back(
+  values: [Int],
+  block_size: BlockSize,
+  start: Size,
+  end: Size,
+  max_values: Size,
+) -> Bool fails Damaged | BadRead | TooManyValues {
+  require start <= end <= values.size <= max_values
+
+  claim succeeds and result
+
+  bytes = encode_signed_series(values, block_size)
+  series = Series.open(bytes)
+  (series.count, series.block_size, series.is_signed) == (values.size, block_size, true)
+    and series.all_signed(max_values) == values
+    and series.range_signed(start, end) == values[start..end]
+    and (start == values.size or series.get_signed(start) == values[start])
+}
 
 // A codeword comes back from among any other bits, and takes just `bit_count` of them.
 fn codeword_comes_back(code: Code, value: u64, before: [Bool], after: [Bool]) -> Bool

@@ -26,6 +26,7 @@ pub fn encode_series(values: [u64], block_size: Int = default_block_size) -> Lis
 
   claim never panics except [to_total, write_index_entry]
   claim terminates
+  claim is_series_of(result, values, false, block_size)
 
   write_series(values, false, block_size)
 }
@@ -36,24 +37,56 @@ pub fn encode_signed_series(values: [Int], block_size: Int = default_block_size)
 
   claim never panics except [to_total, write_index_entry]
   claim terminates
+  claim is_series_of(result, values.map(zigzag), true, block_size)
 
   write_series(values.map(zigzag), true, block_size)
 }
 
 fn write_series(values: [u64], is_signed: Bool, block_size: BlockSize) -> List<u8> {
+  claim is_series_of(result, values, is_signed, block_size)
+
   var index = List<u8>(), blocks = List<u8>()
-  for block in values.chunks(block_size) {
-    blocks.extend(encode_block(block, is_signed))
+  for number in 0..values.size.ceil_div(block_size) {
+    invariant index.size == index_entry_size * number
+    invariant are_blocks_of(index, blocks, values, is_signed, block_size)
+
+    spec before = (index, blocks)
+    share = values[number * block_size..].first_items(block_size)
+    prove share == share_of(values, block_size, number)
+    block = encode_block(share, is_signed)
+    blocks.extend(block)
     write_index_entry(edit index, blocks.size)
+    prove listed_start(index, number) == before.1.size and blocks[before.1.size..] == block
+    prove is_listed(index, blocks, number, share, is_signed)
+    prove every earlier in 0..number {
+      is_listed(index, blocks, earlier, share_of(values, block_size, earlier), is_signed)
+    } by {
+      block_stays_listed(
+        before.0,
+        before.1,
+        index,
+        blocks,
+        earlier,
+        share_of(values, block_size, earlier),
+        is_signed,
+      )
+    }
   }
 
   var header: List<u8> = [u8(is_signed)]
   header.put_be16(u16(block_size - 1))
   header.put_be64(u64(values.size))
-  header + index + blocks
+  bytes = concat([header, index, blocks])
+  prove bytes[11..11 + index.size] == index and bytes[11 + index.size..] == blocks
+  bytes
 }
 
 fn write_index_entry(edit index: List<u8>, end: Size) {
+  proved require index.size % index_entry_size == 0
+
+  claim index.size == old index.size + index_entry_size and (old index).is_prefix_of(index)
+  claim listed_start(index, index.size / index_entry_size) == end
+
   index.put_be16(u16.of(end >> 32) else panic("a series that fits in memory has under 2^48 bytes"))
   index.put_be32(u32.wrap(end))
 }
@@ -84,6 +117,18 @@ pub type Series {
 pub fn Series.open(bytes: [u8]) -> Series fails Damaged {
   claim never panics
   claim terminates
+  claim every values: List<u64> {
+    every is_signed: Bool {
+      every size: BlockSize {
+        if is_series_of(bytes, values, is_signed, size) {
+          succeeds
+            and result.holds(values)
+            and result.is_signed == is_signed
+            and result.block_size == size
+        }
+      }
+    }
+  }
 
   if bytes.size < series_header_size { fail :truncated }
   if bytes[0] > 1 { fail :too_large }
@@ -154,6 +199,14 @@ pub fn Series.all_signed(self, max_values: Size = system.default_decode_limit) -
 }
 
 fn Series.read_one(self, as_signed: Bool, position: Int) -> u64 fails Damaged | BadRead {
+  claim (fails BadRead.wrong_signedness) == (as_signed != @is_signed)
+  claim (fails BadRead.out_of_range) == (as_signed == @is_signed and not (0 <= position < @count))
+  claim every values: List<u64> {
+    if @holds(values) and as_signed == @is_signed and 0 <= position < @count {
+      succeeds and result == values[position]
+    }
+  }
+
   if as_signed != @is_signed { fail BadRead.wrong_signedness }
   if not (0 <= position < @count) { fail BadRead.out_of_range }
   @read_block(position / @block_size)[position % @block_size]
@@ -161,7 +214,15 @@ fn Series.read_one(self, as_signed: Bool, position: Int) -> u64 fails Damaged | 
 
 fn Series.read_range(self, as_signed: Bool, start: Int, end: Int) -> List<u64>
     fails Damaged | BadRead {
+  claim (fails BadRead.wrong_signedness) == (as_signed != @is_signed)
+  claim (fails BadRead.out_of_range)
+    == (as_signed == @is_signed and not (0 <= start <= end <= @count))
   claim if succeeds { result.size == end - start }
+  claim every expected: List<u64> {
+    if @holds(expected) and as_signed == @is_signed and 0 <= start <= end <= @count {
+      succeeds and result == expected[start..end]
+    }
+  }
 
   if as_signed != @is_signed { fail BadRead.wrong_signedness }
   if not (0 <= start <= end <= @count) { fail BadRead.out_of_range }
@@ -170,6 +231,10 @@ fn Series.read_range(self, as_signed: Bool, start: Int, end: Int) -> List<u64>
   var values = List<u64>(), at = start
   while at < end {
     invariant start <= at <= end and values.size == at - start
+    invariant every expected: List<u64> {
+      if @holds(expected) { values == expected[start..at] }
+    }
+
     decreases end - at
 
     block = @read_block(at / @block_size)
@@ -183,6 +248,9 @@ fn Series.read_range(self, as_signed: Bool, start: Int, end: Int) -> List<u64>
 
 fn Series.read_all(self, as_signed: Bool, max_values: Size) -> List<u64>
     fails Damaged | BadRead | TooManyValues {
+  claim (fails BadRead.wrong_signedness) == (as_signed != @is_signed)
+  claim (fails TooManyValues { .. }) == (as_signed == @is_signed and @count > max_values)
+
   if as_signed != @is_signed { fail BadRead.wrong_signedness }
   if @count > max_values { fail TooManyValues { count: @count, max_values } }
   @read_range(as_signed, 0, @count)
@@ -195,6 +263,10 @@ fn Series.read_block(self, number: Size) -> List<u64> fails Damaged {
     result.size == min(@block_size, @count - number * @block_size)
   }
 
+  claim every values: List<u64> {
+    if @holds(values) { succeeds and result == share_of(values, @block_size, number) }
+  }
+
   block =
     @blocks.slice(block_start(@index, number), block_start(@index, number + 1)) else fail :too_large
   decode_block(block, @is_signed, min(@block_size, @count - number * @block_size))
@@ -203,6 +275,8 @@ fn Series.read_block(self, number: Size) -> List<u64> fails Damaged {
 // Each block starts where the one before it ends.
 fn block_start(index: [u8], number: Size) -> Int {
   require index_entry_size * number <= index.size
+
+  claim result == listed_start(index, number)
 
   if number == 0 { return 0 }
   at = index_entry_size * (number - 1)

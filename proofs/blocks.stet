@@ -88,6 +88,14 @@ spec fn rivals_messages(size: Int, numbers: [u64]) -> Bool {
   }
 }
 
+// Whether a block of this size is at most a byte longer than a packet, and two bytes longer than
+// any fitted message.
+spec fn rivals_coding_by_hand(size: Int, values: [u64]) -> Bool {
+  opaque
+
+  8 * (size - 1) <= batch_digits(values).size + 7 and rivals_messages(size - 1, values)
+}
+
 proof fn message_has_its_bits(numbers: [u64], code: Code) {
   require numbers.size <= max_block_size
 
