@@ -57,6 +57,7 @@ test "the rules for a series hold when they're run" (values: List<u64>, size: u8
   (block_size, count) = (1 + size % 9, values.size)
   expect series_comes_back(values, block_size, min(start, count), count, count)
   expect signed_series_comes_back(values.map(unzigzag), block_size, min(start, count), count, count)
+  expect series_is_within_bound(values, start % 2 == 1, block_size)
 }
 
 // No test has time for the runs that would teach a context most of these states.

@@ -69,3 +69,53 @@ pub proof fn zeros_are_not_paid_for(tracks: [Track], items: [Item]) {
 
   runs_are_paid_once(tracks, items)
 }
+
+// A series takes at most 11 bytes, and 8 for each block, more than coding its blocks by hand. The
+// values are those that would be coded by hand, so signed ones are already mapped by `zigzag`.
+fn series_is_within_bound(values: [u64], is_signed: Bool, block_size: BlockSize) -> Bool {
+  claim result
+
+  signed = values.map(unzigzag)
+  prove signed.map(zigzag) == values
+  bytes = if is_signed {
+    encode_signed_series(signed, block_size)
+  } else {
+    encode_series(values, block_size)
+  }
+
+  block_count = values.size.ceil_div(block_size)
+  spec index = bytes[11..11 + 6 * block_count]
+  spec blocks = bytes[11 + 6 * block_count..]
+  prove are_blocks_of(index, blocks, values, is_signed, block_size)
+  var allowed = i128(11)
+  for number in 0..block_count {
+    invariant 11 + 6 * number + listed_start(index, number) <= allowed <= 11 + number * (1 << 57)
+
+    start = number * block_size
+    share = values[start..min(start + block_size, values.size)]
+    prove is_listed(index, blocks, number, share, is_signed)
+    allowed += size_by_hand(share) + 8
+  }
+
+  bytes.size <= allowed
+}
+
+// The size of the shortest of a block's packet and its fitted messages.
+fn size_by_hand(values: [u64]) -> Size {
+  require values.size <= max_block_size
+
+  claim every size: Int {
+    if rivals_coding_by_hand(size, values) { size <= result + 2 }
+  }
+
+  (best, rice, golomb) = (fit(values), fit_rice(values), fit_golomb(values))
+  proof message_has_its_bits(values, best)
+  proof message_has_its_bits(values, rice)
+  proof message_has_its_bits(values, golomb)
+  prove could_be_fitted(best, values)
+    and could_be_fitted(rice, values)
+    and could_be_fitted(golomb, values)
+  message =
+    min(encode(values, best).size, min(encode(values, rice).size, encode(values, golomb).size))
+  min(message, encode_adaptive(values).size)
+}
