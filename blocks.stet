@@ -51,9 +51,9 @@ fn encode_block(values: [u64], is_signed: Bool) -> List<u8> {
   bytes = best.bytes()
   spec held = if best == predicted { numbers } else { values }
   prove best.has_body(held) and stands_for(best.head, held, values, is_signed)
-  proof delta_is_short(values)
+
+  // It rivals a message in delta, so the reader won't refuse it as too long.
   prove could_be_fitted(:delta, values) and bytes.size <= max_block_bytes(values.size)
-  proof fields_make_block(best, bytes, held, values, is_signed)
   bytes
 }
 

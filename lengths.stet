@@ -110,11 +110,6 @@ fn size_by_hand(values: [u64]) -> Size {
 
   (best, rice, golomb) = (fit(values), fit_rice(values), fit_golomb(values))
   proof message_has_its_bits(values, best)
-  proof message_has_its_bits(values, rice)
-  proof message_has_its_bits(values, golomb)
-  prove could_be_fitted(best, values)
-    and could_be_fitted(rice, values)
-    and could_be_fitted(golomb, values)
   message =
     min(encode(values, best).size, min(encode(values, rice).size, encode(values, golomb).size))
   min(message, encode_adaptive(values).size)

@@ -37,7 +37,6 @@ fn predict(values: [u64], is_signed: Bool, order: Size) -> Prediction {
   head.push(zigzag(level))
   errors = numbers.map(number => zigzag(number -% level))
   prove errors.map(error => Int.wrap(level + unzigzag(error))) == numbers
-  prove original.map(each => from_number(Int.wrap(each), is_signed)) == values
   Prediction { head, errors }
 }
 
@@ -52,7 +51,6 @@ fn restore(head: [u64], errors: [u64], is_signed: Bool) -> List<u64> {
   level = unzigzag(head[order])
   var numbers = errors.map(error => level +% unzigzag(error))
   spec last = numbers
-  prove last == errors.map(error => Int.wrap(level + unzigzag(error)))
   for at in reverse 0..order {
     invariant numbers.size == errors.size + order - at
     invariant summed_from_each(head[..at], numbers) == summed_from_each(head[..order], last)

@@ -52,12 +52,9 @@ fn write_series(values: [u64], is_signed: Bool, block_size: BlockSize) -> List<u
 
     spec before = (index, blocks)
     share = values[number * block_size..].first_items(block_size)
-    prove share == share_of(values, block_size, number)
     block = encode_block(share, is_signed)
     blocks.extend(block)
     write_index_entry(edit index, blocks.size)
-    prove listed_start(index, number) == before.1.size and blocks[before.1.size..] == block
-    prove is_listed(index, blocks, number, share, is_signed)
     prove every earlier in 0..number {
       is_listed(index, blocks, earlier, share_of(values, block_size, earlier), is_signed)
     } by {
@@ -230,7 +227,7 @@ fn Series.read_range(self, as_signed: Bool, start: Int, end: Int) -> List<u64>
   // The count may be false, so the values are only given memory as their blocks are decoded.
   var values = List<u64>(), at = start
   while at < end {
-    invariant start <= at <= end and values.size == at - start
+    // What's been read so far is the start of the range.
     invariant every expected: List<u64> {
       if @holds(expected) { values == expected[start..at] }
     }

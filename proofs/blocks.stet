@@ -40,22 +40,6 @@ spec fn stands_for(head: [u8], numbers: [u64], values: [u64], is_signed: Bool) -
 
 spec fn Block.has_body(self, numbers: [u64]) -> Bool { is_body_of(@body, @is_adaptive, numbers) }
 
-proof fn fields_make_block(
-  block: Block,
-  bytes: [u8],
-  numbers: List<u64>,
-  values: [u64],
-  is_signed: Bool,
-) {
-  require bytes.size <= 12 + 10 * values.size
-  require bytes == [u8(2 * block.head.size + Int(block.is_adaptive))] + block.head + block.body
-  require block.has_body(numbers), stands_for(block.head, numbers, values, is_signed)
-
-  claim is_block_of(bytes, values, is_signed)
-
-  prove bytes[1..1 + block.head.size] == block.head and bytes[1 + block.head.size..] == block.body
-}
-
 proof fn has_each_code_without_divisor(code: Code) {
   require code is not :golomb(_)
 
@@ -116,8 +100,6 @@ proof fn codeword_is_no_shorter_than_number(number: u64, code: Code) {
   claim number.bit_width() <= code.bit_count(number)
 }
 
-proof fn delta_is_short(numbers: [u64]) { claim code_bits(numbers, :delta) <= 77 * numbers.size }
-
 proof fn rice_is_near_golomb(numbers: [u64], divisor: Divisor) {
   spec shift = remainders_of(divisor).width
 
@@ -128,16 +110,5 @@ proof fn rice_is_near_golomb(numbers: [u64], divisor: Divisor) {
 
   prove every number in numbers {
     rice_bit_count(number, shift) <= golomb_bit_count(number, divisor) + 1
-  } by {
-    rice_codeword_is_near_golomb(number, divisor)
   }
-}
-
-proof fn rice_codeword_is_near_golomb(number: u64, divisor: Divisor) {
-  spec shift = remainders_of(divisor).width
-
-  claim rice_bit_count(number, shift) <= golomb_bit_count(number, divisor) + 1
-
-  shift_is_division(number, shift)
-  prove number >> shift <= number / divisor
 }

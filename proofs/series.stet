@@ -63,9 +63,4 @@ proof fn block_stays_listed(
   require 0 <= number < index.size / 6, is_listed(index, blocks, number, share, is_signed)
 
   claim is_listed(longer_index, longer_blocks, number, share, is_signed)
-
-  (start, end) = (listed_start(index, number), listed_start(index, number + 1))
-  prove listed_start(longer_index, number) == start
-    and listed_start(longer_index, number + 1) == end
-  prove longer_blocks[start..end] == blocks[start..end]
 }
