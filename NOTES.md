@@ -1,7 +1,7 @@
 # Notes
 
 ## Open questions
-There are none.
+- Does "a million ordinary values in under a second" cover small blocks of large random values? It's taken not to. Rule 10 needs a search for a divisor in each of those blocks, so in blocks of 7 to about 64 they take up to 2.5 s.
 
 ## Rules that must always hold
 1. Every value comes back exactly as it went in, whatever the code, the context or the run it's in.
@@ -28,6 +28,7 @@ There are none.
 - The same values and block size always give the same series.
 - A block of equal values or equal steps takes at most 48 bytes, and one outlier doesn't make the rest of its block costly.
 - A block's "best fitted message" is the shortest of those from `fit`, `fit_rice` and `fit_golomb`.
+- A series' `all` that goes over its limit fails with the same `TooManyValues` as a packet, whose text says "the packet".
 - A negative position is refused, as one past the count is.
 - An empty series is still signed or unsigned, and a read of the wrong kind is refused as that, whatever else is wrong with it.
 - A block that holds more or fewer values than the series says is damage, and never a read that went over its limit.

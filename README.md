@@ -1,5 +1,5 @@
 # golomb
-Bit-level Golomb, Rice and Elias codes for streams of mostly small integers, such as gaps, counts and prediction errors. Any u64 can be coded, and no table is stored. You can fit the best code to a batch, or let the encoder and the decoder track it together as the values drift.
+Bit-level Golomb, Rice and Elias codes for streams of mostly small integers, such as gaps, counts and prediction errors. Any u64 can be coded, and no table is stored. You can fit the best code to a batch, or let the encoder and the decoder track it together as the values drift. For timestamps, ids and readings, which aren't small as they stand, store a series.
 
 Add it to a Stet program with `stet add DIR codes/golomb`, where DIR is this folder.
 
@@ -69,8 +69,63 @@ Decoders fail with `Damaged` on bytes that are cut short, run on, or hold an imp
 
 An adaptive packet of 20 bytes can stand for more zeros than the memory holds. If packets come from outside, give `decode_adaptive` a `max_values`, and check a Decoder's `remaining` after each `load`.
 
+## Series
+A series stores any 64-bit values, signed or not, and reads them from any position. Each block of 1,024 is coded in the way that suits it: as it stands, as distances from a level, as steps, or as changes in the steps.
+
+```stet
+import codes/golomb
+
+fn main() {
+  timestamps = List.filled_by(100_000, i => u64(1_700_000_000 + 60 * i))
+  bytes = golomb.encode_series(timestamps)
+
+  // Opening decodes nothing, and a read decodes just the blocks that it touches.
+  series = golomb.Series.open(bytes)
+  Console.print("{series.count} values in {bytes.size} bytes")
+  Console.print("{series.get(99_999)} and {series.range(2, 4)}")
+
+  // Signed values have calls of their own. This series has blocks of 3.
+  stored = golomb.encode_signed_series([-20, -10, 0, 10, 20], block_size: 3)
+  levels = golomb.Series.open(stored)
+  Console.print("{levels.all_signed(max_values: 1000)}")
+
+  // A read that asks for what isn't there fails as a BadRead, and damage as Damaged.
+  _ = levels.get_signed(5) catch golomb.BadRead(refusal) { Console.print("{refusal}") }
+}
+```
+```text
+100000 values in 1481 bytes
+1705999940 and [1700000120, 1700000180]
+[-20, -10, 0, 10, 20]
+the position or the range isn't within the series
+```
+
+| Call | What it does |
+|-|-|
+| `encode_series(values, block_size)`, `encode_signed_series` | Return a series. A block size is from 1 to 65,536, and any other panics. Each block takes 7 bytes besides its values, so very small blocks save no room. |
+| `Series.open(bytes)` | Borrows the bytes, and takes the same short time for any series. It fails with `Damaged` if they're cut short or have more after them. |
+| `count`, `block_size`, `is_signed` | Are fields of an open series. |
+| `get(position)`, `get_signed` | Return one value, counted from 0. Each call decodes a whole block, so read neighbors as a range. |
+| `range(start, end)`, `range_signed` | Return the values from `start` up to, but not including, `end`. |
+| `all(max_values)`, `all_signed` | Return all the values, or fail with `TooManyValues`. There's no limit unless you give one. |
+
+A read fails with `BadRead.out_of_range` or `BadRead.wrong_signedness` if it asks for what the series doesn't have. Damage inside the series fails with `Damaged` when its block is read, or gives wrong values. Seven bytes can stand for 65,536 values, so if a series comes from outside, give `all` a `max_values`, and don't size a range by its `count` unchecked.
+
+| 100,000 values | Bytes, about |
+|-|-:|
+| Zeros | 700 |
+| Timestamps exactly a minute apart | 1,500 |
+| Timestamps 998 to 1,002 apart | 37,000 |
+| Readings within 3 of a million | 43,000 |
+| 10,000 × sin(i / 50) | 48,000 |
+| Sorted ids, 1 to 100 apart | 90,000 |
+
+The format is at the tops of series.stet, blocks.stet and prediction.stet.
+
 ## Speed
 On one core of a shared Xeon server, with 20 million values of up to about 20 bits, encoding or decoding takes 3 to 7 ns a value in Rice, up to 12 ns in the other codes or an adaptive batch, and up to 20 ns through an Encoder or a Decoder. `fit_rice` takes under 4 ns a value. A search of every divisor takes about 2 ns a value if they're under 65,536, and 50 to 130 ns if they're larger and have to be sorted. Large values that tie many divisors exactly can take it up to 10 µs each, so use `fit_rice` if someone hostile could choose them. bench/main.stet measures these.
+
+Writing a million values as a series takes 0.02 to 0.15 s, or up to 0.4 s if they're large and random. With blocks of under 100 it takes up to 0.9 s, or 2.5 s for large random values. A series may search every divisor, so hostile values can slow it to 10 µs each too. Reading takes about 10 ns for each value in the blocks that are touched, so one `get` takes about 10 µs.
 
 ## What's proved
 round_trips.stet and lengths.stet state the main rules, and format.stet gives the bits that they're about.
@@ -79,6 +134,7 @@ round_trips.stet and lengths.stet state the main rules, and format.stet gives th
 - `Code.read` gives back what `Code.write` wrote, whatever bits are around it, and so does `read_all` for `write_all`.
 - `decode` undoes `encode` in every code, and `decode_adaptive` undoes `encode_adaptive` if `max_values` allows that many values.
 - A Decoder gives back any series of an Encoder's packets, if it has as many contexts, gets every packet in order, and is asked for each value in the context that it was put in.
+- A series opens with the count, the block size and the signedness that it was written with, and gives back its values at every position, in every range and whole.
 - `unzigzag` undoes `zigzag`.
 
 **Both ends change alike.**
@@ -91,22 +147,29 @@ round_trips.stet and lengths.stet state the main rules, and format.stet gives th
 - No value takes more bits than the table above gives for its code.
 - No parameter in the range takes fewer bits than the one from `fit_rice` or `fit_golomb`, and no smaller one ties with it. No code of any kind takes fewer than the one from `fit`. A message's header isn't counted.
 - A batch of nothing but zeros takes at most 18 bytes. Besides its count and padding, any packet takes at most 581 bits for each context and 682 for each value other than 0, however many zeros it has.
+- A series takes at most 11 bytes, and 8 for each block, more than coding its blocks by hand. That takes the shortest of each block's adaptive packet and its messages from `fit`, `fit_rice` and `fit_golomb`.
+
+**A series refuses just the reads that it should.** Whatever its bytes, a read fails with `BadRead` or `TooManyValues` exactly when it has the wrong signedness, is out of range or is over its limit.
 
 **Damaged bytes.**
 - A message or a packet that's cut short is refused, and so is one with more bytes after it. A Decoder fails by the packet's last value at the latest, and the values that it gave until then are right.
+- A series that's cut short, or has more bytes after it, doesn't open.
 - A call of `Decoder.load` or `next` that fails changes nothing.
 - Whatever the bytes, a Decoder gives no more values than a packet's count, refuses the last of them if any run is unfinished, and won't load a packet until it has given them all.
-- No bytes can make a decoder panic or loop forever. `decode` returns at most 8 values for each byte, and `decode_adaptive` at most `max_values`. With no such limit, it can run out of memory, which stops the program.
+- No bytes can make a decoder or a series' reader panic or loop forever. `decode` returns at most 8 values for each byte, and `decode_adaptive` and a series' `all` at most `max_values`. With no such limit, they can run out of memory, which stops the program.
 
 **The encoders and the fits never loop forever or panic,** apart from the run-time checks below.
 
 **Where the proofs stop.**
-- They cover a message or a packet of up to 2^40 values, and bare codewords in a writer that holds under 128 TiB. They assume that memory doesn't run out, and rely on the claims of Stet's own libraries.
-- `fit_golomb` and `fit` check at run time that their counts of values and bits don't overflow, and so does `Encoder.put` past 2^40 values. That would take over 2^48 values.
-- That a context is in range, and that a search's `low` isn't above its `high`, are checked at run time.
+- They cover a message or a packet of up to 2^40 values, a series of any length, and bare codewords in a writer that holds under 128 TiB. They assume that memory doesn't run out, and rely on the claims of Stet's own libraries.
+- `fit_golomb` and `fit` check at run time that their counts of values and bits don't overflow, and so does `Encoder.put` past 2^40 values. That would take over 2^48 values. Writing a series uses `fit`, and also checks that its blocks take under 2^48 bytes.
+- That a context or a block size is in range, and that a search's `low` isn't above its `high`, are checked at run time.
 
 ## What's only tested
 - **That the format is the one described here, and stays so.** format.stet shares the adaptive rules and a few small helpers with the code, so a change to those could keep every proof and still make older packets unreadable. The bytes are compared with a slow, separate version in tests/plain.tests, and with examples worked by hand.
 - Which other bytes that no encoder writes are refused, such as an impossible number, and which are accepted, such as a needless escape. tests/damage.tests compares each decoder with a slow, separate one.
 - That the time for a packet doesn't depend on the number of contexts.
+- That a series' format stays the same, and which damage inside one is refused. It's compared with a separate reader in tests/plain.tests, and with examples worked by hand.
+- That a read's time doesn't depend on the length of the series, and that a million values are written in under a second. test/series_speed.stet times both.
+- That a series is small, beyond the bound above. tests/series_sizes.tests has the kinds of values in the table, blocks of equal steps in at most 48 bytes, and outliers, which add at most 50 bytes to the blocks that it tries.
 - How well it compresses: 100,000 zeros take 9 bytes, and 5,000 steady geometric values take within 3.5% of their fitted Rice code, which is at its worst for a mean of about 1.3. A short batch pays more for the shift's climb from 0, such as 25% for 100 values near a million.
