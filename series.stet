@@ -146,6 +146,8 @@ pub fn Series.open(bytes: [u8]) -> Series fails Damaged {
 pub fn Series.get(self, position: Int) -> u64 fails Damaged | BadRead {
   claim never panics
   claim terminates
+  claim (fails BadRead.wrong_signedness) == @is_signed
+  claim (fails BadRead.out_of_range) == (not @is_signed and not (0 <= position < @count))
 
   @read_one(false, position)
 }
@@ -154,6 +156,8 @@ pub fn Series.get(self, position: Int) -> u64 fails Damaged | BadRead {
 pub fn Series.get_signed(self, position: Int) -> Int fails Damaged | BadRead {
   claim never panics
   claim terminates
+  claim (fails BadRead.wrong_signedness) == (not @is_signed)
+  claim (fails BadRead.out_of_range) == (@is_signed and not (0 <= position < @count))
 
   unzigzag(@read_one(true, position))
 }
@@ -162,6 +166,8 @@ pub fn Series.get_signed(self, position: Int) -> Int fails Damaged | BadRead {
 pub fn Series.range(self, start: Int, end: Int) -> List<u64> fails Damaged | BadRead {
   claim never panics
   claim terminates
+  claim (fails BadRead.wrong_signedness) == @is_signed
+  claim (fails BadRead.out_of_range) == (not @is_signed and not (0 <= start <= end <= @count))
 
   @read_range(false, start, end)
 }
@@ -170,6 +176,8 @@ pub fn Series.range(self, start: Int, end: Int) -> List<u64> fails Damaged | Bad
 pub fn Series.range_signed(self, start: Int, end: Int) -> List<Int> fails Damaged | BadRead {
   claim never panics
   claim terminates
+  claim (fails BadRead.wrong_signedness) == (not @is_signed)
+  claim (fails BadRead.out_of_range) == (@is_signed and not (0 <= start <= end <= @count))
 
   @read_range(true, start, end).map(unzigzag)
 }
@@ -181,6 +189,9 @@ pub fn Series.all(self, max_values: Size = system.default_decode_limit) -> List<
   claim never panics
   claim terminates
   claim if succeeds { result.size <= max_values }
+  claim (fails BadRead.wrong_signedness) == @is_signed
+  claim (fails TooManyValues { .. }) == (not @is_signed and @count > max_values)
+  claim never (fails BadRead.out_of_range)
 
   @read_all(false, max_values)
 }
@@ -191,13 +202,14 @@ pub fn Series.all_signed(self, max_values: Size = system.default_decode_limit) -
   claim never panics
   claim terminates
   claim if succeeds { result.size <= max_values }
+  claim (fails BadRead.wrong_signedness) == (not @is_signed)
+  claim (fails TooManyValues { .. }) == (@is_signed and @count > max_values)
+  claim never (fails BadRead.out_of_range)
 
   @read_all(true, max_values).map(unzigzag)
 }
 
 fn Series.read_one(self, as_signed: Bool, position: Int) -> u64 fails Damaged | BadRead {
-  claim (fails BadRead.wrong_signedness) == (as_signed != @is_signed)
-  claim (fails BadRead.out_of_range) == (as_signed == @is_signed and not (0 <= position < @count))
   claim every values: List<u64> {
     if @holds(values) and as_signed == @is_signed and 0 <= position < @count {
       succeeds and result == values[position]
@@ -211,9 +223,6 @@ fn Series.read_one(self, as_signed: Bool, position: Int) -> u64 fails Damaged | 
 
 fn Series.read_range(self, as_signed: Bool, start: Int, end: Int) -> List<u64>
     fails Damaged | BadRead {
-  claim (fails BadRead.wrong_signedness) == (as_signed != @is_signed)
-  claim (fails BadRead.out_of_range)
-    == (as_signed == @is_signed and not (0 <= start <= end <= @count))
   claim if succeeds { result.size == end - start }
   claim every expected: List<u64> {
     if @holds(expected) and as_signed == @is_signed and 0 <= start <= end <= @count {
@@ -245,9 +254,6 @@ fn Series.read_range(self, as_signed: Bool, start: Int, end: Int) -> List<u64>
 
 fn Series.read_all(self, as_signed: Bool, max_values: Size) -> List<u64>
     fails Damaged | BadRead | TooManyValues {
-  claim (fails BadRead.wrong_signedness) == (as_signed != @is_signed)
-  claim (fails TooManyValues { .. }) == (as_signed == @is_signed and @count > max_values)
-
   if as_signed != @is_signed { fail BadRead.wrong_signedness }
   if @count > max_values { fail TooManyValues { count: @count, max_values } }
   @read_range(as_signed, 0, @count)
