@@ -1,7 +1,7 @@
 # Notes
 
 ## Open questions
-- Does "a million ordinary values in under a second" cover small blocks of large random values? It's taken not to. Rule 10 needs a search for a divisor in each of those blocks, so in blocks of 7 to about 64 they take up to 2.5 s.
+- What should happen to a value that isn't a whole number of its series' unit? The ticket doesn't say. Rounding would break rule 8, so its whole block is stored as it would be with no unit, and nothing is refused. That block saves nothing, and the writer isn't told.
 
 ## Rules that must always hold
 1. Every value comes back exactly as it went in, whatever the code, the context or the run it's in.
@@ -11,9 +11,11 @@
 5. A long run of zeros costs me a few bytes, and not a bit for each zero. That may be about 65 after very large values, and in a series it's a few for each block.
 6. Damaged bytes never crash or hang my program, as long as I limit how many values they may expand to, and a message or a series that's cut short is never taken for a whole one.
 7. A packet's time depends on what it holds, and not on how many contexts there are.
-8. Every value of a series comes back exactly, and is the same whether I read it alone, in a range or with all the rest.
+8. Every value of a series comes back exactly, and is the same whether I read it alone, in a range or with all the rest. That holds whatever the unit, even for a value that isn't a multiple of it.
 9. A read's time depends on the blocks that it touches, and not on the length of the series.
-10. A series is never larger than the shorter of each block's best fitted message and its adaptive packet, summed, plus 8 bytes a block, plus 24.
+10. A series is never larger than the shorter of each block's best fitted message and its adaptive packet, summed, plus 8 bytes a block, plus 24. That's for the values as I gave them, whatever the unit.
+11. If I multiply a series' values by a unit, and write them with that unit, they take at most 13 bytes, plus 1 a block, more than they did before I multiplied them.
+12. With a unit of 1, a series has just the bytes that it had before there were units, and is as quick to write and read. Every series that was stored then opens with a unit of 1, and gives the same values.
 
 ## Other rules
 - Every context starts with a shift of 0, so a stream of large values begins with some escapes while its average climbs.
@@ -24,11 +26,13 @@
 - A reader accepts an escape around a value that didn't need one, since it has only one meaning.
 - A call of `Decoder.next` or `Decoder.load` that fails leaves the decoder as it was.
 - Asking for a value past a packet's last fails as `truncated`, and a run that's longer than its packet as `trailing_bits`.
-- A context that's out of range, a block size that isn't from 1 to 65,536, or a search whose `low` is above its `high`, is the caller's mistake, and panics.
-- The same values and block size always give the same series.
-- A block of equal values or equal steps takes at most 48 bytes, and one outlier doesn't make the rest of its block costly.
+- A context that's out of range, a block size that isn't from 1 to 65,536, a unit that isn't from 1 to 2^63 − 1, or a search whose `low` is above its `high`, is the caller's mistake, and panics.
+- The same values, block size and unit always give the same series.
+- A million ordinary values are written as a series in under a second. That doesn't cover blocks of under 100 large random values.
+- A block of equal values or equal steps takes at most 48 bytes, and one outlier doesn't make the rest of its block costly, unless it loses the block its unit by not being a multiple.
 - A block's "best fitted message" is the shortest of those from `fit`, `fit_rice` and `fit_golomb`.
 - A series' `all` that goes over its limit fails with the same `TooManyValues` as a packet, whose text says "the packet".
 - A negative position is refused, as one past the count is.
 - An empty series is still signed or unsigned, and a read of the wrong kind is refused as that, whatever else is wrong with it.
 - A block that holds more or fewer values than the series says is damage, and never a read that went over its limit.
+- A stored unit that's out of range is damage, and so is a number of units whose value doesn't fit in 64 bits. Both fail as `too_large`.
