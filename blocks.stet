@@ -1,6 +1,7 @@
 // One block of a series, which is decoded without any other. It has these fields:
 //
-//   a byte       twice the head's size in bytes, plus 1 if the body is an adaptive packet
+//   a byte       twice the head's size in bytes, plus 1 if the body is an adaptive packet, plus 128 if
+//                the block holds numbers of units in place of the values, which needs a unit over 1
 //   the head     a message with a prediction's head, or no bytes if nothing is predicted
 //   the body     a message or a packet with the prediction's errors, or else with the values. It has
 //                no bytes if they're all 0
@@ -10,23 +11,39 @@
 part of golomb
 
 // Its size has to fit in the block's first byte.
-type Head = List<u8> where it.size < 128
+type Head = List<u8> where it.size < 64
 
-data Block { head: Head, is_adaptive: Bool, body: List<u8> }
+const in_units_flag = 128
+
+data Block { head: Head, is_adaptive: Bool, body: List<u8>, is_in_units: Bool = false }
 
 fn Block.size(self) -> Int { 1 + @head.size + @body.size }
 
 fn Block.bytes(self) -> List<u8> {
-  concat([[u8(2 * @head.size + Int(@is_adaptive))], @head, @body])
+  form = in_units_flag * Int(@is_in_units) + 2 * @head.size + Int(@is_adaptive)
+  concat([[u8(form)], @head, @body])
 }
 
-// Fitting a code takes far longer than writing a packet. So packets choose the prediction, and only
-// the winner is fitted.
-fn encode_block(values: [u64], is_signed: Bool) -> List<u8> {
+fn encode_block(values: [u64], is_signed: Bool, unit: SeriesUnit) -> List<u8> {
   require 1 <= values.size <= max_block_size
 
   claim is_block_of(result, values, is_signed)
   claim rivals_coding_by_hand(result.size, values)
+
+  if unit > 1 and divided(values, is_signed, unit) is some(quotients) {
+    return Block { ..best_block(quotients, is_signed), is_in_units: true }.bytes()
+  }
+
+  best_block(values, is_signed).bytes()
+}
+
+// Fitting a code takes far longer than writing a packet. So packets choose the prediction, and only
+// the winner is fitted.
+fn best_block(values: [u64], is_signed: Bool) -> Block {
+  require 1 <= values.size <= max_block_size
+
+  claim is_block_of(result.bytes(), values, is_signed)
+  claim rivals_coding_by_hand(result.size(), values)
 
   var best = adaptive_block([], values), best_errors = List<u64>()
   spec var numbers = values
@@ -48,13 +65,12 @@ fn encode_block(values: [u64], is_signed: Bool) -> List<u8> {
   // Whichever won, this keeps the block within two bytes of coding by hand.
   spec predicted = best
   best.try_message([], values)
-  bytes = best.bytes()
   spec held = if best == predicted { numbers } else { values }
   prove best.has_body(held) and stands_for(best.head, held, values, is_signed)
 
   // It rivals a message in delta, so the reader won't refuse it as too long.
-  prove could_be_fitted(:delta, values) and bytes.size <= max_block_bytes(values.size)
-  bytes
+  prove could_be_fitted(:delta, values) and best.size() <= max_block_bytes(values.size)
+  best
 }
 
 fn encode_head(head: [u64]) -> Head {
@@ -155,7 +171,8 @@ fn header_bits(code: Code) -> Int {
   }
 }
 
-fn decode_block(block: [u8], is_signed: Bool, count: BlockSize) -> List<u64> fails Damaged {
+fn decode_block(block: [u8], is_signed: Bool, unit: SeriesUnit, count: BlockSize) -> List<u64>
+    fails Damaged {
   claim if succeeds { result.size == count }
   claim every values: List<u64> {
     if values.size == count and is_block_of(block, values, is_signed) {
@@ -167,6 +184,15 @@ fn decode_block(block: [u8], is_signed: Bool, count: BlockSize) -> List<u64> fai
   // expand to far more than the caller allowed.
   if block.size > max_block_bytes(count) { fail :trailing_bits }
   form = block.first() else fail :truncated
+  if unit == 1 or form < in_units_flag { return decode_fields(block, form, is_signed, count) }
+  multiplied(decode_fields(block, form - in_units_flag, is_signed, count), is_signed, unit)
+}
+
+// `form` stands for the block's first byte, without the flag for units.
+fn decode_fields(block: [u8], form: u8, is_signed: Bool, count: BlockSize) -> List<u64>
+    fails Damaged {
+  claim if succeeds { result.size == count }
+
   (head_end, is_adaptive) = (1 + Int(form / 2), form % 2 == 1)
   body = block.slice(head_end, block.size) else fail :truncated
   if head_end == 1 { return decode_body(body, is_adaptive, count) }

@@ -1,9 +1,10 @@
 // A stored list of values, in blocks that are coded separately. It has these fields, whose numbers
 // go highest byte first:
 //
-//   1 byte       1 if the values are signed, and otherwise 0
+//   1 byte       1 if the values are signed, plus 2 if the unit isn't 1
 //   2 bytes      the block size, less 1
 //   8 bytes      the count of values
+//   8 bytes      the unit, or no bytes if it's 1
 //   the index    6 bytes for each block, which say how far past the index it ends
 //   the blocks   as in blocks.stet
 
@@ -13,36 +14,52 @@ pub const default_block_size = 1024
 pub const max_block_size = 65_536
 
 type BlockSize = Int where 1 <= it <= max_block_size
+type SeriesUnit = Int where it >= 1
 
 const series_header_size = 11
+const unit_field_size = 8
 
 // That's enough for any list of bytes, and leaves a block 2 bytes of its allowance of 8.
 const index_entry_size = 6
 
 // Returns a series that holds the values. Smaller blocks are quicker to read one value from, and
-// take more room.
-pub fn encode_series(values: [u64], block_size: Int = default_block_size) -> List<u8> {
-  require 1 <= block_size <= max_block_size
+// take more room. Values that are multiples of `unit` are stored as their numbers of units. Any
+// other comes back exactly too, but its whole block is stored without the unit.
+pub fn encode_series(
+  values: [u64],
+  block_size: Int = default_block_size,
+  unit: Int = 1,
+) -> List<u8> {
+  require 1 <= block_size <= max_block_size, unit >= 1
 
   claim never panics except [to_total, write_index_entry]
   claim terminates
   claim is_series_of(result, values, false, block_size)
 
-  write_series(values, false, block_size)
+  write_series(values, false, block_size, unit)
 }
 
 // Does what `encode_series` does, for signed values.
-pub fn encode_signed_series(values: [Int], block_size: Int = default_block_size) -> List<u8> {
-  require 1 <= block_size <= max_block_size
+pub fn encode_signed_series(
+  values: [Int],
+  block_size: Int = default_block_size,
+  unit: Int = 1,
+) -> List<u8> {
+  require 1 <= block_size <= max_block_size, unit >= 1
 
   claim never panics except [to_total, write_index_entry]
   claim terminates
   claim is_series_of(result, values.map(zigzag), true, block_size)
 
-  write_series(values.map(zigzag), true, block_size)
+  write_series(values.map(zigzag), true, block_size, unit)
 }
 
-fn write_series(values: [u64], is_signed: Bool, block_size: BlockSize) -> List<u8> {
+fn write_series(
+  values: [u64],
+  is_signed: Bool,
+  block_size: BlockSize,
+  unit: SeriesUnit,
+) -> List<u8> {
   claim is_series_of(result, values, is_signed, block_size)
 
   var index = List<u8>(), blocks = List<u8>()
@@ -52,7 +69,7 @@ fn write_series(values: [u64], is_signed: Bool, block_size: BlockSize) -> List<u
 
     spec before = (index, blocks)
     share = values[number * block_size..].first_items(block_size)
-    block = encode_block(share, is_signed)
+    block = encode_block(share, is_signed, unit)
     blocks.extend(block)
     write_index_entry(edit index, blocks.size)
     prove every earlier in 0..number {
@@ -70,9 +87,10 @@ fn write_series(values: [u64], is_signed: Bool, block_size: BlockSize) -> List<u
     }
   }
 
-  var header: List<u8> = [u8(is_signed)]
+  var header: List<u8> = [u8(is_signed) + 2 * u8(unit > 1)]
   header.put_be16(u16(block_size - 1))
   header.put_be64(u64(values.size))
+  if unit > 1 { header.put_be64(u64(unit)) }
   bytes = concat([header, index, blocks])
   prove bytes[11..11 + index.size] == index and bytes[11 + index.size..] == blocks
   bytes
@@ -104,6 +122,7 @@ BadRead is Shown {
 pub type Series {
   pub readonly count: Size,
   pub readonly block_size: BlockSize,
+  pub readonly unit: SeriesUnit,
   pub readonly is_signed: Bool,
   index: [u8],
   blocks: [u8],
@@ -128,17 +147,21 @@ pub fn Series.open(bytes: [u8]) -> Series fails Damaged {
   }
 
   if bytes.size < series_header_size { fail :truncated }
-  if bytes[0] > 1 { fail :too_large }
+  if bytes[0] > 3 { fail :too_large }
+  (is_signed, has_unit) = (bytes[0] % 2 == 1, bytes[0] >= 2)
   block_size = Int(bytes.load_be16(1)) + 1
   count = Size.of(bytes.load_be64(3)) else fail :too_large
   block_count = count.ceil_div(block_size)
-  index_end = series_header_size + index_entry_size * block_count
+  index_start = series_header_size + if has_unit { unit_field_size } else { 0 }
+  index_end = index_start + index_entry_size * block_count
   if index_end > bytes.size { fail :truncated }
-  (index, blocks) = (bytes[series_header_size..index_end], bytes[index_end..])
+  unit = SeriesUnit.of(if has_unit { bytes.load_be64(series_header_size) } else { 1 })
+    else fail :too_large
+  (index, blocks) = (bytes[index_start..index_end], bytes[index_end..])
   end = block_start(index, block_count)
   if end > blocks.size { fail :truncated }
   if end < blocks.size { fail :trailing_bits }
-  Series { count, block_size, is_signed: bytes[0] == 1, index, blocks }
+  Series { count, block_size, unit, is_signed, index, blocks }
 }
 
 // Returns the value at a position, counted from 0. That decodes the value's whole block, so read
@@ -272,7 +295,7 @@ fn Series.read_block(self, number: Size) -> List<u64> fails Damaged {
 
   block =
     @blocks.slice(block_start(@index, number), block_start(@index, number + 1)) else fail :too_large
-  decode_block(block, @is_signed, min(@block_size, @count - number * @block_size))
+  decode_block(block, @is_signed, @unit, min(@block_size, @count - number * @block_size))
 }
 
 // Each block starts where the one before it ends.

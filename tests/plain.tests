@@ -242,22 +242,32 @@ fn Input.is_padding(self) -> Bool { @digits.size - @at < 8 and not @digits[@at..
 pub fn read_series(bytes: [u8], max_values: Size) -> List<i128>? {
   var from = input(bytes), values = List<i128>()
   (kind, block_size, count) = (try from.number(8), 1 + try from.number(16), try from.number(64))
-  if kind > 1 or count > max_values { return none }
+  unit = if kind >= 2 { try from.number(64) } else { 1 }
+  if kind > 3 or count > max_values or unit < 1 or unit >= 1 << 63 { return none }
   var ends: List<Int> = [0]
   while (ends.size - 1) * block_size < count { ends.push(Int(try from.number(48))) }
   blocks = bytes[from.at / 8..]
   if ends.last() != blocks.size { return none }
   for at in 1..ends.size {
     block = try blocks.slice(ends[at - 1], ends[at])
-    values.extend(try read_block(block, kind == 1, Int(min(block_size, count - values.size))))
+    values.extend(
+      try read_block(block, kind % 2 == 1, unit, Int(min(block_size, count - values.size)))
+    )
   }
 
   values
 }
 
-fn read_block(block: [u8], is_signed: Bool, count: Size) -> List<i128>? {
+fn read_block(block: [u8], is_signed: Bool, unit: i128, count: Size) -> List<i128>? {
   if block.size > 12 + 10 * count { return none }
   form = Int(try block.first())
+  if unit > 1 and form >= 128 {
+    counted = try read_block(concat([[u8(form - 128)], block[1..]]), is_signed, 1, count)
+    values = counted.map(units => units * unit)
+    fits = values.all(value => if is_signed { Int.of(value) is not none } else { value < 1 << 64 })
+    return if fits { values } else { none }
+  }
+
   body = try block.slice(1 + form / 2, block.size)
   if form < 2 {
     values = try read_body(body, form == 1, count)

@@ -1,15 +1,19 @@
 // Writing a series, opening it, and what each read gives or refuses.
+import codec
 import golomb { BadRead, Damaged, Series, TooManyValues, encode_series, encode_signed_series }
+import sim
+import tasks
 import ./plain
 import ./samples
 
 const top = u64.max_value()
 const tens: List<u64> = [10, 20, 30, 40, 50, 60, 70]
 
-fn check_unsigned(values: [u64], block_size: Int) {
-  bytes = encode_series(values, block_size)
+fn check_unsigned(values: [u64], block_size: Int, unit: Int = 1) {
+  bytes = encode_series(values, block_size, unit)
   series = Series.open(bytes)
   expect (series.count, series.block_size, series.is_signed) == (values.size, block_size, false)
+  expect series.unit == unit
   expect series.all() == values
   expect plain.read_series(bytes, values.size) == values.map(value => i128(value))
   for at, value in values { expect series.get(at) == value }
@@ -18,10 +22,11 @@ fn check_unsigned(values: [u64], block_size: Int) {
   }
 }
 
-fn check_signed(values: [Int], block_size: Int) {
-  bytes = encode_signed_series(values, block_size)
+fn check_signed(values: [Int], block_size: Int, unit: Int = 1) {
+  bytes = encode_signed_series(values, block_size, unit)
   series = Series.open(bytes)
   expect (series.count, series.block_size, series.is_signed) == (values.size, block_size, true)
+  expect series.unit == unit
   expect series.all_signed() == values
   expect plain.read_series(bytes, values.size) == values.map(value => i128(value))
   for at, value in values { expect series.get_signed(at) == value }
@@ -162,5 +167,77 @@ test "opening and reading are quick, however many blocks are left alone" {
   for position in 0..200_000 by 2 {
     series = Series.open(bytes)
     expect series.get(position) == 0 and series.range(position, position + 2) == [0, 0]
+  }
+}
+
+test "a series with a unit is read, and refused, as any other is" {
+  bytes = encode_series([1000, 3000, 2000, 0, 7000], block_size: 2, unit: 1000)
+  series = Series.open(bytes)
+  expect (series.count, series.block_size, series.unit) == (5, 2, 1000)
+  expect series.get(4) == 7000
+  expect series.range(1, 4) == [3000, 2000, 0]
+  expect series.get(5) fails BadRead.out_of_range
+  expect series.get_signed(0) fails BadRead.wrong_signedness
+  expect series.all_signed() fails BadRead.wrong_signedness
+  expect series.all(4) fails TooManyValues { count: 5, max_values: 4 }
+  for size in 0..bytes.size { expect Series.open(bytes[..size]) fails Damaged.truncated }
+  expect Series.open(bytes + [0]) fails Damaged.trailing_bits
+}
+
+test "series with units, worked by hand" {
+  expect encode_series([], unit: 60) == concat([[2, 3, 0xff], [0; 8], [0; 7], [60]])
+
+  // The first block is the packet for [0, -1], and the second is that for [1], which is no
+  // multiple.
+  header = concat([[3, 0, 1], [0; 7], [3], [0; 7], [25]])
+  index: List<u8> = [0, 0, 0, 0, 0, 2, 0, 0, 0, 0, 0, 4]
+  blocks = concat([[129], plain.packed("0101 1 01"), [1], plain.packed("0100 001")])
+  expect encode_signed_series([0, -25, 1], 2, 25) == concat([header, index, blocks])
+}
+
+test "negative, extreme and no values come back in their units" {
+  check_signed([-50, -25, 0, 25, 100], 1024, 25)
+  check_signed([Int.min_value(), 0, 1 << 62], 1024, 1 << 62)
+  check_unsigned([0, top - 1, (1 << 63) - 1], 1024, Int.max_value())
+  check_unsigned([], 1024, 60)
+  check_signed([], 1024, 60)
+}
+
+test "a value that isn't a multiple of the unit comes back exactly" {
+  block_size = each(1, 2, 1024)
+  check_unsigned([1000, 1500, 2000, 999, 1, 0], block_size, 1000)
+  check_signed([-50, -26, -25, -1, 24, 25], block_size, 25)
+  unit = each(2, 3, 1 << 62, Int.max_value())
+  check_unsigned([top, top - 1, 1 << 63, 0], block_size, unit)
+  check_signed([Int.min_value(), -Int.max_value(), Int.max_value(), -1], block_size, unit)
+}
+
+// A product that wraps is seldom a multiple, so these have blocks of both kinds.
+test "any values come back with any unit" (numbers: List<Int>, size: u8, drawn: u64, shift: u8) {
+  unit = max(Int(drawn >> (1 + shift % 63)), 1)
+  values = numbers.first_items(10).map(number => number *% unit)
+  check_signed(values, 1 + size % 11, unit)
+  check_unsigned(values.map(value => u64.wrap(value)), 1 + size % 11, unit)
+}
+
+test "a unit of 1 gives the bytes from before there were units, and none is guessed" {
+  stored = codec.from_hex(
+    "000002000000000000000700000000000400000000000900000000000d06d4aa5508d4e8954006d040d0"
+  ) else never
+  expect encode_series(tens, 3) == stored and encode_series(tens, 3, unit: 1) == stored
+  expect Series.open(stored).unit == 1 and Series.open(stored).all() == tens
+}
+
+test "a unit under 1 is the caller's mistake" {
+  unit = each(0, -1, Int.min_value())
+  sim.allow_panics(2)
+  expect tasks.isolated(() => encode_series([5], unit: unit)) fails tasks.StopReport {
+    reason: :panic,
+    ..,
+  }
+
+  expect tasks.isolated(() => encode_signed_series([5], unit: unit)) fails tasks.StopReport {
+    reason: :panic,
+    ..,
   }
 }
