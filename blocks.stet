@@ -30,11 +30,15 @@ fn encode_block(values: [u64], is_signed: Bool, unit: SeriesUnit) -> List<u8> {
   claim is_block_of(result, values, is_signed)
   claim rivals_coding_by_hand(result.size, values)
 
-  if unit > 1 and divided(values, is_signed, unit) is some(quotients) {
-    return Block { ..best_block(quotients, is_signed), is_in_units: true }.bytes()
-  }
+  if unit == 1 { return best_block(values, is_signed).bytes() }
+  quotients = divided(values, is_signed, unit) else return best_block(values, is_signed).bytes()
+  var best = Block { ..best_block(quotients, is_signed), is_in_units: true }
 
-  best_block(values, is_signed).bytes()
+  // Smaller numbers can make a longer packet, so this too has to rival coding the values by hand.
+  packet = adaptive_block([], values)
+  if packet.size() < best.size() { best = packet }
+  best.try_message([], values)
+  best.bytes()
 }
 
 // Fitting a code takes far longer than writing a packet. So packets choose the prediction, and only

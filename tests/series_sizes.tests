@@ -4,14 +4,14 @@ import random
 import ./samples
 
 // Returns the size of the series, once its values have come back.
-fn size_of(values: [u64], block_size: Int = 1024) -> Size {
-  bytes = encode_series(values, block_size)
+fn size_of(values: [u64], block_size: Int = 1024, unit: Int = 1) -> Size {
+  bytes = encode_series(values, block_size, unit)
   expect Series.open(bytes).all() == values
   bytes.size
 }
 
-fn signed_size_of(values: [Int], block_size: Int = 1024) -> Size {
-  bytes = encode_signed_series(values, block_size)
+fn signed_size_of(values: [Int], block_size: Int = 1024, unit: Int = 1) -> Size {
+  bytes = encode_signed_series(values, block_size, unit)
   expect Series.open(bytes).all_signed() == values
   bytes.size
 }
@@ -24,12 +24,12 @@ fn size_by_hand(block: [u64]) -> Size {
 }
 
 // Each block keeps to its own 8 bytes, so no number of them can use up the 24.
-fn check_bound(values: [u64], block_size: Int) {
-  var allowed = size_of([])
+fn check_bound(values: [u64], block_size: Int, unit: Int = 1) {
+  var allowed = size_of([], block_size, unit)
   expect allowed <= 24
   for block in values.chunks(block_size) { allowed += size_by_hand(block) + 8 }
-  expect size_of(values, block_size) <= allowed
-  expect signed_size_of(values.map(golomb.unzigzag), block_size) <= allowed
+  expect size_of(values, block_size, unit) <= allowed
+  expect signed_size_of(values.map(golomb.unzigzag), block_size, unit) <= allowed
 }
 
 test "any series is within 8 bytes a block of coding by hand" (values: List<u64>, size: u8) {
@@ -160,4 +160,61 @@ test "one outlier anywhere leaves the rest of its block cheap" {
       expect size_of(unsigned(spoiled)) <= unsigned_size + 50
     }
   }
+}
+
+test "timestamps in nanoseconds are small in a unit of a millisecond" {
+  timestamps = unsigned(walk(1_700_000_000_000, 998, 1002).map(ms => ms * 1_000_000))
+  expect size_of(timestamps, unit: 1_000_000) <= 38_000
+}
+
+test "price changes are small in a unit of their tick" {
+  expect signed_size_of(walk(0, -1, 1).map(ticks => ticks * 25), unit: 25) <= 27_000
+}
+
+test "any values that are multiplied by their unit take at most 13 bytes more, and 1 a block" (
+  drawn: List<Int>,
+  size: u8,
+  shift: u8,
+  factor: u64,
+) {
+  // The numbers and the unit share 63 bits, so that every product fits.
+  (block_size, width) = (1 + Int(size % 20), 1 + shift % 63)
+  numbers = drawn.first_items(20).map(number => number >> width)
+  unit = max(Int(factor >> (64 - width)), 1)
+  allowed = 13 + numbers.size.ceil_div(block_size)
+  expect signed_size_of(numbers.map(number => number * unit), block_size, unit)
+    <= signed_size_of(numbers, block_size) + allowed
+
+  counts = numbers.map(golomb.zigzag)
+  expect size_of(counts.map(count => count * u64(unit)), block_size, unit)
+    <= size_of(counts, block_size) + allowed
+}
+
+test "a value that isn't a multiple of the unit costs only its own block the saving" {
+  var values = unsigned(walk(1_700_000_000_000, 998, 1002, 10_240).map(ms => ms * 1_000_000))
+  size = size_of(values, unit: 1_000_000)
+  values[500] += 1
+  expect size_of(values, unit: 1_000_000) <= size + size_of(values[..1024])
+}
+
+test "any series with a unit is within 8 bytes a block of coding by hand" (
+  numbers: List<u64>,
+  size: u8,
+  drawn: u8,
+) {
+  unit = 2 + Int(drawn)
+  check_bound(numbers.first_items(20).map(number => number *% u64(unit)), 1 + size % 20, unit)
+}
+
+// A packet has to escape each of these peaks. Once they're tripled, its shift is high enough not
+// to.
+test "a block whose numbers of units are costlier than its values is still within its 8 bytes" {
+  var rng = random.new(1)
+  numbers = List.filled_by(700, at => if at % 10 == 0 { 24 << 40 } else { rng.below(3 << 37) })
+  thirds = unsigned(numbers + List.filled(324, 0))
+  values = thirds.map(third => 3 * third)
+
+  // The thirds, with 8 bytes for their unit, would be over the bound.
+  expect size_of(thirds) + 8 > size_by_hand(values) + 8 + 24
+  check_bound(values, 1024, 3)
 }
