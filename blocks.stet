@@ -37,7 +37,10 @@ fn encode_block(values: [u64], is_signed: Bool, unit: SeriesUnit) -> List<u8> {
   // Smaller numbers can make a longer packet, so this too has to rival coding the values by hand.
   packet = adaptive_block([], values)
   if packet.size() < best.size() { best = packet }
-  best.try_message([], values)
+
+  // A block may be two bytes over a message, which saves a second search in the smallest blocks.
+  least_bits = header_bits(:delta) + delta_bit_count(u64(values.size)) + significant_bits(values)
+  if best.size() > least_bits.ceil_div(8) + 2 { best.try_message([], values) }
   best.bytes()
 }
 
@@ -104,18 +107,23 @@ fn Block.try_message(edit self, head: Head, numbers: [u64]) {
   claim @size() <= (old self).size()
   claim rivals_messages(@size() - 1 - head.size, numbers)
 
-  prove every code: Code {
-    numbers.sum(number => max(number.bit_width(), 1)) <= code_bits(numbers, code)
-  } by {
-    codewords_are_no_shorter_than_numbers(numbers, code)
-  }
-
-  // No code writes a number in fewer bits than it has, which often saves the search.
-  if 1 + head.size + numbers.sum(number => max(number.bit_width(), 1)) / 8 >= @size() { return }
+  // This often saves the search.
+  if 1 + head.size + significant_bits(numbers) / 8 >= @size() { return }
   chosen = code_for_message(numbers)
   proof message_has_its_bits(numbers, chosen)
   block = Block { head, is_adaptive: false, body: encode(numbers, chosen) }
   if block.size() < @size() { self = block }
+}
+
+// No code writes a number in fewer bits than it has.
+fn significant_bits(numbers: [u64]) -> Int {
+  require numbers.size <= max_block_size
+
+  claim every code: Code { result <= code_bits(numbers, code) } by {
+    codewords_are_no_shorter_than_numbers(numbers, code)
+  }
+
+  numbers.sum(number => max(number.bit_width(), 1))
 }
 
 // A Golomb code saves at most a bit for each number over a Rice code, and so at most a byte for

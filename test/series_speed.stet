@@ -18,12 +18,12 @@ fn walk(count: Size, low: Int, high: Int) -> List<u64> {
   values
 }
 
-fn check_writing(name: Str, values: [u64], block_size: Int) {
+fn check_writing(name: Str, values: [u64], block_size: Int, unit: Int = 1) {
   var best = 24h
   for round in 0..3 {
     // Each round leaves out another value, or the compiler could reuse the first answer.
     start = Clock.monotonic()
-    bytes = golomb.encode_series(values[round..], block_size)
+    bytes = golomb.encode_series(values[round..], block_size, unit)
     best = min(best, Clock.monotonic() - start)
     if Series.open(bytes).all() != values[round..] { panic("the values didn't come back") }
   }
@@ -62,6 +62,8 @@ fn check_reading() {
 fn main() {
   for block_size in [1024, 65_536] {
     check_writing("timestamps", walk(1_000_002, 998, 1002), block_size)
+    nanoseconds = walk(1_000_002, 998, 1002).map(ms => ms * 1_000_000)
+    check_writing("timestamps with a unit", nanoseconds, block_size, 1_000_000)
 
     // These are slow to fit a divisor to, which a series has no need to do.
     check_writing("large, evenly spaced values", walk(1_000_002, 1 << 43, 1 << 43), block_size)
