@@ -125,27 +125,31 @@ fn read_series(bytes: [u8]) -> List<i128>? {
 }
 
 // Its blocks of 24 have zeros, small values, runs, a level, near steps, a curve and equal steps.
-fn varied_series(is_signed: Bool) -> List<u8> {
+// With a unit, the last block isn't made of multiples.
+fn varied_series(is_signed: Bool, unit: Int) -> List<u8> {
   noise = samples.geometric(1, 24, 3.0).map(value => Int(value))
-  values = List.filled(24, 0)
+  numbers = List.filled(24, 0)
     + noise
     + List.filled(23, 0)
     + [900]
     + noise.map(value => value - 70_000)
     + List.filled_by(24, at => 5000 * at + noise[at])
     + List.filled_by(24, at => at * at * (at + 900))
-    + [Int.max_value() - 1, Int.max_value(), Int.min_value()]
-  if is_signed { return golomb.encode_signed_series(values, 24) }
-  golomb.encode_series(values.map(value => u64.wrap(value)), 24)
+  values =
+    numbers.map(number => number * unit) + [Int.max_value() - 1, Int.max_value(), Int.min_value()]
+  if is_signed { return golomb.encode_signed_series(values, 24, unit) }
+  golomb.encode_series(values.map(value => u64.wrap(value)), 24, unit)
 }
 
 test "a damaged series is read as the plain version does" (is_signed: Bool, harms: List<Harm>) {
-  bytes = damaged(varied_series(is_signed), harms)
-  expect read_series(bytes) == plain.read_series(bytes, max_values)
+  for unit in [1, 1 << 30] {
+    bytes = damaged(varied_series(is_signed, unit), harms)
+    expect read_series(bytes) == plain.read_series(bytes, max_values)
+  }
 }
 
 test "a series with any one bit flipped is read as the plain version does" {
-  whole = varied_series(each(false, true))
+  whole = varied_series(each(false, true), each(1, 1 << 30))
   expect read_series(whole) is not none
   for place in 0..8 * whole.size {
     bytes = damaged(whole, [:flip(u16(place))])
@@ -196,4 +200,28 @@ test "a series with a false count is given no memory" {
   empty = concat([[0, 0xff, 0xff], u64(65_536 * 100_000).be_bytes(), List.filled(600_000, u8(0))])
   expect Series.open(empty).all() fails Damaged.truncated
   expect Series.open(empty).all(1000) fails TooManyValues { .. }
+}
+
+// Replaces the unit of a series that has one.
+fn with_unit(bytes: [u8], unit: u64) -> List<u8> {
+  concat([bytes[..11], unit.be_bytes(), bytes[19..]])
+}
+
+test "a stored unit that's out of range is refused" {
+  bytes = with_unit(golomb.encode_series([10, 20], unit: 10), each(0, 1 << 63, u64.max_value()))
+  expect Series.open(bytes) fails Damaged.too_large
+}
+
+test "a number of units whose value doesn't fit is damage, and is never wrapped" {
+  unsigned = with_unit(golomb.encode_series([30, 40], 1, 10), 1 << 62)
+  expect Series.open(unsigned).get(0) == 3 << 62
+  expect Series.open(unsigned).get(1) fails Damaged.too_large
+
+  signed = with_unit(golomb.encode_signed_series([-20, 10, -30, 20], 1, 10), 1 << 62)
+  expect Series.open(signed).range_signed(0, 2) == [Int.min_value(), 1 << 62]
+  expect Series.open(signed).get_signed(each(2, 3)) fails Damaged.too_large
+}
+
+test "a block can't be in units if its series has none" {
+  expect read_around(128, golomb.encode([1, 2], :gamma)) fails Damaged.truncated
 }
