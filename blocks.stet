@@ -20,6 +20,13 @@ data Block { head: Head, is_adaptive: Bool, body: List<u8>, is_in_units: Bool = 
 fn Block.size(self) -> Int { 1 + @head.size + @body.size }
 
 fn Block.bytes(self) -> List<u8> {
+  claim result.size == @size() and (result[0] >= 128) == @is_in_units
+  claim every values: List<u64> {
+    every is_signed: Bool {
+      if @holds(values, is_signed) { has_fields(result, result[0] % 128, values, is_signed) }
+    }
+  }
+
   form = in_units_flag * Int(@is_in_units) + 2 * @head.size + Int(@is_adaptive)
   concat([[u8(form)], @head, @body])
 }
@@ -27,8 +34,15 @@ fn Block.bytes(self) -> List<u8> {
 fn encode_block(values: [u64], is_signed: Bool, unit: SeriesUnit) -> List<u8> {
   require 1 <= values.size <= max_block_size
 
-  claim is_block_of(result, values, is_signed)
+  claim is_block_of(result, values, is_signed, unit)
   claim rivals_coding_by_hand(result.size, values)
+
+  // It rivals a message in delta, so the reader won't refuse it as too long.
+  prove every size: Int {
+    if rivals_coding_by_hand(size, values) { size <= max_block_bytes(values.size) }
+  } by {
+    prove could_be_fitted(:delta, values)
+  }
 
   if unit == 1 { return best_block(values, is_signed).bytes() }
   quotients = divided(values, is_signed, unit) else return best_block(values, is_signed).bytes()
@@ -49,13 +63,14 @@ fn encode_block(values: [u64], is_signed: Bool, unit: SeriesUnit) -> List<u8> {
 fn best_block(values: [u64], is_signed: Bool) -> Block {
   require 1 <= values.size <= max_block_size
 
-  claim is_block_of(result.bytes(), values, is_signed)
+  claim result.holds(values, is_signed) and not result.is_in_units
   claim rivals_coding_by_hand(result.size(), values)
 
   var best = adaptive_block([], values), best_errors = List<u64>()
   spec var numbers = values
   for order in 0..min(max_order + 1, values.size) {
     invariant best.has_body(numbers) and stands_for(best.head, numbers, values, is_signed)
+    invariant not best.is_in_units
     invariant best.head.is_empty() or numbers == best_errors
     invariant 8 * (best.size() - 1) <= batch_digits(values).size + 7
 
@@ -74,9 +89,6 @@ fn best_block(values: [u64], is_signed: Bool) -> Block {
   best.try_message([], values)
   spec held = if best == predicted { numbers } else { values }
   prove best.has_body(held) and stands_for(best.head, held, values, is_signed)
-
-  // It rivals a message in delta, so the reader won't refuse it as too long.
-  prove could_be_fitted(:delta, values) and best.size() <= max_block_bytes(values.size)
   best
 }
 
@@ -92,7 +104,7 @@ fn encode_head(head: [u64]) -> Head {
 fn adaptive_block(take head: Head, numbers: [u64]) -> Block {
   require 1 <= numbers.size <= max_block_size
 
-  claim result.head == head and result.has_body(numbers)
+  claim result.head == head and result.has_body(numbers) and not result.is_in_units
   claim 8 * result.body.size <= batch_digits(numbers).size + 7
 
   if numbers.all(number => number == 0) { return Block { head, is_adaptive: false, body: [] } }
@@ -103,7 +115,7 @@ fn adaptive_block(take head: Head, numbers: [u64]) -> Block {
 fn Block.try_message(edit self, head: Head, numbers: [u64]) {
   require 1 <= numbers.size <= max_block_size
 
-  claim self == old self or (@head == head and @has_body(numbers))
+  claim self == old self or (@head == head and @has_body(numbers) and not @is_in_units)
   claim @size() <= (old self).size()
   claim rivals_messages(@size() - 1 - head.size, numbers)
 
@@ -187,7 +199,7 @@ fn decode_block(block: [u8], is_signed: Bool, unit: SeriesUnit, count: BlockSize
     fails Damaged {
   claim if succeeds { result.size == count }
   claim every values: List<u64> {
-    if values.size == count and is_block_of(block, values, is_signed) {
+    if values.size == count and is_block_of(block, values, is_signed, unit) {
       succeeds and result == values
     }
   }
@@ -204,6 +216,11 @@ fn decode_block(block: [u8], is_signed: Bool, unit: SeriesUnit, count: BlockSize
 fn decode_fields(block: [u8], form: u8, is_signed: Bool, count: BlockSize) -> List<u64>
     fails Damaged {
   claim if succeeds { result.size == count }
+  claim every values: List<u64> {
+    if values.size == count and has_fields(block, form, values, is_signed) {
+      succeeds and result == values
+    }
+  }
 
   (head_end, is_adaptive) = (1 + Int(form / 2), form % 2 == 1)
   body = block.slice(head_end, block.size) else fail :truncated

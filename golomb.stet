@@ -15,7 +15,7 @@ part adaptive, adaptive_batch, blocks, codes, fitting, format, lengths, messages
 part quick, round_trips, series, tally, tracking, units
 part proofs/blocks, proofs/decoder, proofs/digits, proofs/encoder, proofs/fitting, proofs/messages
 part proofs/packets, proofs/parsing, proofs/prediction, proofs/quick, proofs/reader, proofs/runs
-part proofs/series, proofs/spans, proofs/tally, proofs/writer
+part proofs/series, proofs/spans, proofs/tally, proofs/units, proofs/writer
 
 must only panic explicitly
 

@@ -55,9 +55,18 @@ test "the round trips hold when they're run" (values: List<u8>, size: u8, code: 
 
 test "the rules for a series hold when they're run" (values: List<u64>, size: u8, start: u8) {
   (block_size, count) = (1 + size % 9, values.size)
-  expect series_comes_back(values, block_size, min(start, count), count, count)
-  expect signed_series_comes_back(values.map(unzigzag), block_size, min(start, count), count, count)
-  expect series_is_within_bound(values, start % 2 == 1, block_size)
+  for unit in [1, 2] {
+    expect series_comes_back(values, block_size, unit, min(start, count), count, count)
+    expect signed_series_comes_back(
+      values.map(unzigzag),
+      block_size,
+      unit,
+      min(start, count),
+      count,
+      count,
+    )
+    expect series_is_within_bound(values, start % 2 == 1, block_size, unit)
+  }
 }
 
 // No test has time for the runs that would teach a context most of these states.

@@ -70,30 +70,39 @@ pub proof fn zeros_are_not_paid_for(tracks: [Track], items: [Item]) {
   runs_are_paid_once(tracks, items)
 }
 
-// A series takes at most 11 bytes, and 8 for each block, more than coding its blocks by hand. The
-// values are those that would be coded by hand, so signed ones are already mapped by `zigzag`.
-fn series_is_within_bound(values: [u64], is_signed: Bool, block_size: BlockSize) -> Bool {
+// A series takes at most 11 bytes, and 8 for each block, more than coding its blocks by hand, or 19
+// with a unit. The values are those that would be coded by hand, so signed ones are already mapped
+// by `zigzag`, and none is divided by the unit.
+fn series_is_within_bound(
+  values: [u64],
+  is_signed: Bool,
+  block_size: BlockSize,
+  unit: SeriesUnit,
+) -> Bool {
   claim result
 
   signed = values.map(unzigzag)
   prove signed.map(zigzag) == values
   bytes = if is_signed {
-    encode_signed_series(signed, block_size)
+    encode_signed_series(signed, block_size, unit)
   } else {
-    encode_series(values, block_size)
+    encode_series(values, block_size, unit)
   }
 
   block_count = values.size.ceil_div(block_size)
-  spec index = bytes[11..11 + 6 * block_count]
-  spec blocks = bytes[11 + 6 * block_count..]
-  prove are_blocks_of(index, blocks, values, is_signed, block_size)
-  var allowed = i128(11)
+  fixed = if unit == 1 { 11 } else { 19 }
+  spec index = bytes[fixed..fixed + 6 * block_count]
+  spec blocks = bytes[fixed + 6 * block_count..]
+  prove are_blocks_of(index, blocks, values, is_signed, block_size, unit)
+  var allowed = i128(fixed)
   for number in 0..block_count {
-    invariant 11 + 6 * number + listed_start(index, number) <= allowed <= 11 + number * (1 << 57)
+    invariant fixed + 6 * number + listed_start(index, number)
+      <= allowed
+      <= fixed + number * (1 << 57)
 
     start = number * block_size
     share = values[start..min(start + block_size, values.size)]
-    prove is_listed(index, blocks, number, share, is_signed)
+    prove is_listed(index, blocks, number, share, is_signed, unit)
     allowed += size_by_hand(share) + 8
   }
 

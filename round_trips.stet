@@ -80,10 +80,12 @@ pub proof fn cut_or_longer_series_is_refused(bytes: [u8], other: [u8]) {
 // A claim can't make a call that edits, or suppose that a series fits in memory. So each of the
 // other rules is a function that returns whether it held. Only proofs and tests call these.
 
-// A series gives the same values whole, in any range, and at any position.
+// A series gives the same values whole, in any range, and at any position. They needn't be
+// multiples of its unit.
 fn series_comes_back(
   values: [u64],
   block_size: BlockSize,
+  unit: SeriesUnit,
   start: Size,
   end: Size,
   max_values: Size,
@@ -92,9 +94,10 @@ fn series_comes_back(
 
   claim succeeds and result
 
-  bytes = encode_series(values, block_size)
+  bytes = encode_series(values, block_size, unit)
   series = Series.open(bytes)
   (series.count, series.block_size, series.is_signed) == (values.size, block_size, false)
+    and series.unit == unit
     and series.all(max_values) == values
     and series.range(start, end) == values[start..end]
     and (start == values.size or series.get(start) == values[start])
@@ -103,6 +106,7 @@ fn series_comes_back(
 fn signed_series_comes_back(
   values: [Int],
   block_size: BlockSize,
+  unit: SeriesUnit,
   start: Size,
   end: Size,
   max_values: Size,
@@ -111,9 +115,10 @@ fn signed_series_comes_back(
 
   claim succeeds and result
 
-  bytes = encode_signed_series(values, block_size)
+  bytes = encode_signed_series(values, block_size, unit)
   series = Series.open(bytes)
   (series.count, series.block_size, series.is_signed) == (values.size, block_size, true)
+    and series.unit == unit
     and series.all_signed(max_values) == values
     and series.range_signed(start, end) == values[start..end]
     and (start == values.size or series.get_signed(start) == values[start])

@@ -34,7 +34,7 @@ pub fn encode_series(
 
   claim never panics except [to_total, write_index_entry]
   claim terminates
-  claim is_series_of(result, values, false, block_size)
+  claim is_series_of(result, values, false, block_size, unit)
 
   write_series(values, false, block_size, unit)
 }
@@ -49,7 +49,7 @@ pub fn encode_signed_series(
 
   claim never panics except [to_total, write_index_entry]
   claim terminates
-  claim is_series_of(result, values.map(zigzag), true, block_size)
+  claim is_series_of(result, values.map(zigzag), true, block_size, unit)
 
   write_series(values.map(zigzag), true, block_size, unit)
 }
@@ -60,12 +60,12 @@ fn write_series(
   block_size: BlockSize,
   unit: SeriesUnit,
 ) -> List<u8> {
-  claim is_series_of(result, values, is_signed, block_size)
+  claim is_series_of(result, values, is_signed, block_size, unit)
 
   var index = List<u8>(), blocks = List<u8>()
   for number in 0..values.size.ceil_div(block_size) {
     invariant index.size == index_entry_size * number
-    invariant are_blocks_of(index, blocks, values, is_signed, block_size)
+    invariant are_blocks_of(index, blocks, values, is_signed, block_size, unit)
 
     spec before = (index, blocks)
     share = values[number * block_size..].first_items(block_size)
@@ -73,7 +73,7 @@ fn write_series(
     blocks.extend(block)
     write_index_entry(edit index, blocks.size)
     prove every earlier in 0..number {
-      is_listed(index, blocks, earlier, share_of(values, block_size, earlier), is_signed)
+      is_listed(index, blocks, earlier, share_of(values, block_size, earlier), is_signed, unit)
     } by {
       block_stays_listed(
         before.0,
@@ -83,6 +83,7 @@ fn write_series(
         earlier,
         share_of(values, block_size, earlier),
         is_signed,
+        unit,
       )
     }
   }
@@ -92,7 +93,8 @@ fn write_series(
   header.put_be64(u64(values.size))
   if unit > 1 { header.put_be64(u64(unit)) }
   bytes = concat([header, index, blocks])
-  prove bytes[11..11 + index.size] == index and bytes[11 + index.size..] == blocks
+  prove bytes[header.size..header.size + index.size] == index
+    and bytes[header.size + index.size..] == blocks
   bytes
 }
 
@@ -136,11 +138,14 @@ pub fn Series.open(bytes: [u8]) -> Series fails Damaged {
   claim every values: List<u64> {
     every is_signed: Bool {
       every size: BlockSize {
-        if is_series_of(bytes, values, is_signed, size) {
-          succeeds
-            and result.holds(values)
-            and result.is_signed == is_signed
-            and result.block_size == size
+        every unit: SeriesUnit {
+          if is_series_of(bytes, values, is_signed, size, unit) {
+            succeeds
+              and result.holds(values)
+              and result.is_signed == is_signed
+              and result.block_size == size
+              and result.unit == unit
+          }
         }
       }
     }

@@ -2,12 +2,24 @@
 
 part of golomb
 
-spec fn is_block_of(bytes: [u8], values: [u64], is_signed: Bool) -> Bool {
+spec fn is_block_of(bytes: [u8], values: [u64], is_signed: Bool, unit: SeriesUnit) -> Bool {
   opaque
 
   form = bytes.first() else return false
+  if bytes.size > 12 + 10 * values.size { return false }
+  if unit == 1 or form < 128 { return has_fields(bytes, form, values, is_signed) }
+  any quotients: List<u64> {
+    has_fields(bytes, form - 128, quotients, is_signed)
+      and are_multiples(values, quotients, is_signed, unit)
+  }
+}
+
+// Whether the head and the body that `form` describes stand for the values.
+spec fn has_fields(bytes: [u8], form: Int, values: [u64], is_signed: Bool) -> Bool {
+  opaque
+
   head_end = 1 + form / 2
-  head_end <= bytes.size <= 12 + 10 * values.size and any numbers: List<u64> {
+  1 <= head_end <= bytes.size and any numbers: List<u64> {
     is_body_of(bytes[head_end..], form % 2 == 1, numbers)
       and stands_for(bytes[1..head_end], numbers, values, is_signed)
   }
@@ -39,6 +51,12 @@ spec fn stands_for(head: [u8], numbers: [u64], values: [u64], is_signed: Bool) -
 }
 
 spec fn Block.has_body(self, numbers: [u64]) -> Bool { is_body_of(@body, @is_adaptive, numbers) }
+
+spec fn Block.holds(self, values: [u64], is_signed: Bool) -> Bool {
+  any numbers: List<u64> {
+    @has_body(numbers) and stands_for(@head, numbers, values, is_signed)
+  }
+}
 
 proof fn has_each_code_without_divisor(code: Code) {
   require code is not :golomb(_)

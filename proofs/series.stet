@@ -2,18 +2,36 @@
 
 part of golomb
 
-spec fn is_series_of(bytes: [u8], values: [u64], is_signed: Bool, block_size: BlockSize) -> Bool {
+spec fn is_series_of(
+  bytes: [u8],
+  values: [u64],
+  is_signed: Bool,
+  block_size: BlockSize,
+  unit: SeriesUnit,
+) -> Bool {
   block_count = values.size.ceil_div(block_size)
-  index_end = 11 + 6 * block_count
+  index_end = header_size(unit) + 6 * block_count
   index_end <= bytes.size
-    and bytes[0] == Int(is_signed)
+    and bytes[0] == Int(is_signed) + 2 * Int(unit > 1)
     and bytes.be16(1) == u16(block_size - 1)
     and bytes.be64(3) == u64.wrap(values.size)
-    and are_blocks_of(bytes[11..index_end], bytes[index_end..], values, is_signed, block_size)
+    and (unit == 1 or bytes.be64(11) == u64(unit))
+    and are_blocks_of(
+      bytes[header_size(unit)..index_end],
+      bytes[index_end..],
+      values,
+      is_signed,
+      block_size,
+      unit,
+    )
+}
+
+spec fn header_size(unit: SeriesUnit) -> Int {
+  if unit == 1 { 11 } else { 19 }
 }
 
 spec fn Series.holds(self, values: [u64]) -> Bool {
-  @count == values.size and are_blocks_of(@index, @blocks, values, @is_signed, @block_size)
+  @count == values.size and are_blocks_of(@index, @blocks, values, @is_signed, @block_size, @unit)
 }
 
 // Whether the index covers just these bytes, and each block that it lists has its share of the
@@ -24,18 +42,26 @@ spec fn are_blocks_of(
   values: [u64],
   is_signed: Bool,
   block_size: BlockSize,
+  unit: SeriesUnit,
 ) -> Bool {
   listed_start(index, index.size / 6) == blocks.size and every number in 0..index.size / 6 {
-    is_listed(index, blocks, number, share_of(values, block_size, number), is_signed)
+    is_listed(index, blocks, number, share_of(values, block_size, number), is_signed, unit)
   }
 }
 
-spec fn is_listed(index: [u8], blocks: [u8], number: Int, share: [u64], is_signed: Bool) -> Bool {
+spec fn is_listed(
+  index: [u8],
+  blocks: [u8],
+  number: Int,
+  share: [u64],
+  is_signed: Bool,
+  unit: SeriesUnit,
+) -> Bool {
   opaque
 
   (start, end) = (listed_start(index, number), listed_start(index, number + 1))
   0 <= start <= end <= blocks.size
-    and is_block_of(blocks[start..end], share, is_signed)
+    and is_block_of(blocks[start..end], share, is_signed, unit)
     and rivals_coding_by_hand(end - start, share)
 }
 
@@ -58,9 +84,10 @@ proof fn block_stays_listed(
   number: Int,
   share: [u64],
   is_signed: Bool,
+  unit: SeriesUnit,
 ) {
   require index.is_prefix_of(longer_index), blocks.is_prefix_of(longer_blocks)
-  require 0 <= number < index.size / 6, is_listed(index, blocks, number, share, is_signed)
+  require 0 <= number < index.size / 6, is_listed(index, blocks, number, share, is_signed, unit)
 
-  claim is_listed(longer_index, longer_blocks, number, share, is_signed)
+  claim is_listed(longer_index, longer_blocks, number, share, is_signed, unit)
 }
