@@ -36,6 +36,7 @@ fn encode_block(values: [u64], is_signed: Bool, unit: SeriesUnit) -> List<u8> {
 
   claim is_block_of(result, values, is_signed, unit)
   claim rivals_coding_by_hand(result.size, values)
+  claim costs_its_quotients(result.size, values, is_signed, unit)
 
   // It rivals a message in delta, so the reader won't refuse it as too long.
   prove every size: Int {

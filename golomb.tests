@@ -69,6 +69,11 @@ test "the rules for a series hold when they're run" (values: List<u64>, size: u8
   }
 }
 
+test "the rule for a unit's size holds when it's run" {
+  expect unit_takes_few_bytes([1000, 0, 7000], [1, 0, 7], 2, 1000)
+  expect signed_unit_takes_few_bytes([-50, 0, 25], [-2, 0, 1], 2, 25)
+}
+
 // No test has time for the runs that would teach a context most of these states.
 test "a context that has learned anything follows the plain version" (
   sums: (u64, u64, u64),

@@ -109,6 +109,41 @@ fn series_is_within_bound(
   bytes.size <= allowed
 }
 
+// Multiplying a series' values by a unit, and writing them with that unit, adds at most 8 bytes.
+fn unit_takes_few_bytes(
+  values: [u64],
+  before: [u64],
+  block_size: BlockSize,
+  unit: SeriesUnit,
+) -> Bool {
+  proved require values.size == before.size,
+    every at in 0..values.size { values[at] == before[at] * unit }
+
+  claim result
+
+  (bytes, plain) = (encode_series(values, block_size, unit), encode_series(before, block_size))
+  proof multiples_take_no_more(bytes, plain, values, before, false, block_size, unit)
+  bytes.size <= plain.size + 8
+}
+
+fn signed_unit_takes_few_bytes(
+  values: [Int],
+  before: [Int],
+  block_size: BlockSize,
+  unit: SeriesUnit,
+) -> Bool {
+  proved require values.size == before.size,
+    every at in 0..values.size { values[at] == before[at] * unit }
+
+  claim result
+
+  bytes = encode_signed_series(values, block_size, unit)
+  plain = encode_signed_series(before, block_size)
+  spec (mapped, quotients) = (values.map(zigzag), before.map(zigzag))
+  proof multiples_take_no_more(bytes, plain, mapped, quotients, true, block_size, unit)
+  bytes.size <= plain.size + 8
+}
+
 // The size of the shortest of a block's packet and its fitted messages.
 fn size_by_hand(values: [u64]) -> Size {
   require values.size <= max_block_size

@@ -6,6 +6,9 @@ part of golomb
 // Returns none if any value isn't a whole number of units.
 fn divided(values: [u64], is_signed: Bool, unit: SeriesUnit) -> List<u64>? {
   claim if result is some(found) { are_multiples(values, found, is_signed, unit) }
+  claim every expected: List<u64> {
+    if are_multiples(values, expected, is_signed, unit) { result == expected }
+  }
 
   var quotients = List<u64>()
   for at, value in values {

@@ -63,6 +63,7 @@ spec fn is_listed(
   0 <= start <= end <= blocks.size
     and is_block_of(blocks[start..end], share, is_signed, unit)
     and rivals_coding_by_hand(end - start, share)
+    and costs_its_quotients(end - start, share, is_signed, unit)
 }
 
 spec fn listed_start(index: [u8], number: Int) -> Int {
