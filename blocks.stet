@@ -56,7 +56,18 @@ fn encode_block(values: [u64], is_signed: Bool, unit: SeriesUnit) -> List<u8> {
   // A block may be two bytes over a message, which saves a second search in the smallest blocks.
   least_bits = header_bits(:delta) + delta_bit_count(u64(values.size)) + significant_bits(values)
   if best.size() > least_bits.ceil_div(8) + 2 { best.try_message([], values) }
-  best.bytes()
+  bytes = best.bytes()
+
+  // The flag says which of the two the block holds.
+  prove if best.is_in_units {
+    has_fields(bytes, bytes[0] - 128, quotients, is_signed)
+  } else {
+    has_fields(bytes, bytes[0], values, is_signed)
+  } by {
+    prove best.holds(if best.is_in_units { quotients } else { values }, is_signed)
+  }
+
+  bytes
 }
 
 // Fitting a code takes far longer than writing a packet. So packets choose the prediction, and only
@@ -86,10 +97,7 @@ fn best_block(values: [u64], is_signed: Bool) -> Block {
   if not best.head.is_empty() { best.try_message(best.head, best_errors) }
 
   // Whichever won, this keeps the block within two bytes of coding by hand.
-  spec predicted = best
   best.try_message([], values)
-  spec held = if best == predicted { numbers } else { values }
-  prove best.has_body(held) and stands_for(best.head, held, values, is_signed)
   best
 }
 

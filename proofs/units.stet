@@ -52,9 +52,6 @@ proof fn multiples_take_no_more(
   } by {
     (share, plain_share) =
       (share_of(values, block_size, number), share_of(quotients, block_size, number))
-    prove is_listed(index, bytes[end..], number, share, is_signed, unit)
-    prove is_listed(plain_index, plain[plain_end..], number, plain_share, is_signed, 1)
-    prove are_multiples(share, plain_share, is_signed, unit)
     multiples_cost_no_more(
       listed_size(index, number),
       listed_size(plain_index, number),
