@@ -100,11 +100,32 @@ fn main() {
 the position or the range isn't within the series
 ```
 
+If the values count in a coarser unit than they're held in, such as milliseconds held as nanoseconds or prices in ticks of 25, give the unit when you write them. The series stores their numbers of units, and reads give back the values as you wrote them.
+
+```stet
+import codes/golomb
+
+fn main() {
+  nanoseconds = List.filled_by(100_000, i => u64(1_700_000_000_000 + 1000 * i + i % 3) * 1_000_000)
+  bytes = golomb.encode_series(nanoseconds, unit: 1_000_000)
+  Console.print("{bytes.size} bytes, or {golomb.encode_series(nanoseconds).size} with no unit")
+
+  series = golomb.Series.open(bytes)
+  Console.print("{series.get(1)} is a multiple of {series.unit}")
+}
+```
+```text
+31081 bytes, or 128548 with no unit
+1700000001001000000 is a multiple of 1000000
+```
+
+A unit never rounds. A value that isn't a multiple of it still comes back exactly, but its whole block is stored as it would be with no unit. So a wrong unit saves nothing, and you aren't told.
+
 | Call | What it does |
 |-|-|
-| `encode_series(values, block_size)`, `encode_signed_series` | Return a series. A block size is from 1 to 65,536, and any other panics. Each block takes 7 bytes besides its values, so very small blocks save no room. |
+| `encode_series(values, block_size, unit)`, `encode_signed_series` | Return a series. A block size is from 1 to 65,536, a unit is from 1 to 2^63 − 1, and any other panics. The unit is 1 unless you give one, and is never guessed. Each block takes 7 bytes besides its values, so very small blocks save no room. |
 | `Series.open(bytes)` | Borrows the bytes, and takes the same short time for any series. It fails with `Damaged` if they're cut short or have more after them. |
-| `count`, `block_size`, `is_signed` | Are fields of an open series. |
+| `count`, `block_size`, `unit`, `is_signed` | Are fields of an open series. |
 | `get(position)`, `get_signed` | Return one value, counted from 0. Each call decodes a whole block, so read neighbors as a range. |
 | `range(start, end)`, `range_signed` | Return the values from `start` up to, but not including, `end`. |
 | `all(max_values)`, `all_signed` | Return all the values, or fail with `TooManyValues`. There's no limit unless you give one. |
@@ -115,7 +136,9 @@ A read fails with `BadRead.out_of_range` or `BadRead.wrong_signedness` if it ask
 |-|-:|
 | Zeros | 700 |
 | Timestamps exactly a minute apart | 1,500 |
+| Prices that move by at most a tick of 25, with that unit | 26,000 |
 | Timestamps 998 to 1,002 apart | 37,000 |
+| Those timestamps times a million, with that unit | 37,000 |
 | Readings within 3 of a million | 43,000 |
 | 10,000 × sin(i / 50) | 48,000 |
 | Sorted ids, 1 to 100 apart | 90,000 |
@@ -125,7 +148,7 @@ The format is at the tops of series.stet, blocks.stet and prediction.stet.
 ## Speed
 On one core of a shared Xeon server, with 20 million values of up to about 20 bits, encoding or decoding takes 3 to 7 ns a value in Rice, up to 12 ns in the other codes or an adaptive batch, and up to 20 ns through an Encoder or a Decoder. `fit_rice` takes under 4 ns a value. A search of every divisor takes about 2 ns a value if they're under 65,536, and 50 to 130 ns if they're larger and have to be sorted. Large values that tie many divisors exactly can take it up to 10 µs each, so use `fit_rice` if someone hostile could choose them. bench/main.stet measures these.
 
-Writing a million values as a series takes 0.02 to 0.15 s, or up to 0.4 s if they're large and random. With blocks of under 100 it takes up to 0.9 s, or 2.5 s for large random values. A series may search every divisor, so hostile values can slow it to 10 µs each too. Reading takes about 10 ns for each value in the blocks that are touched, so one `get` takes about 10 µs.
+Writing a million values as a series takes 0.02 to 0.15 s, or up to 0.4 s if they're large and random. With blocks of under 100 it takes up to 0.9 s, or 2.5 s for large random values. A unit adds about a fifth. A series may search every divisor, so hostile values can slow it to 10 µs each too. Reading takes about 10 ns for each value in the blocks that are touched, so one `get` takes about 10 µs.
 
 ## What's proved
 round_trips.stet and lengths.stet state the main rules, and format.stet gives the bits that they're about.
@@ -134,7 +157,7 @@ round_trips.stet and lengths.stet state the main rules, and format.stet gives th
 - `Code.read` gives back what `Code.write` wrote, whatever bits are around it, and so does `read_all` for `write_all`.
 - `decode` undoes `encode` in every code, and `decode_adaptive` undoes `encode_adaptive` if `max_values` allows that many values.
 - A Decoder gives back any series of an Encoder's packets, if it has as many contexts, gets every packet in order, and is asked for each value in the context that it was put in.
-- A series opens with the count, the block size and the signedness that it was written with, and gives back its values at every position, in every range and whole.
+- A series opens with the count, the block size, the unit and the signedness that it was written with, and gives back its values at every position, in every range and whole, whether or not they're multiples of the unit.
 - `unzigzag` undoes `zigzag`.
 
 **Both ends change alike.**
@@ -147,7 +170,8 @@ round_trips.stet and lengths.stet state the main rules, and format.stet gives th
 - No value takes more bits than the table above gives for its code.
 - No parameter in the range takes fewer bits than the one from `fit_rice` or `fit_golomb`, and no smaller one ties with it. No code of any kind takes fewer than the one from `fit`. A message's header isn't counted.
 - A batch of nothing but zeros takes at most 18 bytes. Besides its count and padding, any packet takes at most 581 bits for each context and 682 for each value other than 0, however many zeros it has.
-- A series takes at most 11 bytes, and 8 for each block, more than coding its blocks by hand. That takes the shortest of each block's adaptive packet and its messages from `fit`, `fit_rice` and `fit_golomb`.
+- A series takes at most 11 bytes, and 8 for each block, more than coding its blocks by hand. That takes the shortest of each block's adaptive packet and its messages from `fit`, `fit_rice` and `fit_golomb`. With a unit over 1, the 11 is 19, and what's coded by hand is the values as you gave them.
+- Multiplying a series' values by a unit, and writing them with that unit, adds at most 8 bytes to the whole series.
 
 **A series refuses just the reads that it should.** Whatever its bytes, a read fails with `BadRead` or `TooManyValues` exactly when it has the wrong signedness, is out of range or is over its limit.
 
@@ -163,13 +187,13 @@ round_trips.stet and lengths.stet state the main rules, and format.stet gives th
 **Where the proofs stop.**
 - They cover a message or a packet of up to 2^40 values, a series of any length, and bare codewords in a writer that holds under 128 TiB. They assume that memory doesn't run out, and rely on the claims of Stet's own libraries.
 - `fit_golomb` and `fit` check at run time that their counts of values and bits don't overflow, and so does `Encoder.put` past 2^40 values. That would take over 2^48 values. Writing a series uses `fit`, and also checks that its blocks take under 2^48 bytes.
-- That a context or a block size is in range, and that a search's `low` isn't above its `high`, are checked at run time.
+- That a context, a block size or a unit is in range, and that a search's `low` isn't above its `high`, are checked at run time.
 
 ## What's only tested
 - **That the format is the one described here, and stays so.** format.stet shares the adaptive rules and a few small helpers with the code, so a change to those could keep every proof and still make older packets unreadable. The bytes are compared with a slow, separate version in tests/plain.tests, and with examples worked by hand.
 - Which other bytes that no encoder writes are refused, such as an impossible number, and which are accepted, such as a needless escape. tests/damage.tests compares each decoder with a slow, separate one.
 - That the time for a packet doesn't depend on the number of contexts.
-- That a series' format stays the same, and which damage inside one is refused. It's compared with a separate reader in tests/plain.tests, and with examples worked by hand.
+- That a series' format stays the same, and which damage inside one is refused, such as a number of units whose value doesn't fit. It's compared with a separate reader in tests/plain.tests, with examples worked by hand, and with a series that was stored before there were units.
 - That a read's time doesn't depend on the length of the series, and that a million values are written in under a second. test/series_speed.stet times both.
-- That a series is small, beyond the bound above. tests/series_sizes.tests has the kinds of values in the table, blocks of equal steps in at most 48 bytes, and outliers, which add at most 50 bytes to the blocks that it tries.
+- That a series is small, beyond the bound above. tests/series_sizes.tests has the kinds of values in the table, blocks of equal steps in at most 48 bytes, a value that isn't a multiple of the unit, and outliers, which add at most 50 bytes to the blocks that it tries.
 - How well it compresses: 100,000 zeros take 9 bytes, and 5,000 steady geometric values take within 3.5% of their fitted Rice code, which is at its worst for a mean of about 1.3. A short batch pays more for the shift's climb from 0, such as 25% for 100 values near a million.

@@ -1,7 +1,7 @@
 // One block of a series, which is decoded without any other. It has these fields:
 //
-//   a byte       twice the head's size in bytes, plus 1 if the body is an adaptive packet, plus 128 if
-//                the block holds numbers of units in place of the values, which needs a unit over 1
+//   a byte       twice the head's size in bytes, plus 1 if the body is an adaptive packet. If the
+//                unit is over 1, and the block holds numbers of units as its values, it's 128 more
 //   the head     a message with a prediction's head, or no bytes if nothing is predicted
 //   the body     a message or a packet with the prediction's errors, or else with the values. It has
 //                no bytes if they're all 0
