@@ -36,3 +36,4 @@
 - An empty series is still signed or unsigned, and a read of the wrong kind is refused as that, whatever else is wrong with it.
 - A block that holds more or fewer values than the series says is damage, and never a read that went over its limit.
 - A stored unit that's out of range is damage, and so is a number of units whose value doesn't fit in 64 bits. Both fail as `too_large`.
+- A block of multiples is stored without its unit in the rare case that rule 10 needs that.
