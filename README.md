@@ -162,16 +162,16 @@ round_trips.stet and lengths.stet state the main rules, and format.stet gives th
 
 **Both ends change alike.**
 - An Encoder and a Decoder start alike. Putting a value and getting that value change its context in the same way, and nothing else that they do changes what a context has learned.
-- `encode_adaptive` gives just the bytes of a new Encoder's first packet. Taking a run in one step, as it and `decode_adaptive` do, changes the context as that many single zeros would.
-- The average that sets a context's shift moves toward each number that's coded with it, until the shift reaches 59, and never past that number.
+- `encode_adaptive` gives just the bytes of a new Encoder's first packet. A run changes its context in the same way whether it's taken whole or a zero at a time.
+- A context's average moves toward each number that it's given and never past it, though it may stop rising at a shift of 59. That it's given the right numbers, and so picks a shift that suits your values, is only tested.
 
 **Lengths,** counted in the bits that are written:
 - `write` and `write_all` write just as many bits as `bit_count` and `total_bits` say.
 - No value takes more bits than the table above gives for its code.
-- No parameter in the range takes fewer bits than the one from `fit_rice` or `fit_golomb`, and no smaller one ties with it. No code of any kind takes fewer than the one from `fit`. A message's header isn't counted.
+- No parameter in the range takes fewer bits than the one from `fit_rice` or `fit_golomb`, and no smaller one ties with it. No code of the four kinds takes fewer than the one from `fit`. A message's header isn't counted.
 - A batch of nothing but zeros takes at most 18 bytes. Besides its count and padding, any packet takes at most 581 bits for each context and 682 for each value other than 0, however many zeros it has.
-- A series takes at most 11 bytes, and 8 for each block, more than coding its blocks by hand. That takes the shortest of each block's adaptive packet and its messages from `fit`, `fit_rice` and `fit_golomb`. With a unit over 1, the 11 is 19, and what's coded by hand is the values as you gave them.
-- Multiplying a series' values by a unit, and writing them with that unit, adds at most 8 bytes to the whole series.
+- A series is no larger than its blocks coded by hand, plus 8 bytes a block, plus 11, or 19 with a unit over 1. A block coded by hand is the shortest of its adaptive packet and its messages from `fit`, `fit_rice` and `fit_golomb`, with no steps taken and no unit. So what a series saves by levels and steps is only tested.
+- Multiplying a series' values by a unit, and writing them with that unit, adds at most 8 bytes to the whole series. That doesn't promise that the same values are smaller with a unit than without.
 
 **A series refuses just the reads that it should.** Whatever its bytes, a read fails with `BadRead` or `TooManyValues` exactly when it has the wrong signedness, is out of range or is over its limit.
 
@@ -179,8 +179,9 @@ round_trips.stet and lengths.stet state the main rules, and format.stet gives th
 - A message or a packet that's cut short is refused, and so is one with more bytes after it. A Decoder fails by the packet's last value at the latest, and the values that it gave until then are right.
 - A series that's cut short, or has more bytes after it, doesn't open.
 - A call of `Decoder.load` or `next` that fails changes nothing.
-- Whatever the bytes, a Decoder gives no more values than a packet's count, refuses the last of them if any run is unfinished, and won't load a packet until it has given them all.
-- No bytes can make a decoder or a series' reader panic or loop forever. `decode` returns at most 8 values for each byte, and `decode_adaptive` and a series' `all` at most `max_values`. With no such limit, they can run out of memory, which stops the program.
+- Whatever the bytes, a Decoder gives no more values than `remaining` says, and refuses the last of them if any run is unfinished. It won't load another packet until it has given them all, even if this one is damaged.
+- No bytes can make a decoder or a series' reader panic or loop forever.
+- `decode` returns at most 8 values for each byte, and `decode_adaptive` and a series' `all` at most `max_values`. That these limits also bound the memory used along the way is only tested. With no `max_values`, a few bytes can use up the memory, which stops the program.
 
 **The encoders and the fits never loop forever or panic,** apart from the run-time checks below.
 
@@ -194,6 +195,6 @@ round_trips.stet and lengths.stet state the main rules, and format.stet gives th
 - Which other bytes that no encoder writes are refused, such as an impossible number, and which are accepted, such as a needless escape. tests/damage.tests compares each decoder with a slow, separate one.
 - That the time for a packet doesn't depend on the number of contexts.
 - That a series' format stays the same, and which damage inside one is refused, such as a number of units whose value doesn't fit. It's compared with a separate reader in tests/plain.tests, with examples worked by hand, and with a series that was stored before there were units.
-- That a read's time doesn't depend on the length of the series, and that a million values are written in under a second. test/series_speed.stet times both.
-- That a series is small, beyond the bound above. tests/series_sizes.tests has the kinds of values in the table, blocks of equal steps in at most 48 bytes, a value that isn't a multiple of the unit, and outliers, which add at most 50 bytes to the blocks that it tries.
+- That a read's time doesn't depend on the length of the series, and that a million values are written in under a second. test/series_speed.stet times both, though it writes only blocks of 1,024 and 65,536.
+- That a series is small, beyond the bound above. tests/series_sizes.tests has the kinds of values in the table, blocks of equal steps in at most 48 bytes, a value that isn't a multiple of the unit, and outliers, which add at most 50 bytes to the blocks that it tries. REVIEWS.md has blocks where one adds far more.
 - How well it compresses: 100,000 zeros take 9 bytes, and 5,000 steady geometric values take within 3.5% of their fitted Rice code, which is at its worst for a mean of about 1.3. A short batch pays more for the shift's climb from 0, such as 25% for 100 values near a million.
