@@ -122,6 +122,22 @@ test "reading it all keeps to the caller's limit" {
   expect Series.open(signed).all_signed(3) == [-1, 0, 1]
 }
 
+// Returns what a read says when it fails.
+fn failure_text<T: Owned, E: Shown>(read: fn() -> T fails E) -> Text? {
+  _ = read() catch failure { return "{failure}" }
+  none
+}
+
+test "a series or a packet that's over its limit says how many values there are" {
+  stored = codec.from_hex(
+    "000002000000000000000700000000000400000000000900000000000d06d4aa5508d4e8954006d040d0"
+  ) else never
+  (series, packet) = (Series.open(stored), golomb.encode_adaptive(tens))
+  expect failure_text(() => series.all(6)) == "there are 7 values, and max_values is 6"
+  expect failure_text(() => golomb.decode_adaptive(packet, 6))
+    == "there are 7 values, and max_values is 6"
+}
+
 test "signed values can't be read as unsigned, or the reverse, even if there are none" {
   count = each(0, 7)
   unsigned_bytes = encode_series(tens[..count], 3)
