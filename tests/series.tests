@@ -138,6 +138,17 @@ test "a series or a packet that's over its limit says how many values there are"
     == "there are 7 values, and max_values is 6"
 }
 
+test "every read that takes a limit words its refusal alike" (limit: u8, excess: u8) {
+  values = List.filled(Int(limit) + 1 + excess, 5)
+  mapped = values.map(golomb.zigzag)
+  (unsigned, signed) = (encode_series(mapped), encode_signed_series(values))
+  expected = "there are {values.size} values, and max_values is {limit}"
+  expect failure_text(() => Series.open(unsigned).all(limit)) == expected
+  expect failure_text(() => Series.open(signed).all_signed(limit)) == expected
+  expect failure_text(() => golomb.decode_adaptive(golomb.encode_adaptive(mapped), limit))
+    == expected
+}
+
 test "signed values can't be read as unsigned, or the reverse, even if there are none" {
   count = each(0, 7)
   unsigned_bytes = encode_series(tens[..count], 3)
