@@ -31,7 +31,7 @@
 - A million ordinary values are written as a series in under a second. That doesn't cover blocks of under 100 large random values.
 - A block of equal values or equal steps takes at most 48 bytes, and one outlier doesn't make the rest of its block costly, unless it loses the block its unit by not being a multiple.
 - A block's "best fitted message" is the shortest of those from `fit`, `fit_rice` and `fit_golomb`.
-- A series' `all` that goes over its limit fails with the same `TooManyValues` as a packet, whose text says "the packet".
+- A series' `all` that goes over its limit fails with the same `TooManyValues` as a packet, whose text names neither.
 - A negative position is refused, as one past the count is.
 - An empty series is still signed or unsigned, and a read of the wrong kind is refused as that, whatever else is wrong with it.
 - A block that holds more or fewer values than the series says is damage, and never a read that went over its limit.

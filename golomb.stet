@@ -42,9 +42,7 @@ Damaged is Shown {
 pub data TooManyValues { count: Size, max_values: Size }
 
 TooManyValues is Shown {
-  fn text(self) -> Text {
-    "the packet has {@count} values, and max_values is {@max_values}"
-  }
+  fn text(self) -> Text { "there are {@count} values, and max_values is {@max_values}" }
 }
 
 // Maps 0, -1, 1, -2, 2… to 0, 1, 2, 3, 4…, so that a small error of either sign has a short code.

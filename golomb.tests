@@ -21,7 +21,7 @@ test "a failure says what's wrong" {
   ]
 
   too_many = TooManyValues { count: 3, max_values: 2 }
-  expect "{too_many}" == "the packet has 3 values, and max_values is 2"
+  expect "{too_many}" == "there are 3 values, and max_values is 2"
 }
 
 fn average_of(number: u64, count: Size) -> Average {
