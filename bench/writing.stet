@@ -1,6 +1,7 @@
-// Times writing a million values of many kinds as a series, and fails if one takes a second. Each
-// time is the best of several, since the machine may be busy.
+// Times writing a million values of many kinds as a series, and fails if one takes a second. A
+// slow one is tried again, since the machine may be busy.
 import golomb { Series }
+import random
 
 data TooSlow { what: Text }
 
@@ -21,6 +22,7 @@ fn check(name: Str, values: [u64], unit: Int = 1, block_sizes: [Int] = [1024, 65
       bytes = golomb.encode_series(values[round..], block_size, unit)
       best = min(best, Clock.monotonic() - start)
       if Series.open(bytes).all() != values[round..] { panic("the values didn't come back") }
+      if best < 1s { break }
     }
 
     report = "{name}, with a unit of {unit}, in blocks of {block_size}: {best.ms()} ms"
@@ -29,9 +31,12 @@ fn check(name: Str, values: [u64], unit: Int = 1, block_sizes: [Int] = [1024, 65
   }
 }
 
-fn interleaved_ramps(at: Int) -> u64 {
-  step = at / 2 % 1024
-  u64(if at % 2 == 0 { step } else { 1024 - step }) << 32
+// One rises as the other falls.
+fn interleaved_ramps(steps: Int, spacing: u64) -> List<u64> {
+  List.filled_by(count, at => {
+    step = at / 2 % steps
+    u64(if at % 2 == 0 { step } else { steps - step }) * spacing
+  })
 }
 
 fn bit_reversed(at: Int) -> u64 {
@@ -40,8 +45,68 @@ fn bit_reversed(at: Int) -> u64 {
   reversed
 }
 
+// Evenly spaced values, shuffled so that their steps are no help. Many divisors tie on them.
+fn shuffled_grid(edit rng: random.Rng, points: Size, spacing: u64) -> List<u64> {
+  var grid = List.filled_by(points, at => u64(at) * spacing), values = List<u64>()
+  while values.size < count {
+    rng.shuffle(edit grid)
+    values.extend(grid.first_items(count - values.size))
+  }
+
+  values
+}
+
+fn any_u64(edit rng: random.Rng) -> u64 {
+  (u64(rng.below(1 << 32)) << 32) | u64(rng.below(1 << 32))
+}
+
+fn check_wide_values(edit rng: random.Rng, unit: Int) {
+  for points in [1 << 7, 1 << 10, 1 << 16] {
+    spacing = u64(unit) << (42 + rng.below(4))
+    grid = "{points} points that are {spacing} apart"
+    check("shuffles of {grid}", shuffled_grid(edit rng, points, spacing), unit)
+    check("ramps over {grid}", interleaved_ramps(points, spacing), unit)
+  }
+
+  check("random even numbers", List.filled_by(count, _ => any_u64(edit rng) & ~1), unit)
+  check("values of any width", List.filled_by(count, _ => any_u64(edit rng) >> rng.below(64)), unit)
+  check("masks", List.filled_by(count, _ => u64.max_value() >> rng.below(64)), unit)
+  check("floats' bits", List.filled_by(count, _ => F64(rng.below(60) - 30).bits()), unit)
+}
+
+// Each step is drawn evenly from `low` to `high`.
+fn walk(edit rng: random.Rng, low: Int, high: Int, unit: Int = 1) -> List<u64> {
+  var last = 1_700_000_000_000
+  List.filled_by(count, _ => {
+    last += low + rng.below(high - low + 1)
+    u64(last * unit)
+  })
+}
+
+fn wave(at: Int) -> u64 {
+  u64((1e4 * (F64(at) / 50.0).sin() + 1e4).round().to_int() else never)
+}
+
+// These are promised in blocks of 100 too.
+fn check_kinds_in_readme(edit rng: random.Rng) {
+  sizes = [100, 1024, 65_536]
+  check("zeros", List.filled(count, u64(0)), 1, sizes)
+  check("timestamps a minute apart", walk(edit rng, 60, 60), 1, sizes)
+  check("prices", walk(edit rng, -1, 1, 25), 25, sizes)
+  for unit in [1, 1_000_000] {
+    check("timestamps", walk(edit rng, 998, 1002, unit), unit, sizes)
+  }
+
+  check("readings", List.filled_by(count, _ => u64(999_997 + rng.below(7))), 1, sizes)
+  check("a wave", List.filled_by(count, wave), 1, sizes)
+  check("sorted ids", walk(edit rng, 1, 100), 1, sizes)
+}
+
 fn main() {
-  check("interleaved ramps", List.filled_by(count, interleaved_ramps))
+  var rng = random.new(1)
+  check_kinds_in_readme(edit rng)
+  for unit in [1, 2] { check_wide_values(edit rng, unit) }
+  check("interleaved ramps", interleaved_ramps(1024, 1 << 32))
   check("bit-reversed numbers", List.filled_by(count, bit_reversed), 1 << 32)
   check("bit-reversed numbers of 56 bits", List.filled_by(count, at => bit_reversed(at) >> 8), 2)
 }
