@@ -185,7 +185,7 @@ pub fn fit(values: [u64]) -> Code {
 // Some divisors whose remainders have the same width. None of them takes fewer than `bound` bits.
 data Span { low: Divisor, high: Divisor, bound: Int } where low <= high
 
-// Branch and bound: halves each span that might hold a better divisor than the best so far.
+// Branch and bound: splits each span that might hold a better divisor than the best so far.
 fn best_divisor(tally: Tally, low: Divisor, high: Divisor) -> Divisor {
   require low <= high
 
@@ -214,12 +214,31 @@ fn best_divisor(tally: Tally, low: Divisor, high: Divisor) -> Divisor {
       continue
     }
 
-    middle = span.low + (span.high - span.low) / 2
+    middle = split_point(tally, span)
     (left, right) = (span_of(tally, span.low, middle), span_of(tally, middle + 1, span.high))
     pending.extend(if left.is_before(right) { [right, left] } else { [left, right] })
   }
 
   best.low
+}
+
+// Returns the last divisor of a span's lower part.
+//
+// A larger divisor only lengthens a codeword where the first of `span_of`'s steps comes down to its
+// value. Until a span has no such place, its bound can be too low to rule out a tie. So it's split
+// at the middle one of them, which halving could take 60 splits to find.
+fn split_point(tally: Tally, span: Span) -> Divisor {
+  require span.low < span.high
+
+  claim span.low <= result < span.high
+
+  power = i128(1) << remainders_of(span.high).width
+  middle = (tally.distinct_below(power - span.high) + tally.distinct_below(power - span.low)) / 2
+  if tally.distinct.get(middle) is some(value) and span.low < power - value <= span.high {
+    return u64(power - value - 1)
+  }
+
+  span.low + (span.high - span.low) / 2
 }
 
 fn Span.is_before(self, other: Span) -> Bool { (@bound, @low) < (other.bound, other.low) }

@@ -98,9 +98,11 @@ fn to_total(sum: i128) -> Size { Size.of(sum) else panic("a batch has at most 2^
 fn Tally.all(self) -> Totals { @totals[@distinct.size] }
 
 // Returns the totals of the values that are less than the limit.
-fn Tally.below(self, limit: i128) -> Totals {
-  bound = u64.of(limit) else return @all()
-  @totals[@distinct.partition_point(value => value < bound)]
+fn Tally.below(self, limit: i128) -> Totals { @totals[@distinct_below(limit)] }
+
+fn Tally.distinct_below(self, limit: i128) -> Size {
+  bound = u64.of(limit) else return @distinct.size
+  @distinct.partition_point(value => value < bound)
 }
 
 // Returns how many bits a code takes for the batch.
