@@ -4,13 +4,13 @@ import random
 import ./samples
 
 // Returns the size of the series, once its values have come back.
-fn size_of(values: [u64], block_size: Int = 1024, unit: Int = 1) -> Size {
+pub fn size_of(values: [u64], block_size: Int = 1024, unit: Int = 1) -> Size {
   bytes = encode_series(values, block_size, unit)
   expect Series.open(bytes).all() == values
   bytes.size
 }
 
-fn signed_size_of(values: [Int], block_size: Int = 1024, unit: Int = 1) -> Size {
+pub fn signed_size_of(values: [Int], block_size: Int = 1024, unit: Int = 1) -> Size {
   bytes = encode_signed_series(values, block_size, unit)
   expect Series.open(bytes).all_signed() == values
   bytes.size
@@ -77,7 +77,7 @@ fn wave(count: Size = 100_000) -> List<Int> {
   List.filled_by(count, at => (1e4 * (F64(at) / 50.0).sin()).round().to_int() else never)
 }
 
-fn unsigned(values: [Int]) -> List<u64> { values.map(value => u64.wrap(value)) }
+pub fn unsigned(values: [Int]) -> List<u64> { values.map(value => u64.wrap(value)) }
 
 test "timestamps about a second apart are small, whether they rise or fall" {
   timestamps = unsigned(walk(1_700_000_000_000, 998, 1002))
