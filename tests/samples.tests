@@ -47,3 +47,46 @@ pub fn sparse(seed: Int, count: Size, chance: F64, high: Int = 1) -> List<u64> {
   var rng = random.new(seed)
   List.filled_by(count, _ => if rng.chance(chance) { u64(1 + rng.below(high)) } else { 0 })
 }
+
+// A number that's as likely to have few bits as many.
+pub fn any_width(edit rng: random.Rng, max_width: Int) -> Int {
+  rng.below(1 << rng.below(max_width + 1))
+}
+
+// Up to 8 levels in turn, of which some are exact and some are noisy.
+fn pattern(edit rng: random.Rng, count: Size) -> List<Int> {
+  parts = List.filled_by(1 + rng.below(8), _ => {
+    level = if rng.chance(0.3) { 0 } else { any_width(edit rng, 20) - any_width(edit rng, 20) }
+    (level, if rng.chance(0.5) { 0 } else { any_width(edit rng, 20) })
+  })
+
+  List.filled_by(count, at => {
+    (level, noise) = parts[at % parts.size]
+    level + rng.below(1 + noise)
+  })
+}
+
+fn running_sums(steps: [Int]) -> List<Int> {
+  var sum = 0
+  steps.map(step => {
+    sum += step
+    sum
+  })
+}
+
+// Draws a signal of one of the kinds that a series is for. Up to 1,024 values stay within 2^40 of 0.
+pub fn signal(edit rng: random.Rng, count: Size) -> List<Int> {
+  (height, period) = (1 + any_width(edit rng, 19), 2 + any_width(edit rng, 8))
+  match rng.below(8) {
+    0 => pattern(edit rng, count)
+    1 => running_sums(pattern(edit rng, count))
+    2 => running_sums(running_sums(pattern(edit rng, count)))
+    3 => List.filled_by(count, at => height * at * at)
+    4 => List.filled_by(count, at => height * (at % period))
+    5 => List.filled_by(count, at => height * (at / period))
+    6 => List.filled_by(count, at => (height << 20) * Int(at % period == 0))
+    else => List.filled_by(count, at => {
+      (F64(height << 10) * (F64(at) / F64(period)).sin()).round().to_int() else never
+    })
+  }
+}
