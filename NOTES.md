@@ -15,7 +15,7 @@
 9. A read's time depends on the blocks that it touches, and not on the length of the series.
 10. A series is never larger than the shorter of each block's best fitted message and its adaptive packet, summed, plus 8 bytes a block, plus 24. That's for the values as I gave them, whatever the unit.
 11. If I multiply a series' values by a unit, and write them with that unit, they take at most 13 bytes, plus 1 a block, more than they did before I multiplied them.
-12. With a unit of 1, a series has just the bytes that it had before there were units, and is as quick to write and read. Every series that was stored then opens with a unit of 1, and gives the same values.
+12. Every series that's already stored still opens, and gives the same values. One from before there were units has a unit of 1.
 
 ## Other rules
 - Every context starts with a shift of 0, so a stream of large values begins with some escapes while its average climbs.

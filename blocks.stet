@@ -50,12 +50,7 @@ fn encode_block(values: [u64], is_signed: Bool, unit: SeriesUnit) -> List<u8> {
   var best = Block { ..best_block(quotients, is_signed), is_in_units: true }
 
   // Smaller numbers can make a longer packet, so this too has to rival coding the values by hand.
-  packet = adaptive_block([], values)
-  if packet.size() < best.size() { best = packet }
-
-  // A block may be two bytes over a message, which saves a second search in the smallest blocks.
-  least_bits = header_bits(:delta) + delta_bit_count(u64(values.size)) + significant_bits(values)
-  if best.size() > least_bits.ceil_div(8) + 2 { best.try_message([], values) }
+  best.try_by_hand(values)
   bytes = best.bytes()
 
   // The flag says which of the two the block holds.
@@ -70,34 +65,14 @@ fn encode_block(values: [u64], is_signed: Bool, unit: SeriesUnit) -> List<u8> {
   bytes
 }
 
-// Fitting a code takes far longer than writing a packet. So packets choose the prediction, and only
-// the winner is fitted.
 fn best_block(values: [u64], is_signed: Bool) -> Block {
   require 1 <= values.size <= max_block_size
 
   claim result.holds(values, is_signed) and not result.is_in_units
   claim rivals_coding_by_hand(result.size(), values)
 
-  var best = adaptive_block([], values), best_errors = List<u64>()
-  spec var numbers = values
-  for order in 0..min(max_order + 1, values.size) {
-    invariant best.has_body(numbers) and stands_for(best.head, numbers, values, is_signed)
-    invariant not best.is_in_units
-    invariant best.head.is_empty() or numbers == best_errors
-    invariant 8 * (best.size() - 1) <= batch_digits(values).size + 7
-
-    Prediction { head, errors } = predict(values, is_signed, order)
-    block = adaptive_block(encode_head(head), errors)
-    if block.size() < best.size() {
-      spec numbers = errors
-      (best, best_errors) = (block, errors)
-    }
-  }
-
-  if not best.head.is_empty() { best.try_message(best.head, best_errors) }
-
-  // Whichever won, this keeps the block within two bytes of coding by hand.
-  best.try_message([], values)
+  var best = best_draft(values, is_signed).block()
+  best.try_by_hand(values)
   best
 }
 
@@ -120,20 +95,25 @@ fn adaptive_block(take head: Head, numbers: [u64]) -> Block {
   Block { head, is_adaptive: true, body: encode_adaptive(numbers) }
 }
 
-// Becomes the block with this head and a message of the numbers, if that's shorter.
-fn Block.try_message(edit self, head: Head, numbers: [u64]) {
-  require 1 <= numbers.size <= max_block_size
+// Becomes a packet or a fitted message of the values as they stand, if it needs to in order to be
+// within two bytes of them.
+fn Block.try_by_hand(edit self, values: [u64]) {
+  require 1 <= values.size <= max_block_size
 
-  claim self == old self or (@head == head and @has_body(numbers) and not @is_in_units)
+  claim self == old self or (@head.is_empty() and @has_body(values) and not @is_in_units)
   claim @size() <= (old self).size()
-  claim rivals_messages(@size() - 1 - head.size, numbers)
+  claim rivals_coding_by_hand(@size(), values)
 
-  // This often saves the search.
-  if 1 + head.size + significant_bits(numbers) / 8 >= @size() { return }
-  chosen = code_for_message(numbers)
-  proof message_has_its_bits(numbers, chosen)
-  block = Block { head, is_adaptive: false, body: encode(numbers, chosen) }
-  if block.size() < @size() { self = block }
+  if 1 + packet_size(values) < @size() { self = adaptive_block([], values) }
+
+  // Only codewords that take fewer bits than this can make a message that's two bytes shorter.
+  bits_to_beat = 8 * (@size() - 2) - delta_bit_count(u64(values.size))
+  if significant_bits(values) >= bits_to_beat { return }
+  code = code_for_message(values, bits_to_beat)
+  proof message_has_its_bits(values, code)
+  if 1 + message_size(values, code) < @size() {
+    self = Block { head: [], is_adaptive: false, body: encode(values, code) }
+  }
 }
 
 // No code writes a number in fewer bits than it has.
@@ -154,9 +134,10 @@ const max_unfitted_count = 6
 const codes_without_divisor = List.filled_by(64, shift => Code.rice(shift)) + [:gamma, :delta]
 
 // `fit` doesn't count a message's header, so a code with a shorter one can beat it.
-fn code_for_message(numbers: [u64]) -> Code {
+// The search is spared if no divisor could take fewer than `bits_to_beat`.
+fn code_for_message(numbers: [u64], bits_to_beat: Int) -> Code {
   claim every other: Code {
-    if could_be_fitted(other, numbers) {
+    if could_be_fitted(other, numbers) and code_bits(numbers, other) < bits_to_beat {
       message_bits(numbers, result) <= message_bits(numbers, other) + 8
     }
   } by {
@@ -170,7 +151,7 @@ fn code_for_message(numbers: [u64]) -> Code {
   }
 
   if numbers.size <= max_unfitted_count { return shortest_of(codes_without_divisor, numbers) }
-  (rice, best) = (fit_rice(numbers), fit(numbers))
+  rice = fit_rice(numbers)
   prove every shift: Shift {
     code_bits(numbers, :rice(shift)) == rice_bits(numbers, shift)
   }
@@ -179,6 +160,11 @@ fn code_for_message(numbers: [u64]) -> Code {
     message_bits(numbers, rice) <= message_bits(numbers, :rice(shift))
   }
 
+  if rice.total_bits(numbers) - numbers.size >= bits_to_beat {
+    return shortest_of([rice, :gamma, :delta], numbers)
+  }
+
+  best = fit(numbers)
   prove every divisor: Divisor {
     if is_best_divisor(divisor, numbers, 1, max_divisor) {
       message_bits(numbers, best) <= message_bits(numbers, :golomb(divisor)) + 8
@@ -194,14 +180,6 @@ fn shortest_of(codes: [Code], numbers: [u64]) -> Code {
   claim every code in codes { message_bits(numbers, result) <= message_bits(numbers, code) }
 
   codes.min_by(code => header_bits(code) + code.total_bits(numbers)) else never
-}
-
-fn header_bits(code: Code) -> Int {
-  match code {
-    :rice(_) => 8
-    :golomb(divisor) => 2 + delta_bit_count(divisor - 1)
-    :gamma | :delta => 2
-  }
 }
 
 fn decode_block(block: [u8], is_signed: Bool, unit: SeriesUnit, count: BlockSize) -> List<u64>

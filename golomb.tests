@@ -1,4 +1,5 @@
 import ./tests/plain
+import ./tests/samples
 
 test zigzag {
   0               => 0
@@ -72,6 +73,19 @@ test "the rules for a series hold when they're run" (values: List<u64>, size: u8
 test "the rule for a unit's size holds when it's run" {
   expect unit_takes_few_bytes([1000, 0, 7000], [1, 0, 7], 2, 1000)
   expect signed_unit_takes_few_bytes([-50, 0, 25], [-2, 0, 1], 2, 25)
+}
+
+test "no estimate of a size is too low" (parts: List<(u64, u8)>) {
+  numbers = parts.first_items(40).map(((number, shift)) => number >> (shift % 64))
+  Fitted { code, size } = rough_fit(numbers)
+  expect size >= encode(numbers, code).size
+  expect packet_size(numbers) == encode_adaptive(numbers).size
+}
+
+test "a rough fit is within a thousandth of the best, and 2 bytes" {
+  numbers = samples.geometric(1, 4000, each(0.3, 3.0, 16.0, 100.0, 3e4, 1e9, 1e17))
+  best = encode(numbers, fit(numbers)).size
+  expect rough_fit(numbers).size <= best + best / 1000 + 2
 }
 
 // No test has time for the runs that would teach a context most of these states.

@@ -15,12 +15,9 @@ const max_order = 2
 // how far each number that's left is from the level. Both are mapped by `zigzag`.
 data Prediction { head: List<u64>, errors: List<u64> }
 
-// `order` is how many times to take steps.
-fn predict(values: [u64], is_signed: Bool, order: Size) -> Prediction {
+// Returns a prediction for each level that's worth trying. `order` is how many times to take steps.
+fn predict(values: [u64], is_signed: Bool, order: Size) -> List<Prediction> {
   require order < values.size
-
-  claim result.head.size == order + 1 and result.errors.size == values.size - order
-  claim restored(result.head, result.errors, is_signed) == values
 
   var numbers = values.map(value => to_number(value, is_signed)), head = List<u64>()
   spec original = numbers
@@ -32,15 +29,19 @@ fn predict(values: [u64], is_signed: Bool, order: Size) -> Prediction {
     numbers = steps_of(numbers)
   }
 
-  // Unlike a mean or a minimum, a median isn't moved by an outlier.
-  level = median(numbers, is_signed or order > 0)
-  head.push(zigzag(level))
-  errors = numbers.map(number => zigzag(number -% level))
-  prove errors.map(error => Int.wrap(level + unzigzag(error))) == numbers
-  Prediction { head, errors }
+  // Steps are often 0 for a while, as when a value repeats, even if most of them aren't.
+  var levels = middle_levels(numbers, is_signed or order > 0)
+  if order > 0 { _ = levels.push_unique(0) }
+  levels.map(level => subtract_level(head, numbers, level))
 }
 
-// Undoes `predict`.
+fn subtract_level(firsts: [u64], numbers: [Int], level: Int) -> Prediction {
+  errors = numbers.map(number => zigzag(number -% level))
+  prove errors.map(error => Int.wrap(level + unzigzag(error))) == numbers
+  Prediction { head: firsts + [zigzag(level)], errors }
+}
+
+// Gives back the values of a prediction.
 fn restore(head: [u64], errors: [u64], is_signed: Bool) -> List<u64> {
   require head.size > 0
 
@@ -95,12 +96,20 @@ fn running_sums(first: Int, steps: [Int]) -> List<Int> {
   sums
 }
 
-// Unsigned values are compared as that, or those near 2^63 would go to opposite ends.
-fn median(take numbers: List<Int>, is_signed: Bool) -> Int {
+// Returns the numbers that lie a little below the median and a little above it, or just one if
+// they're equal. In a repeating pattern the median is often between two clusters, where an outlier
+// would move it from one to the other. These two stay in their clusters.
+fn middle_levels(take numbers: List<Int>, is_signed: Bool) -> List<Int> {
   require numbers.size > 0
 
-  middle = numbers.size / 2
+  // An outlier changes up to three numbers, and a pattern's last round may be cut short.
+  reach = min(3 + numbers.size / 128, numbers.size / 8)
+  (low, high) = ((numbers.size - 1) / 2 - reach, numbers.size / 2 + reach)
+
+  // Unsigned values are compared as that, or those near 2^63 would go to opposite ends.
   flip = if is_signed { 0 } else { Int.min_value() }
-  sorted.select_nth(edit numbers, middle, (a, b) => (a ^ flip) < (b ^ flip))
-  numbers[middle]
+  sorted.select_nth(edit numbers, low, (a, b) => (a ^ flip) < (b ^ flip))
+  lower = numbers[low]
+  sorted.select_nth(edit numbers[low..], high - low, (a, b) => (a ^ flip) < (b ^ flip))
+  if numbers[high] == lower { [lower] } else { [lower, numbers[high]] }
 }

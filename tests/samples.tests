@@ -74,7 +74,8 @@ fn running_sums(steps: [Int]) -> List<Int> {
   })
 }
 
-// Draws a signal of one of the kinds that a series is for. Up to 1,024 values stay within 2^40 of 0.
+// Draws a signal of one of the kinds that a series is for. Up to 1,024 values stay within 2^40
+// of 0.
 pub fn signal(edit rng: random.Rng, count: Size) -> List<Int> {
   (height, period) = (1 + any_width(edit rng, 19), 2 + any_width(edit rng, 8))
   match rng.below(8) {

@@ -247,12 +247,21 @@ test "any values come back with any unit" (numbers: List<Int>, size: u8, drawn: 
   check_unsigned(values.map(value => u64.wrap(value)), 1 + size % 11, unit)
 }
 
-test "a unit of 1 gives the bytes from before there were units, and none is guessed" {
+test "a series from before there were units opens with a unit of 1, and none is guessed" {
   stored = codec.from_hex(
     "000002000000000000000700000000000400000000000900000000000d06d4aa5508d4e8954006d040d0"
   ) else never
-  expect encode_series(tens, 3) == stored and encode_series(tens, 3, unit: 1) == stored
+  expect encode_series(tens, 3) == encode_series(tens, 3, unit: 1)
   expect Series.open(stored).unit == 1 and Series.open(stored).all() == tens
+}
+
+test "a series with a unit that an older version stored still opens" {
+  stored = codec.from_hex(
+    "020001000000000000000500000000000003e800000000000300000000000700000000000a81544000d45fa5814010"
+  ) else never
+  series = Series.open(stored)
+  expect (series.block_size, series.unit) == (2, 1000)
+  expect series.all() == [1000, 3000, 2001, 0, 7000]
 }
 
 test "a unit under 1 is the caller's mistake" {
