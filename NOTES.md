@@ -29,7 +29,7 @@
 - A context that's out of range, a block size that isn't from 1 to 65,536, a unit that isn't from 1 to 2^63 − 1, or a search whose `low` is above its `high`, is the caller's mistake, and panics.
 - The same values, block size and unit always give the same series.
 - In blocks of 1,024 or more, a million values are written as a series in under a second, with or without a unit, unless they're built to be hostile. In blocks of 100 to 1,023, that's only for the kinds in README.md's table, and in smaller blocks it isn't promised.
-- A block of equal values or equal steps takes at most 48 bytes, and one outlier doesn't make the rest of its block costly, unless it loses the block its unit by not being a multiple.
+- A block of equal values or equal steps takes at most 48 bytes, and one outlier adds at most 50 bytes to its block, unless it loses the block its unit by not being a multiple.
 - A block's "best fitted message" is the shortest of those from `fit`, `fit_rice` and `fit_golomb`.
 - A series' `all` that goes over its limit fails with the same `TooManyValues` as a packet, whose text names neither.
 - A negative position is refused, as one past the count is.

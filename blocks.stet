@@ -1,7 +1,9 @@
 // One block of a series, which is decoded without any other. It has these fields:
 //
-//   a byte       twice the head's size in bytes, plus 1 if the body is an adaptive packet. If the
-//                unit is over 1, and the block holds numbers of units as its values, it's 128 more
+//   a byte       twice the head's size in bytes, plus 1 if the body is an adaptive packet, plus 64 if
+//                there are patches. If the unit is over 1, and the block holds numbers of units as
+//                its values, it's 128 more
+//   the patches  4 bytes with the size of their message, and that message, as in patches.stet
 //   the head     a message with a prediction's head, or no bytes if nothing is predicted
 //   the body     a message or a packet with the prediction's errors, or else with the values. It has
 //                no bytes if they're all 0
@@ -11,13 +13,20 @@
 part of golomb
 
 // Its size has to fit in the block's first byte.
-type Head = List<u8> where it.size < 64
+type Head = List<u8> where it.size < 32
 
+const patches_flag = 64
 const in_units_flag = 128
 
-data Block { head: Head, is_adaptive: Bool, body: List<u8>, is_in_units: Bool = false }
+data Block {
+  head: Head,
+  is_adaptive: Bool,
+  body: List<u8>,
+  patches: Patches = Patches {},
+  is_in_units: Bool = false,
+}
 
-fn Block.size(self) -> Int { 1 + @head.size + @body.size }
+fn Block.size(self) -> Int { 1 + @patches.size() + @head.size + @body.size }
 
 fn Block.bytes(self) -> List<u8> {
   claim result.size == @size() and (result[0] >= 128) == @is_in_units
@@ -27,8 +36,8 @@ fn Block.bytes(self) -> List<u8> {
     }
   }
 
-  form = in_units_flag * Int(@is_in_units) + 2 * @head.size + Int(@is_adaptive)
-  concat([[u8(form)], @head, @body])
+  flags = in_units_flag * Int(@is_in_units) + patches_flag * Int(not @patches.is_empty())
+  concat([[u8(flags + 2 * @head.size + Int(@is_adaptive))], @patches.bytes(), @head, @body])
 }
 
 fn encode_block(values: [u64], is_signed: Bool, unit: SeriesUnit) -> List<u8> {
@@ -71,7 +80,8 @@ fn best_block(values: [u64], is_signed: Bool) -> Block {
   claim result.holds(values, is_signed) and not result.is_in_units
   claim rivals_coding_by_hand(result.size(), values)
 
-  var best = best_draft(values, is_signed).block()
+  Patched { patches, draft } = best_patched(values, is_signed)
+  var best = Block { ..draft.block(), patches }
   best.try_by_hand(values)
   best
 }
@@ -195,24 +205,30 @@ fn decode_block(block: [u8], is_signed: Bool, unit: SeriesUnit, count: BlockSize
   // expand to far more than the caller allowed.
   if block.size > max_block_bytes(count) { fail :trailing_bits }
   form = block.first() else fail :truncated
-  if unit == 1 or form < in_units_flag { return decode_fields(block, form, is_signed, count) }
-  multiplied(decode_fields(block, form - in_units_flag, is_signed, count), is_signed, unit)
+  is_in_units = unit > 1 and form >= in_units_flag
+  plain_form = if is_in_units { form - in_units_flag } else { form }
+  has_patches = patches_flag <= plain_form < in_units_flag
+  (patches, end) = if has_patches { read_patches(block[1..]) } else { (Patches {}, 0) }
+  fields_form = if has_patches { plain_form - patches_flag } else { plain_form }
+  numbers =
+    corrected(decode_fields(block[1 + end..], fields_form, is_signed, count), patches.outliers)
+  if is_in_units { multiplied(numbers, is_signed, unit) } else { numbers }
 }
 
-// `form` stands for the block's first byte, without the flag for units.
-fn decode_fields(block: [u8], form: u8, is_signed: Bool, count: BlockSize) -> List<u64>
+// Decodes the head and the body. `form` is the block's first byte, without its flags.
+fn decode_fields(fields: [u8], form: u8, is_signed: Bool, count: BlockSize) -> List<u64>
     fails Damaged {
   claim if succeeds { result.size == count }
   claim every values: List<u64> {
-    if values.size == count and has_fields(block, form, values, is_signed) {
+    if values.size == count and has_fields(fields, form, values, is_signed) {
       succeeds and result == values
     }
   }
 
-  (head_end, is_adaptive) = (1 + Int(form / 2), form % 2 == 1)
-  body = block.slice(head_end, block.size) else fail :truncated
-  if head_end == 1 { return decode_body(body, is_adaptive, count) }
-  head = decode(block[1..head_end])
+  (head_end, is_adaptive) = (Int(form / 2), form % 2 == 1)
+  body = fields.slice(head_end, fields.size) else fail :truncated
+  if head_end == 0 { return decode_body(body, is_adaptive, count) }
+  head = decode(fields[..head_end])
   order = head.size - 1
   if order < 0 or order > max_order or order >= count { fail :too_large }
   restore(head, decode_body(body, is_adaptive, count - order), is_signed)

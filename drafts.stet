@@ -7,6 +7,21 @@ part of golomb
 // errors go in a packet.
 data Draft { prediction: Prediction, code: Code?, size: Int }
 
+// Some patches, and a draft of the values that they apply to.
+data Patched { patches: Patches, draft: Draft }
+
+fn Patched.size(self) -> Int { @patches.size() + @draft.size }
+
+fn best_patched(values: [u64], is_signed: Bool) -> Patched {
+  require 1 <= values.size <= max_block_size
+
+  plain = Patched { patches: Patches {}, draft: best_draft(values, is_signed) }
+  smooth = mended(values, is_signed) else return plain
+  patches = Patches { outliers: corrections_between(smooth, values) }
+  other = Patched { patches, draft: best_draft(smooth, is_signed) }
+  if other.size() < plain.size() { other } else { plain }
+}
+
 fn best_draft(values: [u64], is_signed: Bool) -> Draft {
   require 1 <= values.size <= max_block_size
 

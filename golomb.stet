@@ -12,7 +12,7 @@
 pub module
 
 part adaptive, adaptive_batch, blocks, codes, drafts, estimates, fitting, format, lengths
-part messages, prediction, quick, round_trips, series, tally, tracking, units
+part messages, outliers, patches, prediction, quick, round_trips, series, tally, tracking, units
 part proofs/blocks, proofs/decoder, proofs/digits, proofs/encoder, proofs/fitting, proofs/messages
 part proofs/packets, proofs/parsing, proofs/prediction, proofs/quick, proofs/reader, proofs/runs
 part proofs/series, proofs/spans, proofs/tally, proofs/units, proofs/writer

@@ -124,8 +124,8 @@ fn read_series(bytes: [u8]) -> List<i128>? {
   values
 }
 
-// Its blocks of 24 have zeros, small values, runs, a level, near steps, a curve and equal steps.
-// With a unit, the last block isn't made of multiples.
+// Its blocks of 24 have zeros, small values, runs, a level, near steps, a curve, an outlier and
+// equal steps. With a unit, the last block isn't made of multiples.
 fn varied_series(is_signed: Bool, unit: Int) -> List<u8> {
   noise = samples.geometric(1, 24, 3.0).map(value => Int(value))
   numbers = List.filled(24, 0)
@@ -135,6 +135,7 @@ fn varied_series(is_signed: Bool, unit: Int) -> List<u8> {
     + noise.map(value => value - 70_000)
     + List.filled_by(24, at => 5000 * at + noise[at])
     + List.filled_by(24, at => at * at * (at + 900))
+    + List.filled_by(24, at => if at == 9 { 1 << 32 } else { 900 * at * at })
   values =
     numbers.map(number => number * unit) + [Int.max_value() - 1, Int.max_value(), Int.min_value()]
   if is_signed { return golomb.encode_signed_series(values, 24, unit) }
@@ -180,6 +181,20 @@ test "an impossible head is refused" {
   head = golomb.encode(heads[each(0..3)], :delta)
   expect read_around(2 * head.size, head) fails Damaged.too_large
   expect read_around(2 * head.size + 2, head) fails Damaged.truncated
+}
+
+// Reads a block of two values whose body is empty, so that they're 0 but for these patches.
+fn read_patched(numbers: [u64]) -> List<u64> {
+  message = golomb.encode(numbers, :delta)
+  read_around(64, concat([u32(message.size).be_bytes(), message]))
+}
+
+test "impossible patches are refused" {
+  expect read_patched([1, 7]) == [0, 7]
+  expect read_patched([each(2, u64.max_value()), 7]) fails Damaged.too_large
+  expect read_patched([1]) fails Damaged.truncated
+  expect read_around(64, [0, 0, 0]) fails Damaged.truncated
+  expect read_around(64, [0xff, 0xff, 0xff, 0xff, 0]) fails Damaged.truncated
 }
 
 // If the message were decoded, it would fail as cut short.

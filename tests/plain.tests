@@ -268,6 +268,7 @@ fn read_block(block: [u8], is_signed: Bool, unit: i128, count: Size) -> List<i12
     return if fits { values } else { none }
   }
 
+  if 64 <= form < 128 { return read_patched(block, is_signed, count) }
   body = try block.slice(1 + form / 2, block.size)
   if form < 2 {
     values = try read_body(body, form == 1, count)
@@ -279,6 +280,24 @@ fn read_block(block: [u8], is_signed: Bool, unit: i128, count: Size) -> List<i12
   errors = try read_body(body, form % 2 == 1, count + 1 - head.size)
   lowest = if is_signed { -(i128(1) << 63) } else { 0 }
   predicted(head, errors.map(signed)).map(value => lowest + (value - lowest).floor_mod(1 << 64))
+}
+
+fn read_patched(block: [u8], is_signed: Bool, count: Size) -> List<i128>? {
+  end = 5 + Int(try block.be32(1))
+  numbers = try read_message(try block.slice(5, end))
+  if numbers.size % 2 == 1 { return none }
+  var values = try read_block(concat([[block[0] - 64], block[end..]]), is_signed, 1, count)
+  for pair in numbers.chunks(2) { try add_at(edit values, pair[0], pair[1], is_signed) }
+  values
+}
+
+// An amount is added to a signed value as that's mapped to an unsigned one.
+fn add_at(edit values: List<i128>, position: u64, amount: u64, is_signed: Bool) -> ()? {
+  edit value = try values.get(try Int.of(position))
+  mapped = if not is_signed { value } else if value >= 0 { 2 * value } else { -2 * value - 1 }
+  sum = u64((mapped + amount) % (1 << 64))
+  value = if is_signed { signed(sum) } else { sum }
+  ()
 }
 
 // Works out each value from the one or two before it, with nothing wrapped.

@@ -58,6 +58,21 @@ test "series, worked by hand" {
     == around(false, 6, 8, "11 01100 00101 0011 00100 111 011 01", "")
 }
 
+// The first byte and the patches of a block that has them.
+fn patched(form: u8, numbers: [u64]) -> List<u8> {
+  message = plain.message(numbers, :delta)
+  concat([[64 + form], u32(message.size).be_bytes(), message])
+}
+
+// A first value of 10, with steps of 10.
+const tens_head = "11 0101 00101 0101 00101 0101"
+
+test "a block with an outlier, worked by hand" {
+  var values = List.filled_by(100, at => u64(10 + 10 * at))
+  values[50] += 1 << 60
+  expect encode_series(values)[17..] == patched(6, [50, 1 << 60]) + plain.packed(tens_head)
+}
+
 test "empty, single and extreme values come back" {
   block_size = each(1, 3, 1024, 65_536)
   check_unsigned([], block_size)

@@ -1,0 +1,75 @@
+// Finds a block's worst outlier, and a value to code in its place. Left in, it could spoil three
+// errors, and throw a packet out of run mode or raise its shift for long after.
+//
+// These are only guesses. A bad one costs bytes, and never changes what's read back.
+
+part of golomb
+
+// With fewer values, there's too little to tell an outlier by, or for one to spoil.
+const min_mended_count = 8
+
+// Returns the values with their worst outlier replaced, or none if no value stands out.
+fn mended(values: [u64], is_signed: Bool) -> List<u64>? {
+  if values.size < min_mended_count { return none }
+  numbers = values.map(value => to_number(value, is_signed))
+  at = try find_outlier(numbers, is_signed)
+  guess = if at >= 3 {
+    likely_number(numbers, at)
+  } else {
+    likely_number(numbers.reversed(), numbers.size - 1 - at)
+  }
+
+  var changed = copy values
+  changed[at] = from_number(guess, is_signed)
+  changed
+}
+
+// Returns the position of the number that's furthest above or below both of its neighbors, if
+// that's by far more than a usual step.
+simd fn find_outlier(numbers: [Int], is_signed: Bool) -> Size? {
+  require numbers.size >= min_mended_count
+
+  flip = if is_signed { u64(1) << 63 } else { 0 }
+  keys = numbers.map(number => u64.wrap(number) ^ flip)
+  last = keys.size - 1
+
+  // A number at either end is compared with the two beside it.
+  var worst: Size = 0, height = protrusion(keys[0], keys[1], keys[2]), step_bits = 0
+  for at in 1..=last {
+    other = if at < last { at + 1 } else { at - 2 }
+    own = protrusion(keys[at], keys[at - 1], keys[other])
+    if own > height { (worst, height) = (at, own) }
+    step_bits += (max(keys[at], keys[at - 1]) - min(keys[at], keys[at - 1])).bit_width()
+  }
+
+  if height.bit_width() > step_bits / last + 4 { worst } else { none }
+}
+
+inline fn protrusion(key: u64, a: u64, b: u64) -> u64 {
+  max(key.saturating_sub(max(a, b)), min(a, b).saturating_sub(key))
+}
+
+// Guesses a number from the other place whose surroundings are most like its own, apart from their
+// level and slope. So it's exact in a repeating pattern, a ramp or a parabola.
+fn likely_number(numbers: [Int], at: Size) -> Int {
+  require 3 <= at < numbers.size
+
+  after = min(2, numbers.size - 1 - at)
+  var guess = numbers[at - 1], least_miss = u64.max_value()
+  for place in 3..numbers.size - after {
+    level = numbers[at - 1] -% numbers[place - 1]
+    slope = level -% (numbers[at - 2] -% numbers[place - 2])
+    var miss = u64(0)
+    for offset in [-3, 1, 2] {
+      if offset > after { break }
+      expected = numbers[place + offset] +% level +% slope *% (offset + 1)
+      miss = max(miss, zigzag(numbers[at + offset] -% expected))
+    }
+
+    if place != at and miss < least_miss {
+      (guess, least_miss) = (numbers[place] +% level +% slope, miss)
+    }
+  }
+
+  guess
+}
