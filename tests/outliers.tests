@@ -5,7 +5,7 @@ import ./series_sizes { signed_size_of, size_of, unsigned }
 
 const top = u64.max_value()
 
-fn replaced<T: Copy + Owned>(values: [T], at: Int, take value: T) -> List<T> {
+pub fn replaced<T: Copy + Owned>(values: [T], at: Int, take value: T) -> List<T> {
   var changed = copy values
   changed[at] = value
   changed

@@ -1,4 +1,7 @@
 // What a run of zeros adds to the size of its block.
+import random
+import ./outliers { replaced }
+import ./samples
 import ./series_sizes { signed_size_of, size_of, unsigned }
 
 fn with_zeros(values: [Int], at: Int, count: Size) -> List<Int> {
@@ -24,4 +27,49 @@ test "zeros after a wave take few bytes" {
 test "zeros after each of 100 arcs take few bytes" {
   block = with_zeros(List.filled_by(600, at => 4905 * at * (600 - at)), 600, 424)
   expect signed_size_of(List.filled_by(102_400, at => block[at % 1024])) <= 6600
+}
+
+// Some signals are far from 0, and some cross it.
+fn signal(edit rng: random.Rng, count: Size) -> List<Int> {
+  level = if rng.chance(0.3) { 0 } else { samples.any_width(edit rng, 50) }
+  samples.signal(edit rng, count).map(value => value + level)
+}
+
+fn check_run(values: [Int], at: Int, zeros: Size, unit: Int = 1) {
+  longer = with_zeros(values, at, zeros)
+  expect signed_size_of(longer, 65_536, unit) <= signed_size_of(values, 65_536, unit) + 50
+  expect size_of(unsigned(longer), 65_536, unit) <= size_of(unsigned(values), 65_536, unit) + 50
+}
+
+test "a run of 64 or more zeros adds at most 50 bytes to a signal of any kind, in any unit" {
+  var rng = random.new(each(0..300))
+  (zeros, unit) = (64 + samples.any_width(edit rng, 9), 1 + samples.any_width(edit rng, 10))
+  values = signal(edit rng, 1 + rng.below(1024 - zeros)).map(value => value * unit)
+  for at in [0, rng.below(values.size), values.size] { check_run(values, at, zeros, unit) }
+}
+
+test "a run of zeros adds at most 50 bytes among any values" (values: List<Int>, at: u8, more: u8) {
+  others = values.first_items(100)
+  check_run(others, min(at, others.size), 64 + Int(more))
+}
+
+test "each of several runs adds at most 50 bytes to the largest block" {
+  var rng = random.new(each(0..8))
+  var values = signal(edit rng, 40_000)
+  for zeros in [64, 20_000, 100] {
+    at = rng.below(values.size)
+    check_run(values, at, zeros)
+    values = with_zeros(values, at, zeros)
+  }
+}
+
+test "an outlier in a run of zeros, or at its edge, adds at most 50 bytes" {
+  var rng = random.new(each(0..150))
+  (start, zeros) = (rng.below(900), each(10, 64, 100))
+  values = with_zeros(samples.signal(edit rng, 900).map(value => value + (1 << 42)), start, zeros)
+  for offset in [0, 1, rng.below(zeros), zeros - 1] {
+    spoiled =
+      replaced(values, start + offset, rng.choice([-1, 1 << 62, Int.min_value()]) else never)
+    expect size_of(unsigned(spoiled)) <= size_of(unsigned(values)) + 50
+  }
 }
