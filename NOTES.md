@@ -8,7 +8,7 @@
 2. The encoder and the decoder make the same parameter change at the same value, and a value changes only its own context.
 3. No parameter in the range that I searched takes fewer bits than the fitted one.
 4. However large an outlier is, its codeword stays within a fixed length.
-5. A long run of zeros costs me a few bytes, and not a bit for each zero. That may be about 65 after very large values, and in a series it's a few for each block.
+5. A long run of zeros costs me a few bytes, and not a bit for each zero. That may be about 65 after very large values. In a series, a run of 64 or more in a block adds at most 50 bytes to what the block's other values take without it, whatever the unit.
 6. Damaged bytes never crash or hang my program, as long as I limit how many values they may expand to, and a message or a series that's cut short is never taken for a whole one.
 7. A packet's time depends on what it holds, and not on how many contexts there are.
 8. Every value of a series comes back exactly, and is the same whether I read it alone, in a range or with all the rest. That holds whatever the unit, even for a value that isn't a multiple of it.

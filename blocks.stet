@@ -80,8 +80,12 @@ fn best_block(values: [u64], is_signed: Bool) -> Block {
   claim result.holds(values, is_signed) and not result.is_in_units
   claim rivals_coding_by_hand(result.size(), values)
 
-  Patched { patches, draft } = best_patched(values, is_signed)
-  var best = Block { ..draft.block(), patches }
+  Patched { patches, rest, draft } = best_patched(values, is_signed)
+  var best = draft.block()
+
+  // The values around the runs get the same chance as they would with no zeros among them.
+  if not patches.zero_runs.is_empty() { best.try_by_hand(rest) }
+  best.patches = patches
   best.try_by_hand(values)
   best
 }
@@ -210,8 +214,13 @@ fn decode_block(block: [u8], is_signed: Bool, unit: SeriesUnit, count: BlockSize
   has_patches = patches_flag <= plain_form < in_units_flag
   (patches, end) = if has_patches { read_patches(block[1..]) } else { (Patches {}, 0) }
   fields_form = if has_patches { plain_form - patches_flag } else { plain_form }
-  numbers =
-    corrected(decode_fields(block[1 + end..], fields_form, is_signed, count), patches.outliers)
+  rest = decode_fields(
+    block[1 + end..],
+    fields_form,
+    is_signed,
+    count_outside_runs(count, patches.zero_runs),
+  )
+  numbers = with_zero_runs(corrected(rest, patches.outliers), patches.zero_runs)
   if is_in_units { multiplied(numbers, is_signed, unit) } else { numbers }
 }
 

@@ -7,19 +7,60 @@ part of golomb
 // errors go in a packet.
 data Draft { prediction: Prediction, code: Code?, size: Int }
 
-// Some patches, and a draft of the values that they apply to.
-data Patched { patches: Patches, draft: Draft }
+// Some patches, the values that they apply to, and a draft of those.
+data Patched { patches: Patches, rest: List<u64>, draft: Draft }
 
 fn Patched.size(self) -> Int { @patches.size() + @draft.size }
+
+// A block is tried without its runs of zeros that are at least as long as each of these. The short
+// ones matter where an outlier has broken up a longer run.
+const shortest_runs = [64, 8, 1]
 
 fn best_patched(values: [u64], is_signed: Bool) -> Patched {
   require 1 <= values.size <= max_block_size
 
-  plain = Patched { patches: Patches {}, draft: best_draft(values, is_signed) }
-  smooth = mended(values, is_signed) else return plain
-  patches = Patches { outliers: corrections_between(smooth, values) }
-  other = Patched { patches, draft: best_draft(smooth, is_signed) }
-  if other.size() < plain.size() { other } else { plain }
+  var best = patch_outlier(values, is_signed), unmended = copy values, last_size = values.size
+  longest = longest_zero_run(values)
+  for shortest in shortest_runs {
+    // Zeros that all stand alone are no worse than other outliers.
+    if longest < max(shortest, 2) { continue }
+    Thinned { rest, zero_runs } = without_zero_runs(values, shortest)
+    is_new = 1 <= rest.size < last_size
+    last_size = rest.size
+    if not is_new or Patches { zero_runs }.size() >= best.size() { continue }
+    var other = patch_outlier(rest, is_signed)
+    other.patches.zero_runs = zero_runs
+    if other.size() < best.size() { (best, unmended) = (other, rest) }
+  }
+
+  // An outlier may cost a little less where it was.
+  if best.patches.outliers.is_empty() { return best }
+  plain = patched(Patches { zero_runs: best.patches.zero_runs }, unmended, is_signed)
+  if plain.size() <= best.size() { plain } else { best }
+}
+
+fn patch_outlier(values: [u64], is_signed: Bool) -> Patched {
+  require 1 <= values.size <= max_block_size
+
+  rest = mended(values, is_signed) else return patched(Patches {}, values, is_signed)
+  patched(Patches { outliers: corrections_between(rest, values) }, rest, is_signed)
+}
+
+fn patched(take patches: Patches, take rest: List<u64>, is_signed: Bool) -> Patched {
+  require 1 <= rest.size <= max_block_size
+
+  draft = best_draft(rest, is_signed)
+  Patched { patches, rest, draft }
+}
+
+fn longest_zero_run(values: [u64]) -> Int {
+  var run = 0, longest = 0
+  for value in values {
+    run = (run + 1) * Int(value == 0)
+    longest = max(longest, run)
+  }
+
+  longest
 }
 
 fn best_draft(values: [u64], is_signed: Bool) -> Draft {

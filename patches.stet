@@ -1,19 +1,23 @@
 // What a block keeps apart from its head and body, since it would make those costly. A block's
-// patches are one message in delta, of pairs of numbers. Each is a position, and an amount to add
-// to the value there. The sum wraps at 64 bits.
+// patches are one message in delta. It has the count of outliers, and then these pairs of numbers,
+// which a reader applies in this order:
+//
+//   outliers        a position, and an amount to add to the value there, which wraps at 64 bits
+//   runs of zeros   how many of the values so far come before it, and its length
 
 part of golomb
 
-data Patches { outliers: List<u64> = [] }
+data Patches { outliers: List<u64> = [], zero_runs: List<u64> = [] }
 
-fn Patches.is_empty(self) -> Bool { @outliers.is_empty() }
+fn Patches.is_empty(self) -> Bool { @zero_runs.is_empty() and @outliers.is_empty() }
 
-fn Patches.numbers(self) -> List<u64> { @outliers }
+fn Patches.numbers(self) -> List<u64> { [u64(@outliers.size / 2)] + @outliers + @zero_runs }
 
 // Undoes `numbers`.
 fn Patches.of_numbers(numbers: [u64]) -> Patches fails Damaged {
-  if numbers.size % 2 == 1 { fail :truncated }
-  Patches { outliers: numbers }
+  if numbers.size % 2 == 0 or numbers[0] > u64(numbers.size / 2) { fail :truncated }
+  middle = 1 + 2 * Int(numbers[0])
+  Patches { outliers: numbers[1..middle], zero_runs: numbers[middle..] }
 }
 
 const patches_size_field = 4
@@ -54,5 +58,49 @@ fn corrected(take values: List<u64>, pairs: [u64]) -> List<u64> fails Damaged {
     values[at] = values[at] +% pairs[2 * pair + 1]
   }
 
+  values
+}
+
+// The values that are left when some runs of zeros are taken out, and the pairs for those runs.
+data Thinned { rest: List<u64>, zero_runs: List<u64> }
+
+fn without_zero_runs(values: [u64], shortest: Int) -> Thinned {
+  require shortest >= 1
+
+  var rest = List<u64>(), zero_runs = List<u64>(), at: Size = 0
+  while at < values.size {
+    start = at + (values[at..].find(0) else { values.size - at })
+    end = start + (values[start..].find_where(value => value != 0) else { values.size - start })
+    is_taken = end - start >= shortest
+    rest.extend(values[at..if is_taken { start } else { end }])
+    if is_taken { zero_runs.extend([u64(rest.size), u64(end - start)]) }
+    at = end
+  }
+
+  Thinned { rest, zero_runs }
+}
+
+// Returns how many of a block's values aren't in its runs. At least one has to be left.
+fn count_outside_runs(count: BlockSize, zero_runs: [u64]) -> BlockSize fails Damaged {
+  var left = count
+  for pair in 0..zero_runs.size / 2 {
+    left = BlockSize.of(i128(left) - zero_runs[2 * pair + 1]) else fail :too_large
+  }
+
+  left
+}
+
+// Undoes `without_zero_runs`.
+fn with_zero_runs(take rest: List<u64>, zero_runs: [u64]) -> List<u64> fails Damaged {
+  if zero_runs.is_empty() { return rest }
+  var values = List<u64>(), at: Size = 0
+  for pair in 0..zero_runs.size / 2 {
+    next = Size.of(zero_runs[2 * pair]) else fail :too_large
+    values.extend(rest.slice(at, next) else fail :too_large)
+    values.grow_by(BlockSize.of(zero_runs[2 * pair + 1]) else fail :too_large, 0)
+    at = next
+  }
+
+  values.extend(rest[at..])
   values
 }

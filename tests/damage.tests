@@ -124,8 +124,8 @@ fn read_series(bytes: [u8]) -> List<i128>? {
   values
 }
 
-// Its blocks of 24 have zeros, small values, runs, a level, near steps, a curve, an outlier and
-// equal steps. With a unit, the last block isn't made of multiples.
+// Its blocks of 24 have zeros, small values, runs, a level, near steps, a curve, an outlier, gaps
+// and equal steps. With a unit, the last block isn't made of multiples.
 fn varied_series(is_signed: Bool, unit: Int) -> List<u8> {
   noise = samples.geometric(1, 24, 3.0).map(value => Int(value))
   numbers = List.filled(24, 0)
@@ -136,6 +136,7 @@ fn varied_series(is_signed: Bool, unit: Int) -> List<u8> {
     + List.filled_by(24, at => 5000 * at + noise[at])
     + List.filled_by(24, at => at * at * (at + 900))
     + List.filled_by(24, at => if at == 9 { 1 << 32 } else { 900 * at * at })
+    + List.filled_by(24, at => if at % 12 < 3 { 0 } else { (1 << 32) + at })
   values =
     numbers.map(number => number * unit) + [Int.max_value() - 1, Int.max_value(), Int.min_value()]
   if is_signed { return golomb.encode_signed_series(values, 24, unit) }
@@ -190,9 +191,22 @@ fn read_patched(numbers: [u64]) -> List<u64> {
 }
 
 test "impossible patches are refused" {
-  expect read_patched([1, 7]) == [0, 7]
-  expect read_patched([each(2, u64.max_value()), 7]) fails Damaged.too_large
-  expect read_patched([1]) fails Damaged.truncated
+  (top, none_listed) = (u64.max_value(), List<u64>())
+  expect read_patched([1, 0, 7, 0, 1]) == [0, 7]
+
+  // An outlier or a run that's outside the block, and a run that's empty or leaves no values.
+  for pair in [[2, 1], [top, 1]] {
+    expect read_patched([0, pair[0], pair[1]]) fails Damaged.too_large
+    expect read_patched([1, pair[0], pair[1]]) fails Damaged.too_large
+  }
+
+  for length in [0, 2, 1 << 40, top] { expect read_patched([0, 0, length]) fails Damaged.too_large }
+
+  // Numbers or bytes are missing.
+  for numbers in [none_listed, [0, 1], [1], [top, 0, 1]] {
+    expect read_patched(numbers) fails Damaged.truncated
+  }
+
   expect read_around(64, [0, 0, 0]) fails Damaged.truncated
   expect read_around(64, [0xff, 0xff, 0xff, 0xff, 0]) fails Damaged.truncated
 }

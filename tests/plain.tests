@@ -285,9 +285,24 @@ fn read_block(block: [u8], is_signed: Bool, unit: i128, count: Size) -> List<i12
 fn read_patched(block: [u8], is_signed: Bool, count: Size) -> List<i128>? {
   end = 5 + Int(try block.be32(1))
   numbers = try read_message(try block.slice(5, end))
-  if numbers.size % 2 == 1 { return none }
-  var values = try read_block(concat([[block[0] - 64], block[end..]]), is_signed, 1, count)
-  for pair in numbers.chunks(2) { try add_at(edit values, pair[0], pair[1], is_signed) }
+  outlier_count = try Int.of(try numbers.first())
+  pairs = numbers[1..].chunks(2).list()
+  if numbers.size % 2 == 0 or outlier_count > pairs.size { return none }
+  (outliers, runs) = (pairs[..outlier_count], pairs[outlier_count..])
+  zeros = runs.sum(run => i128(run[1]))
+  if zeros >= count or runs.any(run => run[1] == 0) or not runs.map(run => run[0]).is_sorted() {
+    return none
+  }
+
+  var rest =
+    try read_block(concat([[block[0] - 64], block[end..]]), is_signed, 1, count - Int(zeros))
+  for pair in outliers { try add_at(edit rest, pair[0], pair[1], is_signed) }
+  var values = copy rest
+  for run in reverse runs {
+    if run[0] > u64(rest.size) { return none }
+    for _ in 0..Int(run[1]) { values.insert(Int(run[0]), 0) }
+  }
+
   values
 }
 

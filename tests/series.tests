@@ -70,7 +70,13 @@ const tens_head = "11 0101 00101 0101 00101 0101"
 test "a block with an outlier, worked by hand" {
   var values = List.filled_by(100, at => u64(10 + 10 * at))
   values[50] += 1 << 60
-  expect encode_series(values)[17..] == patched(6, [50, 1 << 60]) + plain.packed(tens_head)
+  expect encode_series(values)[17..] == patched(6, [1, 50, 1 << 60]) + plain.packed(tens_head)
+}
+
+test "a block with runs of zeros, worked by hand" {
+  (ramp, zeros) = (List.filled_by(100, at => u64(10 + 10 * at)), List.filled(70, u64(0)))
+  expect encode_series(zeros + ramp[..40] + zeros + ramp[40..])[17..]
+    == patched(6, [0, 0, 70, 40, 70]) + plain.packed(tens_head)
 }
 
 test "empty, single and extreme values come back" {

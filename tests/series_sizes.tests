@@ -206,15 +206,16 @@ test "any series with a unit is within 8 bytes a block of coding by hand" (
   check_bound(numbers.first_items(20).map(number => number *% u64(unit)), 1 + size % 20, unit)
 }
 
-// A packet has to escape each of these peaks. Once they're tripled, its shift is high enough not
-// to.
+// The zeros call for a packet, which has to escape each of these peaks. Once they're tripled, its
+// shift is high enough not to.
 test "a block whose numbers of units are costlier than its values is still within its 8 bytes" {
   var rng = random.new(1)
-  numbers = List.filled_by(700, at => if at % 10 == 0 { 24 << 40 } else { rng.below(3 << 37) })
-  thirds = unsigned(numbers + List.filled(324, 0))
+  numbers =
+    List.filled_by(2000, at => if at % 10 == 0 { (24 << 40) + 1 } else { rng.below(3 << 37) })
+  thirds = unsigned(numbers.flat_map(number => [number, 0, 0, 0]))
   values = thirds.map(third => 3 * third)
 
   // The thirds, with 8 bytes for their unit, would be over the bound.
-  expect size_of(thirds) + 8 > size_by_hand(values) + 8 + 24
-  check_bound(values, 1024, 3)
+  expect size_of(thirds, 8000) + 8 > size_by_hand(values) + 8 + 24
+  check_bound(values, 8000, 3)
 }
