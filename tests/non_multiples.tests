@@ -1,6 +1,8 @@
 // What a value that isn't a multiple of the unit adds to the size of its block.
-import ./outliers { replaced }
-import ./series_sizes { signed_size_of, size_of }
+import random
+import ./outliers { check_outliers, far_off, replaced }
+import ./samples
+import ./series_sizes { signed_size_of, size_of, unsigned }
 
 // Returns the size of 100,000 timestamps, when the last of every so many is changed.
 fn size_with_changes(period: Int, change: fn(u64) -> u64) -> Size {
@@ -21,4 +23,35 @@ test "timestamps keep their unit's saving when a few are missing, or are off by 
 test "prices keep their unit's saving when one is between two ticks" {
   prices = List.filled_by(1024, at => 25 * (at % 7 - 3))
   expect signed_size_of(replaced(prices, 500, each(-26, Int.max_value())), unit: 25) <= 258
+}
+
+// Returns a unit, and a signal of 1,024 multiples of it.
+fn multiples(edit rng: random.Rng) -> (Int, List<Int>) {
+  unit = 2 + samples.any_width(edit rng, 19)
+  (unit, samples.signal(edit rng, 1024).map(value => (value + (1 << 42)) * unit))
+}
+
+test "an outlier adds at most 50 bytes to a signal of any kind, in any unit" {
+  var rng = random.new(each(0..300))
+  (unit, values) = multiples(edit rng)
+  check_outliers(edit rng, values, far_off, unit)
+}
+
+test "each of several values that are a little off, or are far off, adds at most 50 bytes" {
+  var rng = random.new(each(0..200))
+  (unit, values) = multiples(edit rng)
+  var (near, far) = (copy values, copy values)
+  for count in 1..=5 {
+    at = rng.below(1024)
+    (near[at], far[at]) = (values[at] + 1 + rng.below(unit - 1), Int.max_value() - rng.below(2))
+    allowed = signed_size_of(values, unit: unit) + 50 * count
+    expect signed_size_of(near, unit: unit) <= allowed
+      and signed_size_of(far, unit: unit) <= allowed
+  }
+}
+
+test "a unit that few values are multiples of adds only its own 8 bytes" {
+  var rng = random.new(each(0..50))
+  values = unsigned(samples.signal(edit rng, 1024).map(value => 2 * value + 1))
+  expect size_of(replaced(values, 7, 0), unit: each(2, 1000)) <= size_of(replaced(values, 7, 0)) + 8
 }

@@ -28,7 +28,7 @@ test "readings that alternate between two levels stay small with a 0 at any posi
 }
 
 // Tries the outliers near each end, and at some other position.
-fn check_outliers(edit rng: random.Rng, values: [Int], outliers: [Int], unit: Int = 1) {
+pub fn check_outliers(edit rng: random.Rng, values: [Int], outliers: [Int], unit: Int = 1) {
   count = values.size
   signed_size = signed_size_of(values, count, unit)
   unsigned_size = size_of(unsigned(values), count, unit)
@@ -39,7 +39,7 @@ fn check_outliers(edit rng: random.Rng, values: [Int], outliers: [Int], unit: In
   }
 }
 
-const far_off = [0, 1, -1, 1 << 62, Int.min_value(), Int.max_value()]
+pub const far_off = [0, 1, -1, 1 << 62, Int.min_value(), Int.max_value()]
 
 // The seeds are fixed, since README.md names rare kinds of block in which an outlier adds more.
 test "an outlier adds at most 50 bytes to a signal of any kind" {
