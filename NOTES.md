@@ -1,7 +1,7 @@
 # Notes
 
 ## Open questions
-- What should happen to a value that isn't a whole number of its series' unit? The ticket doesn't say. Rounding would break rule 8, so its whole block is stored as it would be with no unit, and nothing is refused. That block saves nothing, and the writer isn't told.
+None.
 
 ## Rules that must always hold
 1. Every value comes back exactly as it went in, whatever the code, the context or the run it's in.
@@ -16,6 +16,7 @@
 10. A series is never larger than the shorter of each block's best fitted message and its adaptive packet, summed, plus 8 bytes a block, plus 24. That's for the values as I gave them, whatever the unit.
 11. If I multiply a series' values by a unit, and write them with that unit, they take at most 13 bytes, plus 1 a block, more than they did before I multiplied them.
 12. Every series that's already stored still opens, and gives the same values. One from before there were units has a unit of 1.
+13. An outlier doesn't make the rest of its block costly, whatever the unit. It adds at most 50 bytes wherever it lies, except in the rare kinds of block that README.md names. A value that isn't a multiple of the unit is an outlier like any other, and is never rounded or refused.
 
 ## Other rules
 - Every context starts with a shift of 0, so a stream of large values begins with some escapes while its average climbs.
@@ -29,11 +30,12 @@
 - A context that's out of range, a block size that isn't from 1 to 65,536, a unit that isn't from 1 to 2^63 − 1, or a search whose `low` is above its `high`, is the caller's mistake, and panics.
 - The same values, block size and unit always give the same series.
 - In blocks of 1,024 or more, a million values are written as a series in under a second, with or without a unit, unless they're built to be hostile. In blocks of 100 to 1,023, that's only for the kinds in README.md's table, and in smaller blocks it isn't promised.
-- A block of equal values or equal steps takes at most 48 bytes, and one outlier adds at most 50 bytes to its block, unless it loses the block its unit by not being a multiple.
+- A block of equal values or equal steps takes at most 48 bytes.
 - A block's "best fitted message" is the shortest of those from `fit`, `fit_rice` and `fit_golomb`.
 - A series' `all` that goes over its limit fails with the same `TooManyValues` as a packet, whose text names neither.
 - A negative position is refused, as one past the count is.
 - An empty series is still signed or unsigned, and a read of the wrong kind is refused as that, whatever else is wrong with it.
 - A block that holds more or fewer values than the series says is damage, and never a read that went over its limit.
 - A stored unit that's out of range is damage, and so is a number of units whose value doesn't fit in 64 bits. Both fail as `too_large`.
+- A block with many values that aren't multiples is stored without its unit, where that's smaller.
 - A block of multiples is stored without its unit in the rare case that rule 10 needs that.

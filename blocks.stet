@@ -55,23 +55,37 @@ fn encode_block(values: [u64], is_signed: Bool, unit: SeriesUnit) -> List<u8> {
   }
 
   if unit == 1 { return best_block(values, is_signed).bytes() }
-  quotients = divided(values, is_signed, unit) else return best_block(values, is_signed).bytes()
-  var best = Block { ..best_block(quotients, is_signed), is_in_units: true }
+  best_block_in_unit(values, is_signed, unit).bytes()
+}
 
-  // Smaller numbers can make a longer packet, so this too has to rival coding the values by hand.
-  best.try_by_hand(values)
-  bytes = best.bytes()
+// If more than one value in this many has a remainder, the block is also tried without its unit.
+const values_per_remainder = 64
 
-  // The flag says which of the two the block holds.
-  prove if best.is_in_units {
-    has_fields(bytes, bytes[0] - 128, quotients, is_signed)
-  } else {
-    has_fields(bytes, bytes[0], values, is_signed)
-  } by {
-    prove best.holds(if best.is_in_units { quotients } else { values }, is_signed)
+fn best_block_in_unit(values: [u64], is_signed: Bool, unit: SeriesUnit) -> Block {
+  require 1 <= values.size <= max_block_size
+
+  Divided { quotients, remainders } = divided(values, is_signed, unit)
+  if remainders.size / 2 <= values.size / values_per_remainder {
+    // Smaller numbers can make a longer packet, so this too has to rival coding the values by hand.
+    var best = block_of_units(quotients, remainders, is_signed)
+    best.try_by_hand(values)
+    return best
   }
 
-  bytes
+  // Even in gamma, a unit only shortens a codeword by about twice its own bits.
+  plain = best_block(values, is_signed)
+  most_saved = min(plain.size(), values.size * u64(unit).bit_width() / 4)
+  if Patches { remainders }.size() >= most_saved { return plain }
+  in_units = block_of_units(quotients, remainders, is_signed)
+  if in_units.size() < plain.size() { in_units } else { plain }
+}
+
+fn block_of_units(quotients: [u64], take remainders: List<u64>, is_signed: Bool) -> Block {
+  require 1 <= quotients.size <= max_block_size
+
+  var block = Block { ..best_block(quotients, is_signed), is_in_units: true }
+  block.patches.remainders = remainders
+  block
 }
 
 fn best_block(values: [u64], is_signed: Bool) -> Block {
@@ -221,7 +235,10 @@ fn decode_block(block: [u8], is_signed: Bool, unit: SeriesUnit, count: BlockSize
     count_outside_runs(count, patches.zero_runs),
   )
   numbers = with_zero_runs(corrected(rest, patches.outliers), patches.zero_runs)
-  if is_in_units { multiplied(numbers, is_signed, unit) } else { numbers }
+  corrected(
+    if is_in_units { multiplied(numbers, is_signed, unit) } else { numbers },
+    patches.remainders,
+  )
 }
 
 // Decodes the head and the body. `form` is the block's first byte, without its flags.

@@ -1,23 +1,34 @@
 // What a block keeps apart from its head and body, since it would make those costly. A block's
-// patches are one message in delta. It has the count of outliers, and then these pairs of numbers,
-// which a reader applies in this order:
+// patches are one message in delta. It has the counts of outliers and of runs, and then these pairs
+// of numbers, which a reader applies in this order:
 //
 //   outliers        a position, and an amount to add to the value there, which wraps at 64 bits
 //   runs of zeros   how many of the values so far come before it, and its length
+//   remainders      as for outliers, but once numbers of units have been multiplied by the unit
 
 part of golomb
 
-data Patches { outliers: List<u64> = [], zero_runs: List<u64> = [] }
+data Patches { outliers: List<u64> = [], zero_runs: List<u64> = [], remainders: List<u64> = [] }
 
-fn Patches.is_empty(self) -> Bool { @zero_runs.is_empty() and @outliers.is_empty() }
+fn Patches.is_empty(self) -> Bool {
+  @outliers.is_empty() and @zero_runs.is_empty() and @remainders.is_empty()
+}
 
-fn Patches.numbers(self) -> List<u64> { [u64(@outliers.size / 2)] + @outliers + @zero_runs }
+fn Patches.numbers(self) -> List<u64> {
+  [u64(@outliers.size / 2), u64(@zero_runs.size / 2)] + @outliers + @zero_runs + @remainders
+}
 
 // Undoes `numbers`.
 fn Patches.of_numbers(numbers: [u64]) -> Patches fails Damaged {
-  if numbers.size % 2 == 0 or numbers[0] > u64(numbers.size / 2) { fail :truncated }
-  middle = 1 + 2 * Int(numbers[0])
-  Patches { outliers: numbers[1..middle], zero_runs: numbers[middle..] }
+  [outlier_count, run_count, ..] = numbers else fail :truncated
+  pairs = numbers[2..]
+  if pairs.size % 2 == 1 or i128(outlier_count) + run_count > pairs.size / 2 { fail :truncated }
+  (runs_start, runs_end) = (2 * Int(outlier_count), 2 * Int(outlier_count + run_count))
+  Patches {
+    outliers: pairs[..runs_start],
+    zero_runs: pairs[runs_start..runs_end],
+    remainders: pairs[runs_end..],
+  }
 }
 
 const patches_size_field = 4

@@ -24,7 +24,7 @@ const index_entry_size = 6
 
 // Returns a series that holds the values. Smaller blocks are quicker to read one value from, and
 // take more room. Values that are multiples of `unit` are stored as their numbers of units. Any
-// other comes back exactly too, but its whole block is stored without the unit.
+// other comes back exactly too, and costs what an outlier does.
 pub fn encode_series(
   values: [u64],
   block_size: Int = default_block_size,

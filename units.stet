@@ -3,26 +3,17 @@
 
 part of golomb
 
-// Returns none if any value isn't a whole number of units.
-fn divided(values: [u64], is_signed: Bool, unit: SeriesUnit) -> List<u64>? {
-  claim if result is some(found) { are_multiples(values, found, is_signed, unit) }
-  claim every expected: List<u64> {
-    if are_multiples(values, expected, is_signed, unit) { result == expected }
-  }
+// Each value's whole number of units, and the corrections for those that have something left over.
+data Divided { quotients: List<u64>, remainders: List<u64> }
 
-  var quotients = List<u64>()
-  for at, value in values {
-    invariant are_multiples(values[..at], quotients, is_signed, unit)
-
-    quotient = if is_signed { zigzag(unzigzag(value) / unit) } else { value / u64(unit) }
-    if product_of(quotient, is_signed, unit) != value { return none }
-    quotients.push(quotient)
-  }
-
-  quotients
+fn divided(values: [u64], is_signed: Bool, unit: SeriesUnit) -> Divided {
+  quotients =
+    values.map(value => if is_signed { zigzag(unzigzag(value) / unit) } else { value / u64(unit) })
+  products = quotients.map(quotient => product_of(quotient, is_signed, unit) else never)
+  Divided { quotients, remainders: corrections_between(products, values) }
 }
 
-// Undoes `divided`. Only damage can give a product that doesn't fit.
+// Only damage can give a product that doesn't fit.
 fn multiplied(quotients: [u64], is_signed: Bool, unit: SeriesUnit) -> List<u64> fails Damaged {
   claim if succeeds { result.size == quotients.size }
   claim every values: List<u64> {

@@ -125,7 +125,7 @@ fn read_series(bytes: [u8]) -> List<i128>? {
 }
 
 // Its blocks of 24 have zeros, small values, runs, a level, near steps, a curve, an outlier, gaps
-// and equal steps. With a unit, the last block isn't made of multiples.
+// and equal steps. With a unit, one block has a remainder, and the last isn't made of multiples.
 fn varied_series(is_signed: Bool, unit: Int) -> List<u8> {
   noise = samples.geometric(1, 24, 3.0).map(value => Int(value))
   numbers = List.filled(24, 0)
@@ -137,8 +137,9 @@ fn varied_series(is_signed: Bool, unit: Int) -> List<u8> {
     + List.filled_by(24, at => at * at * (at + 900))
     + List.filled_by(24, at => if at == 9 { 1 << 32 } else { 900 * at * at })
     + List.filled_by(24, at => if at % 12 < 3 { 0 } else { (1 << 32) + at })
-  values =
+  var values =
     numbers.map(number => number * unit) + [Int.max_value() - 1, Int.max_value(), Int.min_value()]
+  values[100] += 1
   if is_signed { return golomb.encode_signed_series(values, 24, unit) }
   golomb.encode_series(values.map(value => u64.wrap(value)), 24, unit)
 }
@@ -192,18 +193,22 @@ fn read_patched(numbers: [u64]) -> List<u64> {
 
 test "impossible patches are refused" {
   (top, none_listed) = (u64.max_value(), List<u64>())
-  expect read_patched([1, 0, 7, 0, 1]) == [0, 7]
+  expect read_patched([1, 1, 0, 7, 0, 1, 0, 3]) == [3, 7]
 
-  // An outlier or a run that's outside the block, and a run that's empty or leaves no values.
-  for pair in [[2, 1], [top, 1]] {
-    expect read_patched([0, pair[0], pair[1]]) fails Damaged.too_large
-    expect read_patched([1, pair[0], pair[1]]) fails Damaged.too_large
+  // An outlier, a run or a remainder is outside the block.
+  for position in [2, top] {
+    for (outliers, runs) in [(1, 0), (0, 1), (0, 0)] {
+      expect read_patched([u64(outliers), u64(runs), position, 1]) fails Damaged.too_large
+    }
   }
 
-  for length in [0, 2, 1 << 40, top] { expect read_patched([0, 0, length]) fails Damaged.too_large }
+  // A run is empty, or leaves no values.
+  for length in [0, 2, 1 << 40, top] {
+    expect read_patched([0, 1, 0, length]) fails Damaged.too_large
+  }
 
   // Numbers or bytes are missing.
-  for numbers in [none_listed, [0, 1], [1], [top, 0, 1]] {
+  for numbers in [none_listed, [0], [0, 0, 1], [1, 0], [1, 1, 0, 1], [top, top, 0, 1]] {
     expect read_patched(numbers) fails Damaged.truncated
   }
 

@@ -258,17 +258,58 @@ pub fn read_series(bytes: [u8], max_values: Size) -> List<i128>? {
   values
 }
 
+data Patches {
+  outliers: List<[u64; 2]> = [],
+  runs: List<[u64; 2]> = [],
+  remainders: List<[u64; 2]> = [],
+}
+
 fn read_block(block: [u8], is_signed: Bool, unit: i128, count: Size) -> List<i128>? {
   if block.size > 12 + 10 * count { return none }
-  form = Int(try block.first())
-  if unit > 1 and form >= 128 {
-    counted = try read_block(concat([[u8(form - 128)], block[1..]]), is_signed, 1, count)
-    values = counted.map(units => units * unit)
-    fits = values.all(value => if is_signed { Int.of(value) is not none } else { value < 1 << 64 })
-    return if fits { values } else { none }
+  var form = try block.first(), scale = i128(1), patches = Patches {}, end = 1
+  if unit > 1 and form >= 128 { (form, scale) = (form - 128, unit) }
+  if 64 <= form < 128 {
+    (form, end) = (form - 64, 5 + Int(try block.be32(1)))
+    patches = try read_patches(try block.slice(5, end))
   }
 
-  if 64 <= form < 128 { return read_patched(block, is_signed, count) }
+  zeros = patches.runs.sum(run => i128(run[1]))
+  if zeros >= count { return none }
+  var rest = try read_fields(concat([[form], block[end..]]), is_signed, count - Int(zeros))
+  for pair in patches.outliers { try add_at(edit rest, pair[0], pair[1], is_signed) }
+  var values = (try with_runs(rest, patches.runs)).map(units => units * scale)
+  fits = values.all(value => if is_signed { Int.of(value) is not none } else { value < 1 << 64 })
+  for pair in patches.remainders { try add_at(edit values, pair[0], pair[1], is_signed) }
+  if fits { values } else { none }
+}
+
+fn read_patches(message: [u8]) -> Patches? {
+  numbers = try read_message(message)
+  if numbers.size % 2 == 1 { return none }
+  pairs = List.filled_by(numbers.size / 2, at => [numbers[2 * at], numbers[2 * at + 1]])
+  counts = try pairs.first()
+  (first, second) = (try Int.of(1 + i128(counts[0])), try Int.of(1 + i128(counts[0]) + counts[1]))
+  Patches {
+    outliers: try pairs.slice(1, first),
+    runs: try pairs.slice(first, second),
+    remainders: pairs[second..],
+  }
+}
+
+fn with_runs(rest: [i128], runs: [[u64; 2]]) -> List<i128>? {
+  if not runs.map(run => run[0]).is_sorted() { return none }
+  var values = copy rest
+  for run in reverse runs {
+    if run[0] > u64(rest.size) or run[1] == 0 { return none }
+    for _ in 0..Int(run[1]) { values.insert(Int(run[0]), 0) }
+  }
+
+  values
+}
+
+// Reads a block that has no flags.
+fn read_fields(block: [u8], is_signed: Bool, count: Size) -> List<i128>? {
+  form = Int(block[0])
   body = try block.slice(1 + form / 2, block.size)
   if form < 2 {
     values = try read_body(body, form == 1, count)
@@ -280,30 +321,6 @@ fn read_block(block: [u8], is_signed: Bool, unit: i128, count: Size) -> List<i12
   errors = try read_body(body, form % 2 == 1, count + 1 - head.size)
   lowest = if is_signed { -(i128(1) << 63) } else { 0 }
   predicted(head, errors.map(signed)).map(value => lowest + (value - lowest).floor_mod(1 << 64))
-}
-
-fn read_patched(block: [u8], is_signed: Bool, count: Size) -> List<i128>? {
-  end = 5 + Int(try block.be32(1))
-  numbers = try read_message(try block.slice(5, end))
-  outlier_count = try Int.of(try numbers.first())
-  pairs = numbers[1..].chunks(2).list()
-  if numbers.size % 2 == 0 or outlier_count > pairs.size { return none }
-  (outliers, runs) = (pairs[..outlier_count], pairs[outlier_count..])
-  zeros = runs.sum(run => i128(run[1]))
-  if zeros >= count or runs.any(run => run[1] == 0) or not runs.map(run => run[0]).is_sorted() {
-    return none
-  }
-
-  var rest =
-    try read_block(concat([[block[0] - 64], block[end..]]), is_signed, 1, count - Int(zeros))
-  for pair in outliers { try add_at(edit rest, pair[0], pair[1], is_signed) }
-  var values = copy rest
-  for run in reverse runs {
-    if run[0] > u64(rest.size) { return none }
-    for _ in 0..Int(run[1]) { values.insert(Int(run[0]), 0) }
-  }
-
-  values
 }
 
 // An amount is added to a signed value as that's mapped to an unsigned one.

@@ -190,11 +190,11 @@ test "any values that are multiplied by their unit take at most 13 bytes more, a
     <= size_of(counts, block_size) + allowed
 }
 
-test "a value that isn't a multiple of the unit costs only its own block the saving" {
+test "a value that isn't a multiple of the unit adds at most 50 bytes" {
   var values = unsigned(walk(1_700_000_000_000, 998, 1002, 10_240).map(ms => ms * 1_000_000))
   size = size_of(values, unit: 1_000_000)
   values[500] += 1
-  expect size_of(values, unit: 1_000_000) <= size + size_of(values[..1024])
+  expect size_of(values, unit: 1_000_000) <= size + 50
 }
 
 test "any series with a unit is within 8 bytes a block of coding by hand" (
