@@ -66,29 +66,51 @@ fn longest_zero_run(values: [u64]) -> Int {
 fn best_draft(values: [u64], is_signed: Bool) -> Draft {
   require 1 <= values.size <= max_block_size
 
-  var candidates = [Prediction { head: [], errors: values }].list()
+  var predictions: List<Prediction> = [Prediction { head: [], errors: values }]
   for order in 0..min(max_order + 1, values.size) {
-    candidates.append(predict(values, is_signed, order))
+    predictions.append(predict(values, is_signed, order))
   }
 
   // The most promising goes first, since it rules out many of the others.
-  bounds = candidates.map(least_size)
-  first = bounds.find_min_by(bound => bound) else never
-  var best = draft_of(candidates[first])
-  for at, candidate in take candidates {
-    if at == first or bounds[at] >= best.size { continue }
-    draft = draft_of(candidate)
+  outlines = predictions.map(outline_of)
+  first = outlines.find_min_by(outline => outline.least_size) else never
+  var best = draft_of(predictions[first]), tried: List<Outline> = [outlines[first]]
+  for at, prediction in take predictions {
+    outline = outlines[at]
+    if outline.least_size >= best.size or tried.any(each => each.is_like(outline, values.size)) {
+      continue
+    }
+
+    tried.push(outline)
+    draft = draft_of(prediction)
     if draft.size < best.size { best = draft }
   }
 
   best
 }
 
-// In a packet or a message, a number other than 0 takes more bits than it has.
-simd fn least_size(prediction: Prediction) -> Int {
-  1
-    + head_size(prediction.head)
-    + prediction.errors.sum(error => error.bit_width() + Int(error > 0)) / 8
+// What's quick to tell about a prediction.
+data Outline { head_count: Size, level: Int, least_size: Size }
+
+simd fn outline_of(prediction: Prediction) -> Outline {
+  Prediction { head, errors } = prediction
+
+  // In a packet or a message, a number other than 0 takes more bits than it has.
+  least_bits = errors.sum(error => error.bit_width() + Int(error > 0))
+  Outline {
+    head_count: head.size,
+    level: unzigzag(head.last() else 0),
+    least_size: 1 + head_size(head) + least_bits / 8,
+  }
+}
+
+// Whether two predictions differ only in their levels, and by too little to matter beside their
+// errors. Small errors are always worth a closer look. `count` is the number of values.
+fn Outline.is_like(self, other: Outline, count: BlockSize) -> Bool {
+  gap = zigzag(@level -% other.level)
+  @head_count == other.head_count
+    and max(gap.bit_width(), 8) + 4 <= 8 * @least_size / count
+    and (@least_size - other.least_size).abs() <= count / 128
 }
 
 fn head_size(head: [u64]) -> Int {

@@ -60,6 +60,22 @@ fn any_u64(edit rng: random.Rng) -> u64 {
   (u64(rng.below(1 << 32)) << 32) | u64(rng.below(1 << 32))
 }
 
+// Gives each 1,024 values runs of zeros of three lengths, an outlier and an odd value, so that a
+// block is tried in many ways.
+fn blemished(edit rng: random.Rng, take values: List<u64>) -> List<u64> {
+  for start in 0..values.size - 1024 by 1024 {
+    for zeros in [1, 10, 70] {
+      at = start + rng.below(900)
+      values[at..at + zeros].fill(0)
+    }
+
+    values[start + rng.below(1024)] = u64.max_value()
+    values[start + rng.below(1024)] |= 1
+  }
+
+  values
+}
+
 fn check_wide_values(edit rng: random.Rng, unit: Int) {
   for points in [1 << 7, 1 << 10, 1 << 16] {
     spacing = u64(unit) << (42 + rng.below(4))
@@ -70,6 +86,8 @@ fn check_wide_values(edit rng: random.Rng, unit: Int) {
 
   check("random even numbers", List.filled_by(count, _ => any_u64(edit rng) & ~1), unit)
   check("values of any width", List.filled_by(count, _ => any_u64(edit rng) >> rng.below(64)), unit)
+  even = List.filled_by(count, _ => u64(rng.below(1 << 48)) << 1)
+  check("values with gaps and outliers", blemished(edit rng, even), unit)
   check("masks", List.filled_by(count, _ => u64.max_value() >> rng.below(64)), unit)
   check("floats' bits", List.filled_by(count, _ => F64(rng.below(60) - 30).bits()), unit)
 }
