@@ -29,15 +29,32 @@ data Block {
 fn Block.size(self) -> Int { 1 + @patches.size() + @head.size + @body.size }
 
 fn Block.bytes(self) -> List<u8> {
-  claim result.size == @size() and (result[0] >= 128) == @is_in_units
-  claim every values: List<u64> {
+  proved require @byte_count() < 1 << 32
+
+  claim result.size == @byte_count() and (result[0] >= 128) == @is_in_units
+  claim every numbers: List<u64> {
     every is_signed: Bool {
-      if @holds(values, is_signed) { has_fields(result, result[0] % 128, values, is_signed) }
+      if @has_numbers(numbers, is_signed) {
+        has_numbers(result[1..], result[0] % 128, @patches, numbers, is_signed)
+      }
     }
   }
 
   flags = in_units_flag * Int(@is_in_units) + patches_flag * Int(not @patches.is_empty())
-  concat([[u8(flags + 2 * @head.size + Int(@is_adaptive))], @patches.bytes(), @head, @body])
+  (form, patches) = (2 * @head.size + Int(@is_adaptive), @patches.bytes())
+  bytes = concat([[u8(flags + form)], patches, @head, @body])
+  spec fields = @head + @body
+  prove bytes[1..] == patches + fields and bytes[1..][patches.size..] == fields
+  prove @patches.is_empty() or starts_with_patches(bytes[1..], @patches, patches.size)
+  prove every rest: List<u64> {
+    every is_signed: Bool {
+      if @holds(rest, is_signed) {
+        has_fields(bytes[1..][patches.size..], bytes[0] % 128 % 64, rest, is_signed)
+      }
+    }
+  }
+
+  bytes
 }
 
 fn encode_block(values: [u64], is_signed: Bool, unit: SeriesUnit) -> List<u8> {
@@ -54,45 +71,66 @@ fn encode_block(values: [u64], is_signed: Bool, unit: SeriesUnit) -> List<u8> {
     prove could_be_fitted(:delta, values)
   }
 
-  if unit == 1 { return best_block(values, is_signed).bytes() }
-  best_block_in_unit(values, is_signed, unit).bytes()
+  if unit > 1 { return best_block_in_unit(values, is_signed, unit).bytes() }
+  best = best_block(values, is_signed)
+  prove is_best_size(best.byte_count(), values, is_signed)
+  proof whole_block_stands_for_itself(best, values, is_signed, unit)
+  best.bytes()
 }
 
 // If more than one value in this many has a remainder, the block is also tried without its unit.
 const values_per_remainder = 64
 
 fn best_block_in_unit(values: [u64], is_signed: Bool, unit: SeriesUnit) -> Block {
-  require 1 <= values.size <= max_block_size
+  require 1 <= values.size <= max_block_size, unit > 1
+
+  claim result.stands_for(values, is_signed, unit)
+  claim rivals_coding_by_hand(result.byte_count(), values)
+  claim costs_its_quotients(result.byte_count(), values, is_signed, unit)
 
   Divided { quotients, remainders } = divided(values, is_signed, unit)
   if remainders.size / 2 <= values.size / values_per_remainder {
     // Smaller numbers can make a longer packet, so this too has to rival coding the values by hand.
     var best = block_of_units(quotients, remainders, is_signed)
     best.try_by_hand(values)
+    proof if not best.is_in_units {
+      prove best.holds(values, is_signed) and best.patches.fills_in(values, values)
+      whole_block_stands_for_itself(best, values, is_signed, unit)
+    }
+
     return best
   }
 
   // Even in gamma, a unit only shortens a codeword by about twice its own bits.
   plain = best_block(values, is_signed)
+  proof whole_block_stands_for_itself(plain, values, is_signed, unit)
   most_saved = min(plain.size(), values.size * u64(unit).bit_width() / 4)
   if Patches { remainders }.size() >= most_saved { return plain }
   in_units = block_of_units(quotients, remainders, is_signed)
   if in_units.size() < plain.size() { in_units } else { plain }
 }
 
-fn block_of_units(quotients: [u64], take remainders: List<u64>, is_signed: Bool) -> Block {
+fn block_of_units(quotients: [u64], take remainders: Pairs, is_signed: Bool) -> Block {
   require 1 <= quotients.size <= max_block_size
 
-  var block = Block { ..best_block(quotients, is_signed), is_in_units: true }
-  block.patches.remainders = remainders
+  claim result.has_numbers(quotients, is_signed) and result.is_in_units
+  claim result.patches.remainders == remainders
+  claim if remainders.is_empty() { is_best_size(result.byte_count(), quotients, is_signed) }
+
+  var block = best_block(quotients, is_signed)
+  prove is_best_size(block.byte_count(), quotients, is_signed)
+  (block.is_in_units, block.patches.remainders) = (true, remainders)
   block
 }
 
 fn best_block(values: [u64], is_signed: Bool) -> Block {
   require 1 <= values.size <= max_block_size
 
-  claim result.holds(values, is_signed) and not result.is_in_units
-  claim rivals_coding_by_hand(result.size(), values)
+  claim never panics except [to_total]
+  claim terminates
+  claim result.has_numbers(values, is_signed)
+  claim result.patches.remainders.is_empty() and not result.is_in_units
+  claim rivals_coding_by_hand(result.byte_count(), values)
 
   Patched { patches, rest, draft } = best_patched(values, is_signed)
   var best = draft.block()
@@ -116,7 +154,7 @@ fn encode_head(head: [u64]) -> Head {
 fn adaptive_block(take head: Head, numbers: [u64]) -> Block {
   require 1 <= numbers.size <= max_block_size
 
-  claim result.head == head and result.has_body(numbers) and not result.is_in_units
+  claim result.head == head and result.has_body(numbers) and result.is_plain()
   claim 8 * result.body.size <= batch_digits(numbers).size + 7
 
   if numbers.all(number => number == 0) { return Block { head, is_adaptive: false, body: [] } }
@@ -128,9 +166,9 @@ fn adaptive_block(take head: Head, numbers: [u64]) -> Block {
 fn Block.try_by_hand(edit self, values: [u64]) {
   require 1 <= values.size <= max_block_size
 
-  claim self == old self or (@head.is_empty() and @has_body(values) and not @is_in_units)
-  claim @size() <= (old self).size()
-  claim rivals_coding_by_hand(@size(), values)
+  claim self == old self or (@head.is_empty() and @has_body(values) and @is_plain())
+  claim @byte_count() <= (old self).byte_count()
+  claim rivals_coding_by_hand(@byte_count(), values)
 
   if 1 + packet_size(values) < @size() { self = adaptive_block([], values) }
 
@@ -224,21 +262,33 @@ fn decode_block(block: [u8], is_signed: Bool, unit: SeriesUnit, count: BlockSize
   if block.size > max_block_bytes(count) { fail :trailing_bits }
   form = block.first() else fail :truncated
   is_in_units = unit > 1 and form >= in_units_flag
-  plain_form = if is_in_units { form - in_units_flag } else { form }
-  has_patches = patches_flag <= plain_form < in_units_flag
-  (patches, end) = if has_patches { read_patches(block[1..]) } else { (Patches {}, 0) }
-  fields_form = if has_patches { plain_form - patches_flag } else { plain_form }
-  rest = decode_fields(
-    block[1 + end..],
-    fields_form,
+  numbers = decode_numbers(
+    block[1..],
+    if is_in_units { form - in_units_flag } else { form },
     is_signed,
-    count_outside_runs(count, patches.zero_runs),
+    count,
   )
-  numbers = with_zero_runs(corrected(rest, patches.outliers), patches.zero_runs)
-  corrected(
-    if is_in_units { multiplied(numbers, is_signed, unit) } else { numbers },
-    patches.remainders,
-  )
+  multiplied(numbers, is_signed, if is_in_units { unit } else { 1 })
+}
+
+// Decodes all that follows the first byte, which is given as `form`, without its flag for units.
+fn decode_numbers(bytes: [u8], form: u8, is_signed: Bool, count: BlockSize) -> Divided
+    fails Damaged {
+  claim if succeeds { result.quotients.size == count }
+  claim every numbers: List<u64> {
+    every expected: Patches {
+      if numbers.size == count and has_numbers(bytes, form, expected, numbers, is_signed) {
+        succeeds and result.quotients == numbers and result.remainders == expected.remainders
+      }
+    }
+  }
+
+  has_patches = patches_flag <= form < in_units_flag
+  (patches, end) = if has_patches { read_patches(bytes) } else { (Patches {}, 0) }
+  Patches { outliers, zero_runs, remainders } = take patches
+  fields_form = if has_patches { form - patches_flag } else { form }
+  rest = decode_fields(bytes[end..], fields_form, is_signed, count_outside_runs(count, zero_runs))
+  Divided { quotients: with_zero_runs(corrected(rest, outliers), zero_runs), remainders }
 }
 
 // Decodes the head and the body. `form` is the block's first byte, without its flags.

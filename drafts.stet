@@ -5,7 +5,7 @@ part of golomb
 
 // A way to code some values, and about how many bytes it takes. With no code, the prediction's
 // errors go in a packet.
-data Draft { prediction: Prediction, code: Code?, size: Int }
+data Draft { prediction: Prediction, code: Code?, size: Size }
 
 // Some patches, the values that they apply to, and a draft of those.
 data Patched { patches: Patches, rest: List<u64>, draft: Draft }
@@ -19,9 +19,14 @@ const shortest_runs = [64, 8, 1]
 fn best_patched(values: [u64], is_signed: Bool) -> Patched {
   require 1 <= values.size <= max_block_size
 
+  claim result.stands_for(values, is_signed)
+
   var best = patch_outlier(values, is_signed), unmended = copy values, last_size = values.size
   longest = longest_zero_run(values)
   for shortest in shortest_runs {
+    invariant best.stands_for(values, is_signed)
+    invariant Patches { zero_runs: best.patches.zero_runs }.fills_in(unmended, values)
+
     // Zeros that all stand alone are no worse than other outliers.
     if longest < max(shortest, 2) { continue }
     Thinned { rest, zero_runs } = without_zero_runs(values, shortest)
@@ -42,12 +47,17 @@ fn best_patched(values: [u64], is_signed: Bool) -> Patched {
 fn patch_outlier(values: [u64], is_signed: Bool) -> Patched {
   require 1 <= values.size <= max_block_size
 
+  claim result.stands_for(values, is_signed) and result.patches.zero_runs.is_empty()
+
   rest = mended(values, is_signed) else return patched(Patches {}, values, is_signed)
   patched(Patches { outliers: corrections_between(rest, values) }, rest, is_signed)
 }
 
 fn patched(take patches: Patches, take rest: List<u64>, is_signed: Bool) -> Patched {
   require 1 <= rest.size <= max_block_size
+
+  claim result.patches == patches and result.rest == rest
+  claim result.draft.prediction.predicts(rest, is_signed)
 
   draft = best_draft(rest, is_signed)
   Patched { patches, rest, draft }
@@ -66,8 +76,14 @@ fn longest_zero_run(values: [u64]) -> Int {
 fn best_draft(values: [u64], is_signed: Bool) -> Draft {
   require 1 <= values.size <= max_block_size
 
+  claim never panics except [to_total]
+  claim terminates
+  claim result.prediction.predicts(values, is_signed)
+
   var predictions: List<Prediction> = [Prediction { head: [], errors: values }]
   for order in 0..min(max_order + 1, values.size) {
+    invariant every prediction in predictions { prediction.predicts(values, is_signed) }
+
     predictions.append(predict(values, is_signed, order))
   }
 
@@ -75,7 +91,9 @@ fn best_draft(values: [u64], is_signed: Bool) -> Draft {
   outlines = predictions.map(outline_of)
   first = outlines.find_min_by(outline => outline.least_size) else never
   var best = draft_of(predictions[first]), tried: List<Outline> = [outlines[first]]
-  for at, prediction in take predictions {
+  for at, prediction in predictions {
+    invariant best.prediction.predicts(values, is_signed)
+
     outline = outlines[at]
     if outline.least_size >= best.size or tried.any(each => each.is_like(outline, values.size)) {
       continue
@@ -113,25 +131,34 @@ fn Outline.is_like(self, other: Outline, count: BlockSize) -> Bool {
     and (@least_size - other.least_size).abs() <= count / 128
 }
 
-fn head_size(head: [u64]) -> Int {
+fn head_size(head: [u64]) -> Size {
   if head.is_empty() { 0 } else { message_size(head, :delta) }
 }
 
 fn draft_of(take prediction: Prediction) -> Draft {
-  start = 1 + head_size(prediction.head)
+  claim result.prediction == prediction
+
+  start = i128(1) + head_size(prediction.head)
   if prediction.errors.all(error => error == 0) {
-    return Draft { prediction, code: none, size: start }
+    return Draft { prediction, code: none, size: to_total(start) }
   }
 
   (packet, message) = (packet_size(prediction.errors), rough_fit(prediction.errors))
   if packet <= message.size {
-    return Draft { prediction, code: none, size: start + packet }
+    return Draft { prediction, code: none, size: to_total(start + packet) }
   }
 
-  Draft { prediction, code: message.code, size: start + message.size }
+  Draft { prediction, code: message.code, size: to_total(start + message.size) }
 }
 
 fn Draft.block(self) -> Block {
+  claim result.is_plain()
+  claim every values: List<u64> {
+    every is_signed: Bool {
+      if @prediction.predicts(values, is_signed) { result.holds(values, is_signed) }
+    }
+  }
+
   Prediction { head, errors } = @prediction
   stored: Head = if head.is_empty() { [] } else { encode_head(head) }
   code = @code else return adaptive_block(stored, errors)

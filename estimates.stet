@@ -4,7 +4,7 @@
 part of golomb
 
 // Returns the size of the message that `encode` would write.
-fn message_size(numbers: [u64], code: Code) -> Int {
+fn message_size(numbers: [u64], code: Code) -> Size {
   claim result == message_bits(numbers, code).ceil_div(8)
 
   message_in(code, numbers.size, code.total_bits(numbers)).size
@@ -19,7 +19,7 @@ fn header_bits(code: Code) -> Int {
 }
 
 // Returns the size of the packet that `encode_adaptive` would write.
-simd fn packet_size(values: [u64]) -> Int {
+simd fn packet_size(values: [u64]) -> Size {
   require values.size <= max_block_size
 
   claim result == batch_digits(values).size.ceil_div(8)
@@ -52,7 +52,7 @@ simd fn packet_size(values: [u64]) -> Int {
 }
 
 // A code, and the size of a message in it.
-data Fitted { code: Code, size: Int }
+data Fitted { code: Code, size: Size }
 
 // Returns the best of Elias's codes, the Rice codes, and the Golomb codes with seven divisors
 // between each two powers. That's nearly as good as `fit`, and needs no sort. The size may be a
@@ -78,7 +78,7 @@ simd fn rough_fit(numbers: [u64]) -> Fitted {
 
   for shift, total in totals {
     // A divisor saves at most a bit for each number over the power of two above it.
-    if (total - numbers.size) / 8 >= best.size { continue }
+    if total >= 8 * best.size + numbers.size { continue }
     for sixteenths in 9..16 {
       divisor = Divisor.of((i128(sixteenths) << shift) / 16) else continue
       best.keep_shorter(message_in(:golomb(divisor), numbers.size, tails.golomb_bits(divisor)))
@@ -90,7 +90,10 @@ simd fn rough_fit(numbers: [u64]) -> Fitted {
 
 // `total` is the bits that the codewords take.
 inline fn message_in(code: Code, count: Size, total: Int) -> Fitted {
-  Fitted { code, size: (header_bits(code) + delta_bit_count(u64(count)) + total).ceil_div(8) }
+  Fitted {
+    code,
+    size: to_total((i128(total) + header_bits(code) + delta_bit_count(u64(count)) + 7) / 8),
+  }
 }
 
 inline fn Fitted.keep_shorter(edit self, other: Fitted) {
@@ -103,15 +106,16 @@ type Tails { groups: List<Totals>, widest: Width }
 
 inline fn Tails.new(numbers: [u64]) -> Tails {
   empty = Totals { count: 0, escape_bits: 0 }
-  largest = numbers.max() else 0
-  var groups = List.filled(group_index(largest) + 1, empty)
+  var groups = List<Totals>()
   for number in numbers {
-    edit group = groups[group_index(number)]
+    index = group_index(number)
+    if index >= groups.size { groups.grow_to(index + 1, empty) }
+    edit group = groups[index]
     group = group.plus(Totals { count: 1, escape_bits: escape_bit_count(number) })
   }
 
   for at in reverse 1..groups.size { groups[at - 1] = groups[at - 1].plus(groups[at]) }
-  Tails { groups, widest: largest.bit_width() }
+  Tails { groups, widest: (numbers.max() else 0).bit_width() }
 }
 
 // Covers the numbers from `limit` up, and any others that share its five leading bits.
@@ -127,6 +131,8 @@ inline fn Tails.golomb_bits(self, divisor: Divisor) -> Int {
   power = i128(1) << remainders_of(divisor).width
   var total = escaped.escape_bits + (@from(0).count - escaped.count) * remainders_of(divisor).width
   for index in 0..escape_zeros {
+    invariant total <= (64 + index) * (1 << 56)
+
     reaching = @from(power + i128(index - 1) * divisor).count - escaped.count
     if reaching <= 0 { break }
     total += reaching

@@ -14,8 +14,8 @@ pub module
 part adaptive, adaptive_batch, blocks, codes, drafts, estimates, fitting, format, lengths
 part messages, outliers, patches, prediction, quick, round_trips, series, tally, tracking, units
 part proofs/blocks, proofs/decoder, proofs/digits, proofs/encoder, proofs/fitting, proofs/messages
-part proofs/packets, proofs/parsing, proofs/prediction, proofs/quick, proofs/reader, proofs/runs
-part proofs/series, proofs/spans, proofs/tally, proofs/units, proofs/writer
+part proofs/packets, proofs/parsing, proofs/patches, proofs/prediction, proofs/quick, proofs/reader
+part proofs/runs, proofs/series, proofs/spans, proofs/tally, proofs/units, proofs/writer
 
 must only panic explicitly
 

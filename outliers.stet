@@ -10,6 +10,8 @@ const min_mended_count = 8
 
 // Returns the values with their worst outlier replaced, or none if no value stands out.
 fn mended(values: [u64], is_signed: Bool) -> List<u64>? {
+  claim if result is some(other) { other.size == values.size }
+
   if values.size < min_mended_count { return none }
   numbers = values.map(value => to_number(value, is_signed))
   at = try find_outlier(numbers, is_signed)
@@ -28,6 +30,8 @@ fn mended(values: [u64], is_signed: Bool) -> List<u64>? {
 // that's by far more than a usual step.
 simd fn find_outlier(numbers: [Int], is_signed: Bool) -> Size? {
   require numbers.size >= min_mended_count
+
+  claim if result is some(found) { found < numbers.size }
 
   flip = if is_signed { u64(1) << 63 } else { 0 }
   keys = numbers.map(number => u64.wrap(number) ^ flip)

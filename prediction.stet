@@ -14,10 +14,13 @@ const max_order = 2
 // `head` has the first number from before each taking of steps, and then the level. `errors` has
 // how far each number that's left is from the level. Both are mapped by `zigzag`.
 data Prediction { head: List<u64>, errors: List<u64> }
+  where head.size <= max_order + 1 and 1 <= errors.size <= max_block_size
 
 // Returns a prediction for each level that's worth trying. `order` is how many times to take steps.
 fn predict(values: [u64], is_signed: Bool, order: Size) -> List<Prediction> {
-  require order < values.size
+  require order < values.size <= max_block_size, order <= max_order
+
+  claim every prediction in result { prediction.predicts(values, is_signed) }
 
   var numbers = values.map(value => to_number(value, is_signed)), head = List<u64>()
   spec original = numbers
@@ -36,6 +39,14 @@ fn predict(values: [u64], is_signed: Bool, order: Size) -> List<Prediction> {
 }
 
 fn subtract_level(firsts: [u64], numbers: [Int], level: Int) -> Prediction {
+  require firsts.size <= max_order, 1 <= numbers.size <= max_block_size
+
+  claim result.head.size == firsts.size + 1 and result.errors.size == numbers.size
+  claim every is_signed: Bool {
+    restored(result.head, result.errors, is_signed)
+      == summed_from_each(firsts, numbers).map(each => from_number(Int.wrap(each), is_signed))
+  }
+
   errors = numbers.map(number => zigzag(number -% level))
   prove errors.map(error => Int.wrap(level + unzigzag(error))) == numbers
   Prediction { head: firsts + [zigzag(level)], errors }

@@ -4,23 +4,45 @@
 part of golomb
 
 // Each value's whole number of units, and the corrections for those that have something left over.
-data Divided { quotients: List<u64>, remainders: List<u64> }
+data Divided { quotients: List<u64>, remainders: Pairs }
 
 fn divided(values: [u64], is_signed: Bool, unit: SeriesUnit) -> Divided {
+  claim result.quotients.size == values.size
+  claim scales_to(result.quotients, result.remainders, values, is_signed, unit)
+  claim every expected: List<u64> {
+    if are_multiples(values, expected, is_signed, unit) {
+      result.quotients == expected and result.remainders.is_empty()
+    }
+  }
+
   quotients =
     values.map(value => if is_signed { zigzag(unzigzag(value) / unit) } else { value / u64(unit) })
   products = quotients.map(quotient => product_of(quotient, is_signed, unit) else never)
+  prove are_multiples(products, quotients, is_signed, unit)
   Divided { quotients, remainders: corrections_between(products, values) }
 }
 
-// Only damage can give a product that doesn't fit.
-fn multiplied(quotients: [u64], is_signed: Bool, unit: SeriesUnit) -> List<u64> fails Damaged {
-  claim if succeeds { result.size == quotients.size }
+// Undoes `divided`. Only damage can give a product that doesn't fit.
+fn multiplied(take numbers: Divided, is_signed: Bool, unit: SeriesUnit) -> List<u64> fails Damaged {
+  claim if succeeds { result.size == numbers.quotients.size }
   claim every values: List<u64> {
-    if are_multiples(values, quotients, is_signed, unit) { succeeds and result == values }
+    if scales_to(numbers.quotients, numbers.remainders, values, is_signed, unit) {
+      succeeds and result == values
+    }
   }
 
-  quotients.map(quotient => product_of(quotient, is_signed, unit) else fail Damaged.too_large)
+  Divided { quotients, remainders } = take numbers
+  products = if unit == 1 {
+    quotients
+  } else {
+    quotients.map(quotient => product_of(quotient, is_signed, unit) else fail Damaged.too_large)
+  }
+
+  prove every expected: List<u64> {
+    if are_multiples(expected, (old numbers).quotients, is_signed, unit) { products == expected }
+  }
+
+  corrected(products, remainders)
 }
 
 fn product_of(quotient: u64, is_signed: Bool, unit: SeriesUnit) -> u64? {

@@ -7,10 +7,43 @@ spec fn is_block_of(bytes: [u8], values: [u64], is_signed: Bool, unit: SeriesUni
 
   form = bytes.first() else return false
   if bytes.size > 12 + 10 * values.size { return false }
-  if unit == 1 or form < 128 { return has_fields(bytes, form, values, is_signed) }
-  any quotients: List<u64> {
-    has_fields(bytes, form - 128, quotients, is_signed)
-      and are_multiples(values, quotients, is_signed, unit)
+  is_in_units = unit > 1 and form >= 128
+  any numbers: List<u64> {
+    any patches: Patches {
+      has_numbers(bytes[1..], form - 128 * Int(is_in_units), patches, numbers, is_signed)
+        and scales_to(
+          numbers,
+          patches.remainders,
+          values,
+          is_signed,
+          if is_in_units { unit } else { 1 },
+        )
+    }
+  }
+}
+
+// Whether what follows a block's first byte has these patches, and stands for the numbers, which
+// aren't yet multiplied by a unit.
+spec fn has_numbers(
+  bytes: [u8],
+  form: Int,
+  patches: Patches,
+  numbers: [u64],
+  is_signed: Bool,
+) -> Bool {
+  opaque
+
+  form < 128 and any end: Size {
+    any rest: List<u64> {
+      (if form >= 64 {
+        starts_with_patches(bytes, patches, end)
+      } else {
+        end == 0 and patches.is_empty()
+      })
+        and end <= bytes.size
+        and has_fields(bytes[end..], form % 64, rest, is_signed)
+        and patches.fills_in(rest, numbers)
+    }
   }
 }
 
@@ -18,10 +51,10 @@ spec fn is_block_of(bytes: [u8], values: [u64], is_signed: Bool, unit: SeriesUni
 spec fn has_fields(bytes: [u8], form: Int, values: [u64], is_signed: Bool) -> Bool {
   opaque
 
-  head_end = 1 + form / 2
-  1 <= head_end <= bytes.size and any numbers: List<u64> {
+  head_end = form / 2
+  0 <= head_end <= bytes.size and any numbers: List<u64> {
     is_body_of(bytes[head_end..], form % 2 == 1, numbers)
-      and stands_for(bytes[1..head_end], numbers, values, is_signed)
+      and stands_for(bytes[..head_end], numbers, values, is_signed)
   }
 }
 
@@ -56,6 +89,60 @@ spec fn Block.holds(self, values: [u64], is_signed: Bool) -> Bool {
   any numbers: List<u64> {
     @has_body(numbers) and stands_for(@head, numbers, values, is_signed)
   }
+}
+
+// Whether the head, the body, the outliers and the runs stand for the numbers.
+spec fn Block.has_numbers(self, numbers: [u64], is_signed: Bool) -> Bool {
+  any rest: List<u64> { @holds(rest, is_signed) and @patches.fills_in(rest, numbers) }
+}
+
+spec fn Block.stands_for(self, values: [u64], is_signed: Bool, unit: SeriesUnit) -> Bool {
+  any numbers: List<u64> {
+    @has_numbers(numbers, is_signed)
+      and scales_to(
+        numbers,
+        @patches.remainders,
+        values,
+        is_signed,
+        if @is_in_units { unit } else { 1 },
+      )
+  }
+}
+
+spec fn Block.byte_count(self) -> Int { 1 + @patches.byte_count() + @head.size + @body.size }
+
+spec fn Block.is_plain(self) -> Bool { @patches.is_empty() and not @is_in_units }
+
+proof fn whole_block_stands_for_itself(
+  block: Block,
+  values: [u64],
+  is_signed: Bool,
+  unit: SeriesUnit,
+) {
+  require values.size <= max_block_size
+  require block.has_numbers(values, is_signed),
+    block.patches.remainders.is_empty(),
+    not block.is_in_units
+
+  claim block.stands_for(values, is_signed, unit)
+
+  prove are_multiples(values, values, is_signed, 1)
+    and corrects(block.patches.remainders, values, values)
+  prove scales_to(values, block.patches.remainders, values, is_signed, 1)
+}
+
+// Whether a prediction stands for the values. One with no head has them as its errors.
+spec fn Prediction.predicts(self, values: [u64], is_signed: Bool) -> Bool {
+  if @head.is_empty() { return @errors == values }
+  @head.size <= max_order + 1
+    and 1 <= @errors.size == values.size - (@head.size - 1)
+    and restored(@head, @errors, is_signed) == values
+}
+
+spec fn Patched.stands_for(self, values: [u64], is_signed: Bool) -> Bool {
+  @draft.prediction.predicts(@rest, is_signed)
+    and @patches.fills_in(@rest, values)
+    and @patches.remainders.is_empty()
 }
 
 proof fn has_each_code_without_divisor(code: Code) {

@@ -17,16 +17,21 @@ spec fn is_multiple(value: u64, quotient: u64, is_signed: Bool, unit: SeriesUnit
 spec fn costs_its_quotients(size: Int, values: [u64], is_signed: Bool, unit: SeriesUnit) -> Bool {
   opaque
 
-  if not (1 <= values.size <= max_block_size) { return false }
-  if unit == 1 {
-    return best_block(values, is_signed) returns _ and size == best_block(values, is_signed).size()
-  }
-
+  if unit == 1 { return is_best_size(size, values, is_signed) }
   every quotients: List<u64> {
     if are_multiples(values, quotients, is_signed, unit) {
-      best_block(quotients, is_signed) returns _ and size <= best_block(quotients, is_signed).size()
+      any best: Int { is_best_size(best, quotients, is_signed) and size <= best }
     }
   }
+}
+
+// Whether this is the size of the values' block, when there's no unit.
+spec fn is_best_size(size: Int, values: [u64], is_signed: Bool) -> Bool {
+  opaque
+
+  1 <= values.size <= max_block_size
+    and best_block(values, is_signed) returns _
+    and size == best_block(values, is_signed).byte_count()
 }
 
 proof fn multiples_take_no_more(
