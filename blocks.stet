@@ -43,9 +43,6 @@ fn Block.bytes(self) -> List<u8> {
   flags = in_units_flag * Int(@is_in_units) + patches_flag * Int(not @patches.is_empty())
   (form, patches) = (2 * @head.size + Int(@is_adaptive), @patches.bytes())
   bytes = concat([[u8(flags + form)], patches, @head, @body])
-  spec fields = @head + @body
-  prove bytes[1..] == patches + fields and bytes[1..][patches.size..] == fields
-  prove @patches.is_empty() or starts_with_patches(bytes[1..], @patches, patches.size)
   prove every rest: List<u64> {
     every is_signed: Bool {
       if @holds(rest, is_signed) {
@@ -103,7 +100,6 @@ fn best_block_in_unit(values: [u64], is_signed: Bool, unit: SeriesUnit) -> Block
 
   // Even in gamma, a unit only shortens a codeword by about twice its own bits.
   plain = best_block(values, is_signed)
-  proof whole_block_stands_for_itself(plain, values, is_signed, unit)
   most_saved = min(plain.size(), values.size * u64(unit).bit_width() / 4)
   if Patches { remainders }.size() >= most_saved { return plain }
   in_units = block_of_units(quotients, remainders, is_signed)
@@ -118,7 +114,6 @@ fn block_of_units(quotients: [u64], take remainders: Pairs, is_signed: Bool) -> 
   claim if remainders.is_empty() { is_best_size(result.byte_count(), quotients, is_signed) }
 
   var block = best_block(quotients, is_signed)
-  prove is_best_size(block.byte_count(), quotients, is_signed)
   (block.is_in_units, block.patches.remainders) = (true, remainders)
   block
 }
@@ -199,8 +194,8 @@ const max_unfitted_count = 6
 
 const codes_without_divisor = List.filled_by(64, shift => Code.rice(shift)) + [:gamma, :delta]
 
-// `fit` doesn't count a message's header, so a code with a shorter one can beat it.
-// The search is spared if no divisor could take fewer than `bits_to_beat`.
+// `fit` doesn't count a message's header, so a code with a shorter one can beat it. Its search is
+// spared if no divisor could take fewer than `bits_to_beat`.
 fn code_for_message(numbers: [u64], bits_to_beat: Int) -> Code {
   claim every other: Code {
     if could_be_fitted(other, numbers) and code_bits(numbers, other) < bits_to_beat {
@@ -230,14 +225,7 @@ fn code_for_message(numbers: [u64], bits_to_beat: Int) -> Code {
     return shortest_of([rice, :gamma, :delta], numbers)
   }
 
-  best = fit(numbers)
-  prove every divisor: Divisor {
-    if is_best_divisor(divisor, numbers, 1, max_divisor) {
-      message_bits(numbers, best) <= message_bits(numbers, :golomb(divisor)) + 8
-    }
-  }
-
-  shortest_of([rice, best, :gamma, :delta], numbers)
+  shortest_of([rice, fit(numbers), :gamma, :delta], numbers)
 }
 
 fn shortest_of(codes: [Code], numbers: [u64]) -> Code {

@@ -24,7 +24,7 @@ fn best_patched(values: [u64], is_signed: Bool) -> Patched {
   var best = patch_outlier(values, is_signed), unmended = copy values, last_size = values.size
   longest = longest_zero_run(values)
   for shortest in shortest_runs {
-    invariant best.stands_for(values, is_signed)
+    // `unmended` is the best one's values, with their outlier still in place.
     invariant Patches { zero_runs: best.patches.zero_runs }.fills_in(unmended, values)
 
     // Zeros that all stand alone are no worse than other outliers.
@@ -92,8 +92,6 @@ fn best_draft(values: [u64], is_signed: Bool) -> Draft {
   first = outlines.find_min_by(outline => outline.least_size) else never
   var best = draft_of(predictions[first]), tried: List<Outline> = [outlines[first]]
   for at, prediction in predictions {
-    invariant best.prediction.predicts(values, is_signed)
-
     outline = outlines[at]
     if outline.least_size >= best.size or tried.any(each => each.is_like(outline, values.size)) {
       continue

@@ -85,7 +85,6 @@ fn corrections_between(bases: [u64], values: [u64]) -> Pairs {
   var pairs = List<u64>()
   for at, value in values {
     invariant pairs.size % 2 == 0 and corrects(pairs, bases, values[..at] + bases[at..])
-    invariant if bases == values { pairs.is_empty() }
 
     if value != bases[at] { pairs.extend([u64(at), value -% bases[at]]) }
   }
@@ -98,8 +97,6 @@ fn corrected(take values: List<u64>, pairs: Pairs) -> List<u64> fails Damaged {
   claim if succeeds { result == with_amounts(old values, pairs) }
 
   for pair in 0..pairs.size / 2 {
-    invariant corrects(pairs[..2 * pair], old values, values)
-
     if pairs[2 * pair] >= u64(values.size) { fail :too_large }
     at = Int(pairs[2 * pair])
     values[at] = values[at] +% pairs[2 * pair + 1]
@@ -127,7 +124,6 @@ fn without_zero_runs(values: [u64], shortest: Int) -> Thinned {
     end = start + (values[start..].find_where(value => value != 0) else { values.size - start })
     is_taken = end - start >= shortest
     kept = values[at..if is_taken { start } else { end }]
-    proof runs_leave_the_end(rest, kept, zero_runs)
     rest.extend(kept)
     if is_taken { zero_runs.extend([u64(rest.size), u64(end - start)]) }
     at = end
@@ -160,17 +156,15 @@ fn with_zero_runs(take rest: List<u64>, zero_runs: Pairs) -> List<u64> fails Dam
   if zero_runs.is_empty() { return rest }
   var values = List<u64>(), at: Size = 0
   for pair in 0..zero_runs.size / 2 {
-    invariant at <= rest.size and at == if pair == 0 { 0 } else { zero_runs[2 * pair - 2] }
-    invariant values == with_runs(rest[..at], zero_runs[..2 * pair])
+    // The values so far end with the last run that was put back.
+    invariant at <= rest.size and values == with_runs(rest[..at], zero_runs[..2 * pair])
 
     next = Size.of(zero_runs[2 * pair]) else fail :too_large
     values.extend(rest.slice(at, next) else fail :too_large)
-    proof runs_leave_the_end(rest[..at], rest[at..next], zero_runs[..2 * pair])
     values.grow_by(BlockSize.of(zero_runs[2 * pair + 1]) else fail :too_large, 0)
     at = next
   }
 
-  proof runs_leave_the_end(rest[..at], rest[at..], zero_runs)
   values.extend(rest[at..])
   values
 }

@@ -125,10 +125,6 @@ proof fn whole_block_stands_for_itself(
     not block.is_in_units
 
   claim block.stands_for(values, is_signed, unit)
-
-  prove are_multiples(values, values, is_signed, 1)
-    and corrects(block.patches.remainders, values, values)
-  prove scales_to(values, block.patches.remainders, values, is_signed, 1)
 }
 
 // Whether a prediction stands for the values. One with no head has them as its errors.

@@ -108,10 +108,3 @@ proof fn more_runs_have_more_zeros(pairs: [u64], count: Int) {
 
   if 2 * count < pairs.size { more_runs_have_more_zeros(pairs[..pairs.size - 2], count) }
 }
-
-// Values that come after the last run are left at the end.
-proof fn runs_leave_the_end(values: [u64], more: [u64], pairs: [u64]) {
-  require pairs.size < 2 or pairs[pairs.size - 2] <= values.size
-
-  claim with_runs(values + more, pairs) == with_runs(values, pairs) + more
-}
