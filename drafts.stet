@@ -87,18 +87,18 @@ fn best_draft(values: [u64], is_signed: Bool) -> Draft {
     predictions.append(predict(values, is_signed, order))
   }
 
-  // The most promising goes first, since it rules out many of the others.
+  // Of several that are alike, the earliest is kept, so that one value can't change which it is.
   outlines = predictions.map(outline_of)
-  first = outlines.find_min_by(outline => outline.least_size) else never
-  var best = draft_of(predictions[first]), tried: List<Outline> = [outlines[first]]
-  for at, prediction in predictions {
-    outline = outlines[at]
-    if outline.least_size >= best.size or tried.any(each => each.is_like(outline, values.size)) {
-      continue
-    }
+  kept = List
+    .filled_by(outlines.size, at => at)
+    .filter(at => not outlines[..at].any(earlier => earlier.is_like(outlines[at], values.size)))
 
-    tried.push(outline)
-    draft = draft_of(prediction)
+  // The most promising goes first, since it rules out many of the others.
+  first = kept.min_by(at => outlines[at].least_size) else 0
+  var best = draft_of(predictions[first])
+  for at in kept {
+    if at == first or outlines[at].least_size >= best.size { continue }
+    draft = draft_of(predictions[at])
     if draft.size < best.size { best = draft }
   }
 

@@ -33,8 +33,8 @@ fn predict(values: [u64], is_signed: Bool, order: Size) -> List<Prediction> {
   }
 
   // Steps are often 0 for a while, as when a value repeats, even if most of them aren't.
-  var levels = middle_levels(numbers, is_signed or order > 0)
-  if order > 0 { _ = levels.push_unique(0) }
+  var levels: List<Int> = if order > 0 { [0] } else { [] }
+  for level in middle_levels(numbers, is_signed or order > 0) { _ = levels.push_unique(level) }
   levels.map(level => subtract_level(head, numbers, level))
 }
 

@@ -53,6 +53,15 @@ test "a run of zeros adds at most 50 bytes among any values" (values: List<Int>,
   check_run(others, min(at, others.size), 64 + Int(more))
 }
 
+// Two levels all but tie on this wave, and the run takes in its first value.
+test "a run adds at most 50 bytes to a wave whose first value is 0" {
+  wave = List.filled_by(
+    23_026,
+    at => (96_990_983_730.0 * (F64(at) / 15.0).sin()).round().to_int() else never,
+  )
+  check_run(wave, 0, 42_510)
+}
+
 test "each of several runs adds at most 50 bytes to the largest block" {
   var rng = random.new(each(0..8))
   var values = signal(edit rng, 40_000)
