@@ -12,45 +12,49 @@ data Patched { patches: Patches, rest: List<u64>, draft: Draft }
 
 fn Patched.size(self) -> Int { @patches.size() + @draft.size }
 
-// A block is tried without its runs of zeros that are at least as long as each of these. The short
-// ones matter where an outlier has broken up a longer run.
-const shortest_runs = [64, 8, 1]
+// Runs of at least this many zeros are always taken out. So a block's other values are coded in
+// just the way that they would be without one.
+const long_run = 64
+
+// A block is also tried without its runs of each of these lengths and up. That matters where an
+// outlier has broken up a longer one.
+const shorter_runs = [8, 1]
 
 fn best_patched(values: [u64], is_signed: Bool) -> Patched {
   require 1 <= values.size <= max_block_size
 
   claim result.stands_for(values, is_signed)
 
-  var best = patch_outlier(values, is_signed), unmended = copy values, last_size = values.size
   longest = longest_zero_run(values)
-  for shortest in shortest_runs {
-    // `unmended` is the best one's values, with their outlier still in place.
-    invariant Patches { zero_runs: best.patches.zero_runs }.fills_in(unmended, values)
+  var thinned = Thinned { rest: values, zero_runs: [] }
+  if longest >= long_run and without_zero_runs(values, long_run) is some(found) { thinned = found }
+  var best = patch_outlier(thinned, is_signed), last_size = thinned.rest.size
+  for shortest in shorter_runs {
+    invariant best.stands_for(values, is_signed) and thinned.stands_for(values)
 
     // Zeros that all stand alone are no worse than other outliers.
     if longest < max(shortest, 2) { continue }
-    Thinned { rest, zero_runs } = without_zero_runs(values, shortest)
-    is_new = 1 <= rest.size < last_size
-    last_size = rest.size
-    if not is_new or Patches { zero_runs }.size() >= best.size() { continue }
-    var other = patch_outlier(rest, is_signed)
-    other.patches.zero_runs = zero_runs
-    if other.size() < best.size() { (best, unmended) = (other, rest) }
+    thinner = without_zero_runs(values, shortest) else continue
+    is_new = thinner.rest.size < replace(edit last_size, thinner.rest.size)
+    if not is_new or Patches { zero_runs: thinner.zero_runs }.size() >= best.size() { continue }
+    other = patch_outlier(thinner, is_signed)
+    if other.size() < best.size() { (best, thinned) = (other, thinner) }
   }
 
   // An outlier may cost a little less where it was.
   if best.patches.outliers.is_empty() { return best }
-  plain = patched(Patches { zero_runs: best.patches.zero_runs }, unmended, is_signed)
+  plain = patched(Patches { zero_runs: thinned.zero_runs }, thinned.rest, is_signed)
   if plain.size() <= best.size() { plain } else { best }
 }
 
-fn patch_outlier(values: [u64], is_signed: Bool) -> Patched {
-  require 1 <= values.size <= max_block_size
+fn patch_outlier(thinned: Thinned, is_signed: Bool) -> Patched {
+  claim every values: List<u64> {
+    if thinned.stands_for(values) { result.stands_for(values, is_signed) }
+  }
 
-  claim result.stands_for(values, is_signed) and result.patches.zero_runs.is_empty()
-
-  rest = mended(values, is_signed) else return patched(Patches {}, values, is_signed)
-  patched(Patches { outliers: corrections_between(rest, values) }, rest, is_signed)
+  Thinned { rest, zero_runs } = thinned
+  smooth = mended(rest, is_signed) else return patched(Patches { zero_runs }, rest, is_signed)
+  patched(Patches { outliers: corrections_between(smooth, rest), zero_runs }, smooth, is_signed)
 }
 
 fn patched(take patches: Patches, take rest: List<u64>, is_signed: Bool) -> Patched {
@@ -93,10 +97,15 @@ fn best_draft(values: [u64], is_signed: Bool) -> Draft {
     .filled_by(outlines.size, at => at)
     .filter(at => not outlines[..at].any(earlier => earlier.is_like(outlines[at], values.size)))
 
+  prove every at in kept { 0 <= at < predictions.size }
+
   // The most promising goes first, since it rules out many of the others.
   first = kept.min_by(at => outlines[at].least_size) else 0
   var best = draft_of(predictions[first])
   for at in kept {
+    // Whichever is chosen gives the values back.
+    invariant best.prediction.predicts(values, is_signed)
+
     if at == first or outlines[at].least_size >= best.size { continue }
     draft = draft_of(predictions[at])
     if draft.size < best.size { best = draft }

@@ -106,13 +106,13 @@ fn corrected(take values: List<u64>, pairs: Pairs) -> List<u64> fails Damaged {
 }
 
 // The values that are left when some runs of zeros are taken out, and the pairs for those runs.
-data Thinned { rest: List<u64>, zero_runs: Pairs }
+data Thinned { rest: List<u64>, zero_runs: Pairs } where 1 <= rest.size <= max_block_size
 
-fn without_zero_runs(values: [u64], shortest: Int) -> Thinned {
+// Returns none if no values would be left.
+fn without_zero_runs(values: [u64], shortest: Int) -> Thinned? {
   require shortest >= 1, values.size <= max_block_size
 
-  claim are_runs(result.zero_runs, result.rest.size)
-  claim with_runs(result.rest, result.zero_runs) == values
+  claim if result is some(thinned) { thinned.stands_for(values) }
 
   var rest = List<u64>(), zero_runs = List<u64>(), at: Size = 0
   while at < values.size {
@@ -129,7 +129,7 @@ fn without_zero_runs(values: [u64], shortest: Int) -> Thinned {
     at = end
   }
 
-  Thinned { rest, zero_runs }
+  if rest.is_empty() { none } else { Thinned { rest, zero_runs } }
 }
 
 // Returns how many of a block's values aren't in its runs. At least one has to be left.

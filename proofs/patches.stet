@@ -51,6 +51,10 @@ spec fn with_runs(values: [u64], pairs: [u64]) -> [u64] {
   with_runs(values[..at], pairs[..pairs.size - 2]) + zeros + values[at..]
 }
 
+spec fn Thinned.stands_for(self, values: [u64]) -> Bool {
+  are_runs(@zero_runs, @rest.size) and with_runs(@rest, @zero_runs) == values
+}
+
 // Whether the outliers and the runs turn `rest` into `numbers`.
 spec fn Patches.fills_in(self, rest: [u64], numbers: [u64]) -> Bool {
   opaque

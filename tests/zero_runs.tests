@@ -72,6 +72,13 @@ test "each of several runs adds at most 50 bytes to the largest block" {
   }
 }
 
+// Left in, the first run would put the median at 50, and the second would move it away again.
+test "a run adds at most 50 bytes to a block that has another" {
+  var rng = random.new(1)
+  values = List.filled_by(600, at => if at * 9 % 20 < 9 { 50 } else { rng.below(1 << 40) })
+  check_run(with_zeros(values, 400, 80), 200, 800)
+}
+
 test "an outlier in a run of zeros, or at its edge, adds at most 50 bytes" {
   var rng = random.new(each(0..150))
   (start, zeros) = (rng.below(900), each(10, 64, 100))
