@@ -1,12 +1,12 @@
 // One block of a series, which is decoded without any other. It has these fields:
 //
-//   a byte       twice the head's size in bytes, plus 1 if the body is an adaptive packet, plus 64 if
-//                there are patches. If the unit is over 1, and the block holds numbers of units as
-//                its values, it's 128 more
+//   a byte       twice the head's size in bytes, plus 1 if the body is an adaptive packet, plus 64
+//                if there are patches. If the unit is over 1, and the block holds numbers of units
+//                as its values, it's 128 more
 //   the patches  4 bytes with the size of their message, and that message, as in patches.stet
 //   the head     a message with a prediction's head, or no bytes if nothing is predicted
-//   the body     a message or a packet with the prediction's errors, or else with the values. It has
-//                no bytes if they're all 0
+//   the body     a message or a packet with the prediction's errors, or else with the values. It
+//                has no bytes if they're all 0
 //
 // Signed values get here already mapped by `zigzag`.
 

@@ -100,7 +100,11 @@ fn best_draft(values: [u64], is_signed: Bool) -> Draft {
   prove every at in kept { 0 <= at < predictions.size }
 
   // The most promising goes first, since it rules out many of the others.
-  first = kept.min_by(at => outlines[at].least_size) else 0
+  var first = 0
+  for at in kept {
+    if outlines[at].least_size < outlines[first].least_size { first = at }
+  }
+
   var best = draft_of(predictions[first])
   for at in kept {
     // Whichever is chosen gives the values back.
