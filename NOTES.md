@@ -1,14 +1,14 @@
 # Notes
 
 ## Open questions
-None.
+- Is about 65 bytes acceptable for a run of zeros in a block that already has hundreds of them among very large values? The ticket allows a run 50 bytes, but rule 10 makes such a block one adaptive packet, and there a run costs what it does in any packet. I kept rule 10.
 
 ## Rules that must always hold
 1. Every value comes back exactly as it went in, whatever the code, the context or the run it's in.
 2. The encoder and the decoder make the same parameter change at the same value, and a value changes only its own context.
 3. No parameter in the range that I searched takes fewer bits than the fitted one.
 4. However large an outlier is, its codeword stays within a fixed length.
-5. A long run of zeros costs me a few bytes, and not a bit for each zero. That may be about 65 after very large values. In a series, a run of 64 or more in a block adds at most 50 bytes to what the block's other values take without it, whatever the unit.
+5. A long run of zeros costs me a few bytes, and not a bit for each zero. That may be about 65 after very large values. In a series, a run of 64 or more in a block adds at most 50 bytes to what the block's other values take without it, whatever the unit, apart from the case in the open question.
 6. Damaged bytes never crash or hang my program, as long as I limit how many values they may expand to, and a message or a series that's cut short is never taken for a whole one.
 7. A packet's time depends on what it holds, and not on how many contexts there are.
 8. Every value of a series comes back exactly, and is the same whether I read it alone, in a range or with all the rest. That holds whatever the unit, even for a value that isn't a multiple of it.
@@ -37,5 +37,7 @@ None.
 - An empty series is still signed or unsigned, and a read of the wrong kind is refused as that, whatever else is wrong with it.
 - A block that holds more or fewer values than the series says is damage, and never a read that went over its limit.
 - A stored unit that's out of range is damage, and so is a number of units whose value doesn't fit in 64 bits. Both fail as `too_large`.
-- A block with many values that aren't multiples is stored without its unit, where that's smaller.
+- A block is only tried without its unit if over 1 in 64 of its values aren't multiples.
+- A run's length counts every zero in a row, even one that belongs to the signal beside it.
+- A patch for a position outside its block is damage, and so is a run of zeros that's empty, out of order or fills its block. They fail as `too_large`.
 - A block of multiples is stored without its unit in the rare case that rule 10 needs that.

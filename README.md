@@ -70,7 +70,7 @@ Decoders fail with `Damaged` on bytes that are cut short, run on, or hold an imp
 An adaptive packet of 20 bytes can stand for more zeros than the memory holds. If packets come from outside, give `decode_adaptive` a `max_values`, and check a Decoder's `remaining` after each `load`.
 
 ## Series
-A series stores any 64-bit values, signed or not, and reads them from any position. Each block of 1,024 is coded in the way that suits it: as it stands, as distances from a level, as steps, or as changes in the steps.
+A series stores any 64-bit values, signed or not, and reads them from any position. Each block of 1,024 is coded in the way that suits it: as it stands, as distances from a level, as steps, or as changes in the steps. Runs of zeros and outliers are kept apart, so that they don't make the rest of their block costly.
 
 ```stet
 import codes/golomb
@@ -119,7 +119,7 @@ fn main() {
 1700000001001000000 is a multiple of 1000000
 ```
 
-A unit never rounds. A value that isn't a multiple of it still comes back exactly, but its whole block is stored as it would be with no unit. So a wrong unit saves nothing, and you aren't told.
+A unit never rounds. A value that isn't a multiple of it comes back exactly, and costs what any outlier does. A block with many of them is stored without the unit where that's smaller, so a wrong unit saves nothing, and you aren't told.
 
 | Call | What it does |
 |-|-|
@@ -143,12 +143,34 @@ A read fails with `BadRead.out_of_range` or `BadRead.wrong_signedness` if it ask
 | 10,000 × sin(i / 50) | 48,000 |
 | Sorted ids, 1 to 100 apart | 90,000 |
 
-The format is at the tops of series.stet, blocks.stet and prediction.stet.
+The format is at the tops of series.stet, blocks.stet, patches.stet and prediction.stet.
+
+### Zeros and outliers
+With or without a unit, a run of 64 or more zeros adds at most 50 bytes to what its block's other values take, and usually about 10. The exception is a large block with hundreds of such runs among very large values. It's smallest as one adaptive packet, where another run can add about 65.
+
+An outlier adds at most 50 bytes wherever it lies, and usually about 20. These rare kinds of block can go over that:
+
+| Kind of block | What one outlier can add |
+|-|-|
+| Its values or steps fall in groups that are far apart, and a gap between two groups lies about 1% from their median, or 4% in a block of 100. The outlier can then tip which group the block measures from. | Up to 60% of the block has been seen, or 1,400 bytes for 1,024 values. |
+| It has stretches that are exactly predictable between large jumps, as a pulse train does, and the outlier isn't the value that stands out most. It may be no further off than the jumps are, or be the block's second, or lie in a run of zeros. | Mostly under 120 bytes, and up to 300 has been seen. |
+
+In 140,000 blocks that were drawn to be awkward, with six outliers tried in each, 207 had one that added over 50 bytes, and 43 over 100. No outlier takes a block past the bound under "Lengths", below.
 
 ## Speed
-On one core of a shared Xeon server, with 20 million values of up to about 20 bits, encoding or decoding takes 3 to 7 ns a value in Rice, up to 12 ns in the other codes or an adaptive batch, and up to 20 ns through an Encoder or a Decoder. `fit_rice` takes under 4 ns a value. A search of every divisor takes about 2 ns a value if they're under 65,536, and 50 to 130 ns if they're larger and have to be sorted. Large values that tie many divisors exactly can take it up to 10 µs each, so use `fit_rice` if someone hostile could choose them. bench/main.stet measures these.
+On one core of a shared Xeon server, with 20 million values of up to about 20 bits, encoding or decoding takes 3 to 7 ns a value in Rice, up to 12 ns in the other codes or an adaptive batch, and up to 20 ns through an Encoder or a Decoder. `fit_rice` takes under 4 ns a value. A search of every divisor takes about 2 ns a value if they're under 65,536, and 50 to 130 ns if they're larger and have to be sorted. Large values that are built to tie many divisors have taken it 3 µs each, so use `fit_rice` if someone hostile could choose them. bench/main.stet measures these.
 
-Writing a million values as a series takes 0.02 to 0.15 s, or up to 0.4 s if they're large and random. With blocks of under 100 it takes up to 0.9 s, or 2.5 s for large random values. A unit adds about a fifth. A series may search every divisor, so hostile values can slow it to 10 µs each too. Reading takes about 10 ns for each value in the blocks that are touched, so one `get` takes about 10 µs.
+In blocks of 1,024 or more, a million values are written as a series in under a second, with or without a unit, unless they're built to be hostile. In blocks of 100 to 1,023, that's promised only for the kinds in the table above, and in smaller blocks it isn't promised. These times are from one core of a shared EPYC server. Allow twice as long on a slower one.
+
+| Seconds to write a million | Blocks of 1,024 or more | Of 100 | Of 8 |
+|-|-:|-:|-:|
+| The kinds in the table above | 0.02 to 0.08 | 0.03 to 0.15 | 0.06 to 0.9 |
+| Random values under 4,096 | 0.1 to 0.2 | 0.3 | 1.5 |
+| Random 64-bit values | 0.2 | 0.7 | 2.7 |
+| Floats' bits | 0.45 | 1.0 | 4.1 |
+| Large values with runs of zeros and outliers in every block | 0.45 | 0.8 | 3.5 |
+
+A unit can add 90%. If over 1 value in 64 isn't a multiple of it, a block may be coded both ways, which doubles the time. Hostile values have taken 3 µs each in small blocks, and 0.8 µs in blocks of 1,024. That's the worst that's known, and not a limit. Reading takes up to 20 ns for each value in the blocks that are touched, so one `get` takes up to 20 µs.
 
 ## What's proved
 round_trips.stet and lengths.stet state the main rules, and format.stet gives the bits that they're about.
@@ -170,7 +192,7 @@ round_trips.stet and lengths.stet state the main rules, and format.stet gives th
 - No value takes more bits than the table above gives for its code.
 - No parameter in the range takes fewer bits than the one from `fit_rice` or `fit_golomb`, and no smaller one ties with it. No code of the four kinds takes fewer than the one from `fit`. A message's header isn't counted.
 - A batch of nothing but zeros takes at most 18 bytes. Besides its count and padding, any packet takes at most 581 bits for each context and 682 for each value other than 0, however many zeros it has.
-- A series is no larger than its blocks coded by hand, plus 8 bytes a block, plus 11, or 19 with a unit over 1. A block coded by hand is the shortest of its adaptive packet and its messages from `fit`, `fit_rice` and `fit_golomb`, with no steps taken and no unit. So what a series saves by levels and steps is only tested.
+- A series is no larger than its blocks coded by hand, plus 8 bytes a block, plus 11, or 19 with a unit over 1. A block coded by hand is the shortest of its adaptive packet and its messages from `fit`, `fit_rice` and `fit_golomb`, with no steps taken and no unit. So what a series saves by levels and steps, and by keeping zeros and outliers apart, is only tested.
 - Multiplying a series' values by a unit, and writing them with that unit, adds at most 8 bytes to the whole series. That doesn't promise that the same values are smaller with a unit than without.
 
 **A series refuses just the reads that it should.** Whatever its bytes, a read fails with `BadRead` or `TooManyValues` exactly when it has the wrong signedness, is out of range or is over its limit.
@@ -187,14 +209,15 @@ round_trips.stet and lengths.stet state the main rules, and format.stet gives th
 
 **Where the proofs stop.**
 - They cover a message or a packet of up to 2^40 values, a series of any length, and bare codewords in a writer that holds under 128 TiB. They assume that memory doesn't run out, and rely on the claims of Stet's own libraries.
-- `fit_golomb` and `fit` check at run time that their counts of values and bits don't overflow, and so does `Encoder.put` past 2^40 values. That would take over 2^48 values. Writing a series uses `fit`, and also checks that its blocks take under 2^48 bytes.
+- `fit_golomb` and `fit` check at run time that their counts of values and bits don't overflow, and so does `Encoder.put` past 2^40 values. That would take over 2^48 values. Writing a series uses `fit`, makes the same checks on its estimates of sizes, and also checks that its blocks take under 2^48 bytes.
 - That a context, a block size or a unit is in range, and that a search's `low` isn't above its `high`, are checked at run time.
 
 ## What's only tested
 - **That the format is the one described here, and stays so.** format.stet shares the adaptive rules and a few small helpers with the code, so a change to those could keep every proof and still make older packets unreadable. The bytes are compared with a slow, separate version in tests/plain.tests, and with examples worked by hand.
 - Which other bytes that no encoder writes are refused, such as an impossible number, and which are accepted, such as a needless escape. tests/damage.tests compares each decoder with a slow, separate one.
 - That the time for a packet doesn't depend on the number of contexts.
-- That a series' format stays the same, and which damage inside one is refused, such as a number of units whose value doesn't fit. It's compared with a separate reader in tests/plain.tests, with examples worked by hand, and with a series that was stored before there were units.
-- That a read's time doesn't depend on the length of the series, and that a million values are written in under a second. test/series_speed.stet times both, though it writes only blocks of 1,024 and 65,536.
-- That a series is small, beyond the bound above. tests/series_sizes.tests has the kinds of values in the table, blocks of equal steps in at most 48 bytes, a value that isn't a multiple of the unit, and outliers, which add at most 50 bytes to the blocks that it tries. REVIEWS.md has blocks where one adds far more.
+- That a series' format stays the same, and which damage inside one is refused, such as a number of units whose value doesn't fit. It's compared with a separate reader in tests/plain.tests, with examples worked by hand, and with series that older versions stored, with a unit and without.
+- That a read's time doesn't depend on the length of the series, and that a million values are written in under a second. test/series_speed.stet times the first, and test/writing_speed.sh the second, for the kinds of values in bench/writing.stet.
+- That a series is small, beyond the bound above. tests/series_sizes.tests has the kinds of values in the table, and blocks of equal steps in at most 48 bytes.
+- That a run of zeros, an outlier or a value that isn't a multiple adds at most 50 bytes. tests/zero_runs.tests, tests/outliers.tests and tests/non_multiples.tests try them in drawn patterns, ramps, pulses, curves and waves.
 - How well it compresses: 100,000 zeros take 9 bytes, and 5,000 steady geometric values take within 3.5% of their fitted Rice code, which is at its worst for a mean of about 1.3. A short batch pays more for the shift's climb from 0, such as 25% for 100 values near a million.
