@@ -1,8 +1,7 @@
 // What a value that isn't a multiple of the unit adds to the size of its block.
 import random
-import ./outliers { check_outliers, far_off, replaced }
-import ./samples
-import ./series_sizes { signed_size_of, size_of, unsigned }
+import ./samples { far_off, replaced, unsigned }
+import ./series_checks { check_outliers, signed_size_of, size_of }
 
 // Returns the size of 100,000 timestamps, when the last of every so many is changed.
 fn size_with_changes(period: Int, change: fn(u64) -> u64) -> Size {

@@ -74,6 +74,28 @@ fn running_sums(steps: [Int]) -> List<Int> {
   })
 }
 
+// Each step is drawn evenly from `low` to `high`.
+pub fn walk(start: Int, low: Int, high: Int, count: Size = 100_000) -> List<Int> {
+  var rng = random.new(1), values: List<Int> = [start]
+  for at in 1..count {
+    values.push(values[at - 1] +% (low + rng.below(high - low + 1)))
+  }
+
+  values
+}
+
+pub fn readings(level: Int, count: Size = 100_000) -> List<Int> {
+  var rng = random.new(1)
+  List.filled_by(count, _ => level +% (rng.below(7) - 3))
+}
+
+// Rounds `height` times the sine of each position over `stretch`.
+pub fn wave(count: Size, height: Int, stretch: Int) -> List<Int> {
+  List.filled_by(count, at => {
+    (F64(height) * (F64(at) / F64(stretch)).sin()).round().to_int() else never
+  })
+}
+
 // Draws a signal of one of the kinds that a series is for. Up to 1,024 values stay within 2^40
 // of 0.
 pub fn signal(edit rng: random.Rng, count: Size) -> List<Int> {
@@ -86,8 +108,20 @@ pub fn signal(edit rng: random.Rng, count: Size) -> List<Int> {
     4 => List.filled_by(count, at => height * (at % period))
     5 => List.filled_by(count, at => height * (at / period))
     6 => List.filled_by(count, at => (height << 20) * Int(at % period == 0))
-    else => List.filled_by(count, at => {
-      (F64(height << 10) * (F64(at) / F64(period)).sin()).round().to_int() else never
-    })
+    else => wave(count, height << 10, period)
   }
+}
+
+pub const far_off = [0, 1, -1, 1 << 62, Int.min_value(), Int.max_value()]
+
+pub fn unsigned(values: [Int]) -> List<u64> { values.map(value => u64.wrap(value)) }
+
+pub fn replaced<T: Copy + Owned>(values: [T], at: Int, take value: T) -> List<T> {
+  var changed = copy values
+  changed[at] = value
+  changed
+}
+
+pub fn with_zeros(values: [Int], at: Int, count: Size) -> List<Int> {
+  values[..at] + List.filled(count, 0) + values[at..]
 }

@@ -6,35 +6,10 @@ import sim
 import tasks
 import ./plain
 import ./samples
+import ./series_checks { check_signed, check_unsigned }
 
 const top = u64.max_value()
 const tens: List<u64> = [10, 20, 30, 40, 50, 60, 70]
-
-fn check_unsigned(values: [u64], block_size: Int, unit: Int = 1) {
-  bytes = encode_series(values, block_size, unit)
-  series = Series.open(bytes)
-  expect (series.count, series.block_size, series.is_signed) == (values.size, block_size, false)
-  expect series.unit == unit
-  expect series.all() == values
-  expect plain.read_series(bytes, values.size) == values.map(value => i128(value))
-  for at, value in values { expect series.get(at) == value }
-  for end in 0..=values.size {
-    for start in 0..=end { expect series.range(start, end) == values[start..end] }
-  }
-}
-
-fn check_signed(values: [Int], block_size: Int, unit: Int = 1) {
-  bytes = encode_signed_series(values, block_size, unit)
-  series = Series.open(bytes)
-  expect (series.count, series.block_size, series.is_signed) == (values.size, block_size, true)
-  expect series.unit == unit
-  expect series.all_signed() == values
-  expect plain.read_series(bytes, values.size) == values.map(value => i128(value))
-  for at, value in values { expect series.get_signed(at) == value }
-  for end in 0..=values.size {
-    for start in 0..=end { expect series.range_signed(start, end) == values[start..end] }
-  }
-}
 
 // The fields of a series that has one block of up to 1,024 values.
 fn around(is_signed: Bool, count: u8, form: u8, head: Str, body: Str) -> List<u8> {

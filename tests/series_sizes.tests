@@ -1,36 +1,8 @@
 // How small a series is.
-import golomb { Series, encode, encode_adaptive, encode_series, encode_signed_series }
+import golomb { Series, encode_series }
 import random
-import ./samples
-
-// Returns the size of the series, once its values have come back.
-pub fn size_of(values: [u64], block_size: Int = 1024, unit: Int = 1) -> Size {
-  bytes = encode_series(values, block_size, unit)
-  expect Series.open(bytes).all() == values
-  bytes.size
-}
-
-pub fn signed_size_of(values: [Int], block_size: Int = 1024, unit: Int = 1) -> Size {
-  bytes = encode_signed_series(values, block_size, unit)
-  expect Series.open(bytes).all_signed() == values
-  bytes.size
-}
-
-fn size_by_hand(block: [u64]) -> Size {
-  codes = [golomb.fit(block), golomb.fit_rice(block), golomb.fit_golomb(block)]
-  var shortest = encode_adaptive(block).size
-  for code in codes { shortest = min(shortest, encode(block, code).size) }
-  shortest
-}
-
-// Each block keeps to its own 8 bytes, so no number of them can use up the 24.
-fn check_bound(values: [u64], block_size: Int, unit: Int = 1) {
-  var allowed = size_of([], block_size, unit)
-  expect allowed <= 24
-  for block in values.chunks(block_size) { allowed += size_by_hand(block) + 8 }
-  expect size_of(values, block_size, unit) <= allowed
-  expect signed_size_of(values.map(golomb.unzigzag), block_size, unit) <= allowed
-}
+import ./samples { readings, unsigned, walk, wave }
+import ./series_checks { check_bound, signed_size_of, size_by_hand, size_of }
 
 test "any series is within 8 bytes a block of coding by hand" (values: List<u64>, size: u8) {
   check_bound(values.first_items(20), 1 + size % 20)
@@ -58,27 +30,6 @@ test "100,000 zeros take a few bytes for each block" {
   expect size_of(List.filled(100_000, u64(0))) <= 1000
 }
 
-// Each step is drawn evenly from `low` to `high`.
-fn walk(start: Int, low: Int, high: Int, count: Size = 100_000) -> List<Int> {
-  var rng = random.new(1), values: List<Int> = [start]
-  for at in 1..count {
-    values.push(values[at - 1] +% (low + rng.below(high - low + 1)))
-  }
-
-  values
-}
-
-fn readings(level: Int, count: Size = 100_000) -> List<Int> {
-  var rng = random.new(1)
-  List.filled_by(count, _ => level +% (rng.below(7) - 3))
-}
-
-fn wave(count: Size = 100_000) -> List<Int> {
-  List.filled_by(count, at => (1e4 * (F64(at) / 50.0).sin()).round().to_int() else never)
-}
-
-pub fn unsigned(values: [Int]) -> List<u64> { values.map(value => u64.wrap(value)) }
-
 test "timestamps about a second apart are small, whether they rise or fall" {
   timestamps = unsigned(walk(1_700_000_000_000, 998, 1002))
   expect size_of(timestamps) <= 39_000
@@ -103,7 +54,7 @@ test "readings near a level are small, and two outliers add little" {
   expect size_of(values) <= size + 100
 }
 
-test "a smooth signal is small" { expect signed_size_of(wave()) <= 55_000 }
+test "a smooth signal is small" { expect signed_size_of(wave(100_000, 10_000, 50)) <= 55_000 }
 
 // A level of 64 bits takes 10 bytes in the head.
 test "a level costs the same wherever it is, even where the top bit changes" {
@@ -147,7 +98,7 @@ test "one outlier anywhere leaves the rest of its block cheap" {
     walk(1 << 40, 0, 0, 1024),
     walk(1 << 40, 60, 60, 1024),
     walk(1 << 40, -1002, -998, 1024),
-    wave(1024).map(value => value + 20_000),
+    wave(1024, 10_000, 50).map(value => value + 20_000),
   ]
 
   values = shapes[each(0..5)]

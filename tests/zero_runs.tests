@@ -1,12 +1,7 @@
 // What a run of zeros adds to the size of its block.
 import random
-import ./outliers { replaced }
-import ./samples
-import ./series_sizes { signed_size_of, size_of, unsigned }
-
-fn with_zeros(values: [Int], at: Int, count: Size) -> List<Int> {
-  values[..at] + List.filled(count, 0) + values[at..]
-}
+import ./samples { replaced, unsigned, wave, with_zeros }
+import ./series_checks { signed_size_of, size_of }
 
 fn squares(count: Size) -> List<Int> { List.filled_by(count, at => 1000 * at * at) }
 
@@ -20,8 +15,7 @@ test "zeros after a parabola take few bytes in the largest block" {
 }
 
 test "zeros after a wave take few bytes" {
-  wave = List.filled_by(600, at => (1e7 * (F64(at) / 200.0).sin()).round().to_int() else never)
-  expect signed_size_of(with_zeros(wave, 600, 424)) <= 702
+  expect signed_size_of(with_zeros(wave(600, 10_000_000, 200), 600, 424)) <= 702
 }
 
 test "zeros after each of 100 arcs take few bytes" {
@@ -55,11 +49,7 @@ test "a run of zeros adds at most 50 bytes among any values" (values: List<Int>,
 
 // Two levels all but tie on this wave, and the run takes in its first value.
 test "a run adds at most 50 bytes to a wave whose first value is 0" {
-  wave = List.filled_by(
-    23_026,
-    at => (96_990_983_730.0 * (F64(at) / 15.0).sin()).round().to_int() else never,
-  )
-  check_run(wave, 0, 42_510)
+  check_run(wave(23_026, 96_990_983_730, 15), 0, 42_510)
 }
 
 test "each of several runs adds at most 50 bytes to the largest block" {
