@@ -1,7 +1,14 @@
 // What a value that isn't a multiple of the unit adds to the size of its block.
 import random
-import ./samples { far_off, replaced, unsigned }
+import ./samples { far_off, replaced, unsigned, walk }
 import ./series_checks { check_outliers, signed_size_of, size_of }
+
+test "a value that isn't a multiple of the unit adds at most 50 bytes" {
+  var values = unsigned(walk(1_700_000_000_000, 998, 1002, 10_240).map(ms => ms * 1_000_000))
+  size = size_of(values, unit: 1_000_000)
+  values[500] += 1
+  expect size_of(values, unit: 1_000_000) <= size + 50
+}
 
 // Returns the size of 100,000 timestamps, when the last of every so many is changed.
 fn size_with_changes(period: Int, change: fn(u64) -> u64) -> Size {

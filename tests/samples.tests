@@ -1,4 +1,5 @@
 // Inputs that several tests use.
+import codec
 import golomb { Code }
 import random
 
@@ -125,3 +126,11 @@ pub fn replaced<T: Copy + Owned>(values: [T], at: Int, take value: T) -> List<T>
 pub fn with_zeros(values: [Int], at: Int, count: Size) -> List<Int> {
   values[..at] + List.filled(count, 0) + values[at..]
 }
+
+pub const tens: List<u64> = [10, 20, 30, 40, 50, 60, 70]
+
+// `tens` in blocks of 3, as they were stored before there were units.
+pub const stored_tens: List<u8> =
+  from_hex("000002000000000000000700000000000400000000000900000000000d06d4aa5508d4e8954006d040d0")
+
+pub fn from_hex(digits: Str) -> List<u8> { codec.from_hex(digits) else panic("it isn't hex") }

@@ -1,4 +1,5 @@
-// How small a series is.
+// How small a series is, with and without a unit. What an outlier, a run of zeros or a value that
+// isn't a multiple adds is in outliers.tests, zero_runs.tests and non_multiples.tests.
 import golomb { Series, encode_series }
 import random
 import ./samples { readings, unsigned, walk, wave }
@@ -45,14 +46,7 @@ test "timestamps exactly a minute apart take a few bytes for each block" {
 
 test "sorted ids are small" { expect size_of(unsigned(walk(0, 1, 100))) <= 92_000 }
 
-test "readings near a level are small, and two outliers add little" {
-  var values = unsigned(readings(1_000_000))
-  size = size_of(values)
-  expect size <= 45_000
-  values[500] = 0
-  values[70_000] = u64.max_value()
-  expect size_of(values) <= size + 100
-}
+test "readings near a level are small" { expect size_of(unsigned(readings(1_000_000))) <= 45_000 }
 
 test "a smooth signal is small" { expect signed_size_of(wave(100_000, 10_000, 50)) <= 55_000 }
 
@@ -91,28 +85,6 @@ test "the largest block of equal values or equal steps takes at most 48 bytes" {
   check_equal_steps(Int.min_value(), each(0, 1, Int.min_value()), 65_536)
 }
 
-// An outlier spoils up to three errors, and each can take an escape of 13 bytes.
-test "one outlier anywhere leaves the rest of its block cheap" {
-  shapes = [
-    readings(1_000_000, 1024),
-    walk(1 << 40, 0, 0, 1024),
-    walk(1 << 40, 60, 60, 1024),
-    walk(1 << 40, -1002, -998, 1024),
-    wave(1024, 10_000, 50).map(value => value + 20_000),
-  ]
-
-  values = shapes[each(0..5)]
-  (signed_size, unsigned_size) = (signed_size_of(values), size_of(unsigned(values)))
-  for at in [0, 1, 2, 500, 1022, 1023] {
-    for outlier in [0, -1, Int.min_value(), Int.max_value(), 1 << 61] {
-      var spoiled = copy values
-      spoiled[at] = outlier
-      expect signed_size_of(spoiled) <= signed_size + 50
-      expect size_of(unsigned(spoiled)) <= unsigned_size + 50
-    }
-  }
-}
-
 test "timestamps in nanoseconds are small in a unit of a millisecond" {
   timestamps = unsigned(walk(1_700_000_000_000, 998, 1002).map(ms => ms * 1_000_000))
   expect size_of(timestamps, unit: 1_000_000) <= 38_000
@@ -139,13 +111,6 @@ test "any values that are multiplied by their unit take at most 13 bytes more, a
   counts = numbers.map(golomb.zigzag)
   expect size_of(counts.map(count => count * u64(unit)), block_size, unit)
     <= size_of(counts, block_size) + allowed
-}
-
-test "a value that isn't a multiple of the unit adds at most 50 bytes" {
-  var values = unsigned(walk(1_700_000_000_000, 998, 1002, 10_240).map(ms => ms * 1_000_000))
-  size = size_of(values, unit: 1_000_000)
-  values[500] += 1
-  expect size_of(values, unit: 1_000_000) <= size + 50
 }
 
 test "any series with a unit is within 8 bytes a block of coding by hand" (

@@ -1,0 +1,64 @@
+// A block's patches: how they're stored, and that values come back through them. What they save is
+// in outliers.tests, zero_runs.tests and non_multiples.tests.
+import golomb { Series, encode_series, encode_signed_series }
+import random
+import ./plain
+import ./samples
+
+// The first byte and the patches of a block that has them.
+fn patched(form: u8, numbers: [u64]) -> List<u8> {
+  message = plain.message(numbers, :delta)
+  concat([[64 + form], u32(message.size).be_bytes(), message])
+}
+
+// A first value of 10, with steps of 10.
+const tens_head = "11 0101 00101 0101 00101 0101"
+
+test "a block with an outlier, worked by hand" {
+  var values = List.filled_by(100, at => u64(10 + 10 * at))
+  values[50] += 1 << 60
+  expect encode_series(values)[17..] == patched(6, [1, 0, 50, 1 << 60]) + plain.packed(tens_head)
+}
+
+test "a block with runs of zeros, worked by hand" {
+  (ramp, zeros) = (List.filled_by(100, at => u64(10 + 10 * at)), List.filled(70, u64(0)))
+  expect encode_series(zeros + ramp[..40] + zeros + ramp[40..])[17..]
+    == patched(6, [0, 2, 0, 70, 40, 70]) + plain.packed(tens_head)
+}
+
+test "a block with remainders, worked by hand" {
+  var values = List.filled_by(100, at => u64(10 + 10 * at) * 1_000_000)
+  values[3] += 7
+  values[99] += 999_999
+  expect encode_series(values, unit: 1_000_000)[25..]
+    == patched(128 + 6, [0, 0, 3, 7, 99, 999_999]) + plain.packed(tens_head)
+}
+
+// Each is a run of zeros, a spike or a remainder, at some position.
+type Blemish = zeros(u8, u8) | spike(u8, Int) | remainder(u8, u8)
+
+test "values with any runs of zeros, outliers and remainders come back" (
+  blemishes: List<Blemish>,
+  seed: u16,
+) {
+  var rng = random.new(seed)
+  unit = 1 + samples.any_width(edit rng, 16)
+  var values = samples.signal(edit rng, 256).map(value => (value + 1_000_000) * unit)
+  for blemish in blemishes.first_items(6) {
+    match blemish {
+      :zeros(at, count) => values[at..min(Int(at) + count, 256)].fill(0)
+      :spike(at, value) => values[at] = value
+      :remainder(at, amount) => values[at] = values[at] +% Int(amount)
+    }
+  }
+
+  wrapped = values.map(value => u64.wrap(value))
+  (signed, unsigned) = (encode_signed_series(values, 200, unit), encode_series(wrapped, 200, unit))
+  expect Series.open(signed).all_signed() == values and Series.open(unsigned).all() == wrapped
+  expect plain.read_series(signed, 256) == values.map(value => i128(value))
+  expect plain.read_series(unsigned, 256) == wrapped.map(value => i128(value))
+  for at in [0, rng.below(256), 255] {
+    expect Series.open(signed).get_signed(at) == values[at]
+    expect Series.open(unsigned).range(at / 2, at) == wrapped[at / 2..at]
+  }
+}
