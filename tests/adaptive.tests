@@ -117,6 +117,17 @@ test "a decoder refuses to skip values, or to make them up" {
   expect decoder.next() fails :truncated
 }
 
+test "a stream can't go on past a packet that's cut short, even with a whole copy of it" {
+  packet = packet_of([100, 200, 300])
+  expect packet == samples.from_hex("60000001e500000011240000004968")
+  var decoder = Decoder()
+  decoder.load(packet[..packet.size - 2])
+  for value in [u64(100), 200] { expect decoder.next() == value }
+  expect decoder.next() fails :truncated
+  expect decoder.load(packet) fails :unread_values
+  expect values_of(packet) == [100, 200, 300]
+}
+
 fn zeros(count: Size) -> List<u64> { List.filled(count, u64(0)) }
 
 test "runs, worked by hand" {

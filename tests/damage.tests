@@ -259,3 +259,20 @@ test "a number of units whose value doesn't fit is damage, and is never wrapped"
 test "a block can't be in units if its series has none" {
   expect read_around(128, golomb.encode([1, 2], :gamma)) fails Damaged.truncated
 }
+
+// Reads a block of 100 values that has only a head, in a series with no unit.
+fn read_head(form: u8, head: [u8]) -> List<u64> {
+  bytes =
+    concat([[0, 0, 99], u64(100).be_bytes(), u64(1 + head.size).be_bytes()[2..], [form], head])
+  Series.open(bytes).all()
+}
+
+test "with no unit, a long block that's marked as in units fails as its head would" {
+  (form, size) = each((u8(128), 64), (u8(192), 96))
+  short = golomb.encode([1], :delta)
+  expect read_head(form, short + List.filled(size - 1 - short.size, u8(0))) fails Damaged.truncated
+  expect read_head(form, short + List.filled(size - short.size, u8(0))) fails Damaged.trailing_bits
+  crowded = golomb.encode(List.filled(8 * size - 20, u64(0)), :gamma)
+  expect crowded.size == size
+  expect read_head(form, crowded) fails Damaged.too_large
+}

@@ -31,6 +31,15 @@ test "prices keep their unit's saving when one is between two ticks" {
   expect signed_size_of(replaced(prices, 500, each(-26, Int.max_value())), unit: 25) <= 258
 }
 
+// These wrap at 2^64, so their steps are equal, but those of their numbers of units aren't.
+test "a block is only tried without its unit if over 1 in 64 of its values aren't multiples" {
+  var phases = List.filled_by(1024, at => u64(at) *% (0x9E37_79B9 << 32))
+  for count in 0..16 { phases[50 * count + 49] += 1 }
+  expect size_of(phases, unit: 1 << 32) == 2308
+  phases[50 * 16 + 49] += 1
+  expect size_of(phases, unit: 1 << 32) == 82
+}
+
 // Returns a unit, and a signal of 1,024 multiples of it.
 fn multiples(edit rng: random.Rng) -> (Int, List<Int>) {
   unit = 2 + samples.any_width(edit rng, 19)

@@ -23,6 +23,12 @@ test "zeros after each of 100 arcs take few bytes" {
   expect signed_size_of(List.filled_by(102_400, at => block[at % 1024])) <= 6600
 }
 
+test "short runs are taken out along with a long one" {
+  var values = List.filled_by(1024, at => u64(1_000_000_000 + 60 * at))
+  for (start, end) in [(100, 103), (400, 410), (700, 770)] { values[start..end].fill(0) }
+  expect size_of(values) == 73
+}
+
 // Some signals are far from 0, and some cross it.
 fn signal(edit rng: random.Rng, count: Size) -> List<Int> {
   level = if rng.chance(0.3) { 0 } else { samples.any_width(edit rng, 50) }
