@@ -217,7 +217,7 @@ round_trips.stet and lengths.stet state the main rules, and format.stet gives th
 - Which other bytes that no encoder writes are refused, such as an impossible number, and which are accepted, such as a needless escape. tests/damage.tests compares each decoder with a slow, separate one.
 - That the time for a packet doesn't depend on the number of contexts.
 - That a series' format stays the same, and which damage inside one is refused, such as a number of units whose value doesn't fit. It's compared with a separate reader in tests/plain.tests, with examples worked by hand, and with series that older versions stored, with a unit and without.
-- That a read's time doesn't depend on the length of the series, and that a million values are written in under a second. test/series_speed.stet times the first, and test/writing_speed.sh the second, for the kinds of values in bench/writing.stet.
+- That a read's time doesn't depend on the length of the series, and that a million values are written in under a second. test/series_speed.sh times both, for the kinds of values in bench/series.stet.
 - That a series is small, beyond the bound above. tests/series_sizes.tests has the kinds of values in the table, and blocks of equal steps in at most 48 bytes.
 - That a run of zeros, an outlier or a value that isn't a multiple adds at most 50 bytes. tests/zero_runs.tests, tests/outliers.tests and tests/non_multiples.tests try them in drawn patterns, ramps, pulses, curves and waves.
 - How well it compresses: 100,000 zeros take 9 bytes, and 5,000 steady geometric values take within 3.5% of their fitted Rice code, which is at its worst for a mean of about 1.3. A short batch pays more for the shift's climb from 0, such as 25% for 100 values near a million.

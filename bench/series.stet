@@ -1,5 +1,6 @@
-// Times writing a million values of many kinds as a series, and fails if one takes a second. A
-// slow one is tried again, since the machine may be busy.
+// Checks the two promises about a series' speed: that a million values are written in under a
+// second, and that a read takes no longer in a long series. Slow work is tried again, since the
+// machine may be busy.
 import golomb { Series }
 import random
 
@@ -93,9 +94,9 @@ fn check_wide_values(edit rng: random.Rng, unit: Int) {
 }
 
 // Each step is drawn evenly from `low` to `high`.
-fn walk(edit rng: random.Rng, low: Int, high: Int, unit: Int = 1) -> List<u64> {
+fn walk(edit rng: random.Rng, low: Int, high: Int, unit: Int = 1, size: Size = count) -> List<u64> {
   var last = 1_700_000_000_000
-  List.filled_by(count, _ => {
+  List.filled_by(size, _ => {
     last += low + rng.below(high - low + 1)
     u64(last * unit)
   })
@@ -120,11 +121,46 @@ fn check_kinds_in_readme(edit rng: random.Rng) {
   check("sorted ids", walk(edit rng, 1, 100), 1, sizes)
 }
 
-fn main() {
+fn check_writing() {
   var rng = random.new(1)
   check_kinds_in_readme(edit rng)
   for unit in [1, 2] { check_wide_values(edit rng, unit) }
   check("interleaved ramps", interleaved_ramps(1024, 1 << 32))
   check("bit-reversed numbers", List.filled_by(count, bit_reversed), 1 << 32)
   check("bit-reversed numbers of 56 bits", List.filled_by(count, at => bit_reversed(at) >> 8), 2)
+
+  // These are slow to fit a divisor to, which a series has no need to do.
+  check("large, evenly spaced values", walk(edit rng, 1 << 43, 1 << 43))
+}
+
+// Returns the time for 1,000 scattered positions.
+fn time_reads(series: Series, values: [u64], edit rng: random.Rng) -> Duration {
+  start = Clock.monotonic()
+  for _ in 0..1000 {
+    position = rng.below(values.size)
+    if series.get(position) != values[position] { panic("a value didn't come back") }
+  }
+
+  Clock.monotonic() - start
+}
+
+fn check_reading() {
+  var rng = random.new(2), short_time = 24h, long_time = 24h
+  many = walk(edit rng, 998, 1002, size: 2_048_000)
+  few = many[..10_240]
+  (few_bytes, many_bytes) = (golomb.encode_series(few), golomb.encode_series(many))
+  (short, long) = (Series.open(few_bytes), Series.open(many_bytes))
+  for _ in 0..20 {
+    short_time = min(short_time, time_reads(short, few, edit rng))
+    long_time = min(long_time, time_reads(long, many, edit rng))
+  }
+
+  report = "1,000 reads took {short_time} among 10,240 values, and {long_time} among 2,048,000"
+  Console.print(report)
+  if long_time > short_time * 2 { fail TooSlow { what: report } }
+}
+
+fn main() {
+  check_writing()
+  check_reading()
 }
