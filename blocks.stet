@@ -8,7 +8,8 @@
 //   the body     a message or a packet with the prediction's errors, or else with the values. It
 //                has no bytes if they're all 0
 //
-// Signed values get here already mapped by `zigzag`.
+// Signed values get here already mapped by `zigzag`. This file writes and reads the format, and
+// choice.stet decides what goes in it.
 
 part of golomb
 
@@ -75,68 +76,6 @@ fn encode_block(values: [u64], is_signed: Bool, unit: SeriesUnit) -> List<u8> {
   best.bytes()
 }
 
-// If more than one value in this many has a remainder, the block is also tried without its unit.
-const values_per_remainder = 64
-
-fn best_block_in_unit(values: [u64], is_signed: Bool, unit: SeriesUnit) -> Block {
-  require 1 <= values.size <= max_block_size, unit > 1
-
-  claim result.stands_for(values, is_signed, unit)
-  claim rivals_coding_by_hand(result.byte_count(), values)
-  claim costs_its_quotients(result.byte_count(), values, is_signed, unit)
-
-  Divided { quotients, remainders } = divided(values, is_signed, unit)
-  if remainders.size / 2 <= values.size / values_per_remainder {
-    // Smaller numbers can make a longer packet, so this too has to rival coding the values by hand.
-    var best = block_of_units(quotients, remainders, is_signed)
-    best.try_by_hand(values)
-    proof if not best.is_in_units {
-      prove best.holds(values, is_signed) and best.patches.fills_in(values, values)
-      whole_block_stands_for_itself(best, values, is_signed, unit)
-    }
-
-    return best
-  }
-
-  // Even in gamma, a unit only shortens a codeword by about twice its own bits.
-  plain = best_block(values, is_signed)
-  most_saved = min(plain.size(), values.size * u64(unit).bit_width() / 4)
-  if Patches { remainders }.size() >= most_saved { return plain }
-  in_units = block_of_units(quotients, remainders, is_signed)
-  if in_units.size() < plain.size() { in_units } else { plain }
-}
-
-fn block_of_units(quotients: [u64], take remainders: Pairs, is_signed: Bool) -> Block {
-  require 1 <= quotients.size <= max_block_size
-
-  claim result.has_numbers(quotients, is_signed) and result.is_in_units
-  claim result.patches.remainders == remainders
-  claim if remainders.is_empty() { is_best_size(result.byte_count(), quotients, is_signed) }
-
-  var block = best_block(quotients, is_signed)
-  (block.is_in_units, block.patches.remainders) = (true, remainders)
-  block
-}
-
-fn best_block(values: [u64], is_signed: Bool) -> Block {
-  require 1 <= values.size <= max_block_size
-
-  claim never panics except [to_total]
-  claim terminates
-  claim result.has_numbers(values, is_signed)
-  claim result.patches.remainders.is_empty() and not result.is_in_units
-  claim rivals_coding_by_hand(result.byte_count(), values)
-
-  Patched { patches, rest, draft } = best_patched(values, is_signed)
-  var best = draft.block()
-
-  // The values around the runs get the same chance as they would with no zeros among them.
-  if not patches.zero_runs.is_empty() { best.try_by_hand(rest) }
-  best.patches = patches
-  best.try_by_hand(values)
-  best
-}
-
 fn encode_head(head: [u64]) -> Head {
   require head.size <= max_order + 1
 
@@ -154,86 +93,6 @@ fn adaptive_block(take head: Head, numbers: [u64]) -> Block {
 
   if numbers.all(number => number == 0) { return Block { head, is_adaptive: false, body: [] } }
   Block { head, is_adaptive: true, body: encode_adaptive(numbers) }
-}
-
-// Becomes a packet or a fitted message of the values as they stand, if it needs to in order to be
-// within two bytes of them.
-fn Block.try_by_hand(edit self, values: [u64]) {
-  require 1 <= values.size <= max_block_size
-
-  claim self == old self or (@head.is_empty() and @has_body(values) and @is_plain())
-  claim @byte_count() <= (old self).byte_count()
-  claim rivals_coding_by_hand(@byte_count(), values)
-
-  if 1 + packet_size(values) < @size() { self = adaptive_block([], values) }
-
-  // Only codewords that take fewer bits than this can make a message that's two bytes shorter.
-  bits_to_beat = 8 * (@size() - 2) - delta_bit_count(u64(values.size))
-  if significant_bits(values) >= bits_to_beat { return }
-  code = code_for_message(values, bits_to_beat)
-  proof message_has_its_bits(values, code)
-  if 1 + message_size(values, code) < @size() {
-    self = Block { head: [], is_adaptive: false, body: encode(values, code) }
-  }
-}
-
-// No code writes a number in fewer bits than it has.
-fn significant_bits(numbers: [u64]) -> Int {
-  require numbers.size <= max_block_size
-
-  claim every code: Code { result <= code_bits(numbers, code) } by {
-    codewords_are_no_shorter_than_numbers(numbers, code)
-  }
-
-  numbers.sum(number => max(number.bit_width(), 1))
-}
-
-// A Golomb code saves at most a bit for each number over a Rice code, and so at most a byte for
-// this many, header included. A block has that byte to spare, and the fits are slow on so few.
-const max_unfitted_count = 6
-
-const codes_without_divisor = List.filled_by(64, shift => Code.rice(shift)) + [:gamma, :delta]
-
-// `fit` doesn't count a message's header, so a code with a shorter one can beat it. Its search is
-// spared if no divisor could take fewer than `bits_to_beat`.
-fn code_for_message(numbers: [u64], bits_to_beat: Int) -> Code {
-  claim every other: Code {
-    if could_be_fitted(other, numbers) and code_bits(numbers, other) < bits_to_beat {
-      message_bits(numbers, result) <= message_bits(numbers, other) + 8
-    }
-  } by {
-    as_golomb(numbers, other)
-    if other is :golomb(divisor) {
-      rice_is_near_golomb(numbers, divisor)
-      has_each_code_without_divisor(:rice(remainders_of(divisor).width))
-    } else {
-      has_each_code_without_divisor(other)
-    }
-  }
-
-  if numbers.size <= max_unfitted_count { return shortest_of(codes_without_divisor, numbers) }
-  rice = fit_rice(numbers)
-  prove every shift: Shift {
-    code_bits(numbers, :rice(shift)) == rice_bits(numbers, shift)
-  }
-
-  prove every shift: Shift {
-    message_bits(numbers, rice) <= message_bits(numbers, :rice(shift))
-  }
-
-  if rice.total_bits(numbers) - numbers.size >= bits_to_beat {
-    return shortest_of([rice, :gamma, :delta], numbers)
-  }
-
-  shortest_of([rice, fit(numbers), :gamma, :delta], numbers)
-}
-
-fn shortest_of(codes: [Code], numbers: [u64]) -> Code {
-  require codes.size > 0
-
-  claim every code in codes { message_bits(numbers, result) <= message_bits(numbers, code) }
-
-  codes.min_by(code => header_bits(code) + code.total_bits(numbers)) else never
 }
 
 fn decode_block(block: [u8], is_signed: Bool, unit: SeriesUnit, count: BlockSize) -> List<u64>

@@ -1,81 +1,12 @@
-// Chooses how to code a block. Each way is judged by what it would really take, as a packet and as
-// a message. With a cruder guide, one value could tip the choice to a way that's far costlier.
+// Chooses a block's prediction and its code, as step 3 in choice.stet. Each is judged by what it
+// would really take, as a packet and as a message. With a cruder guide, one value could tip the
+// choice to a way that's far costlier.
 
 part of golomb
 
 // A way to code some values, and about how many bytes it takes. With no code, the prediction's
 // errors go in a packet.
 data Draft { prediction: Prediction, code: Code?, size: Size }
-
-// Some patches, the values that they apply to, and a draft of those.
-data Patched { patches: Patches, rest: List<u64>, draft: Draft }
-
-fn Patched.size(self) -> Int { @patches.size() + @draft.size }
-
-// Runs of at least this many zeros are always taken out. So a block's other values are coded in
-// just the way that they would be without one.
-const long_run = 64
-
-// A block is also tried without its runs of each of these lengths and up. That matters where an
-// outlier has broken up a longer one.
-const shorter_runs = [8, 1]
-
-fn best_patched(values: [u64], is_signed: Bool) -> Patched {
-  require 1 <= values.size <= max_block_size
-
-  claim result.stands_for(values, is_signed)
-
-  longest = longest_zero_run(values)
-  var thinned = Thinned { rest: values, zero_runs: [] }
-  if longest >= long_run and without_zero_runs(values, long_run) is some(found) { thinned = found }
-  var best = patch_outlier(thinned, is_signed), last_size = thinned.rest.size
-  for shortest in shorter_runs {
-    invariant best.stands_for(values, is_signed) and thinned.stands_for(values)
-
-    // Zeros that all stand alone are no worse than other outliers.
-    if longest < max(shortest, 2) { continue }
-    thinner = without_zero_runs(values, shortest) else continue
-    is_new = thinner.rest.size < replace(edit last_size, thinner.rest.size)
-    if not is_new or Patches { zero_runs: thinner.zero_runs }.size() >= best.size() { continue }
-    other = patch_outlier(thinner, is_signed)
-    if other.size() < best.size() { (best, thinned) = (other, thinner) }
-  }
-
-  // An outlier may cost a little less where it was.
-  if best.patches.outliers.is_empty() { return best }
-  plain = patched(Patches { zero_runs: thinned.zero_runs }, thinned.rest, is_signed)
-  if plain.size() <= best.size() { plain } else { best }
-}
-
-fn patch_outlier(thinned: Thinned, is_signed: Bool) -> Patched {
-  claim every values: List<u64> {
-    if thinned.stands_for(values) { result.stands_for(values, is_signed) }
-  }
-
-  Thinned { rest, zero_runs } = thinned
-  smooth = mended(rest, is_signed) else return patched(Patches { zero_runs }, rest, is_signed)
-  patched(Patches { outliers: corrections_between(smooth, rest), zero_runs }, smooth, is_signed)
-}
-
-fn patched(take patches: Patches, take rest: List<u64>, is_signed: Bool) -> Patched {
-  require 1 <= rest.size <= max_block_size
-
-  claim result.patches == patches and result.rest == rest
-  claim result.draft.prediction.predicts(rest, is_signed)
-
-  draft = best_draft(rest, is_signed)
-  Patched { patches, rest, draft }
-}
-
-fn longest_zero_run(values: [u64]) -> Int {
-  var run = 0, longest = 0
-  for value in values {
-    run = (run + 1) * Int(value == 0)
-    longest = max(longest, run)
-  }
-
-  longest
-}
 
 fn best_draft(values: [u64], is_signed: Bool) -> Draft {
   require 1 <= values.size <= max_block_size

@@ -51,6 +51,20 @@ simd fn packet_size(values: [u64]) -> Size {
   total.ceil_div(8)
 }
 
+// A Golomb code saves at most a bit for each number over a Rice code, and so at most a byte for
+// this many, header included. A block has that byte to spare, and the fits are slow on so few.
+const max_unfitted_count = 6
+
+const codes_without_divisor = List.filled_by(64, shift => Code.rice(shift)) + [:gamma, :delta]
+
+fn shortest_of(codes: [Code], numbers: [u64]) -> Code {
+  require codes.size > 0
+
+  claim every code in codes { message_bits(numbers, result) <= message_bits(numbers, code) }
+
+  codes.min_by(code => header_bits(code) + code.total_bits(numbers)) else never
+}
+
 // A code, and the size of a message in it.
 data Fitted { code: Code, size: Size }
 

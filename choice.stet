@@ -1,0 +1,151 @@
+// Chooses how to code a block. A block's layers are described in blocks.stet, and they're chosen
+// from the outside in:
+//
+//   1. The unit. `best_block_in_unit` divides the values by it, if there is one. If many aren't
+//      multiples, it tries the steps below without the unit too.
+//   2. The patches. `best_patched` takes out runs of zeros and the worst outlier, in a few ways,
+//      and keeps the way whose patches and draft are smallest together.
+//   3. The prediction and its code. For each of those ways, `best_draft` in drafts.stet sizes up
+//      the predictions of what's left.
+//   4. The bound. `best_block` writes the winning draft. Then `try_by_hand` in by_hand.stet
+//      replaces it if a plain packet or message of the values would be smaller.
+//
+// Steps 2 and 3 compare many drafts, so they find each one's code by `rough_fit`, which is quick
+// but can miss the best divisor. That's not enough for the promise that a block rivals one coded by
+// hand. So step 4 uses `code_for_message`, which has the exact `fit` but only runs on a winner.
+//
+// Whatever is chosen, the values come back. But a change here changes the bytes of new series.
+
+part of golomb
+
+// If more than one value in this many has a remainder, the block is also tried without its unit.
+const values_per_remainder = 64
+
+fn best_block_in_unit(values: [u64], is_signed: Bool, unit: SeriesUnit) -> Block {
+  require 1 <= values.size <= max_block_size, unit > 1
+
+  claim result.stands_for(values, is_signed, unit)
+  claim rivals_coding_by_hand(result.byte_count(), values)
+  claim costs_its_quotients(result.byte_count(), values, is_signed, unit)
+
+  Divided { quotients, remainders } = divided(values, is_signed, unit)
+  if remainders.size / 2 <= values.size / values_per_remainder {
+    // Smaller numbers can make a longer packet, so this too has to rival coding the values by hand.
+    var best = block_of_units(quotients, remainders, is_signed)
+    best.try_by_hand(values)
+    proof if not best.is_in_units {
+      prove best.holds(values, is_signed) and best.patches.fills_in(values, values)
+      whole_block_stands_for_itself(best, values, is_signed, unit)
+    }
+
+    return best
+  }
+
+  // Even in gamma, a unit only shortens a codeword by about twice its own bits.
+  plain = best_block(values, is_signed)
+  most_saved = min(plain.size(), values.size * u64(unit).bit_width() / 4)
+  if Patches { remainders }.size() >= most_saved { return plain }
+  in_units = block_of_units(quotients, remainders, is_signed)
+  if in_units.size() < plain.size() { in_units } else { plain }
+}
+
+fn block_of_units(quotients: [u64], take remainders: Pairs, is_signed: Bool) -> Block {
+  require 1 <= quotients.size <= max_block_size
+
+  claim result.has_numbers(quotients, is_signed) and result.is_in_units
+  claim result.patches.remainders == remainders
+  claim if remainders.is_empty() { is_best_size(result.byte_count(), quotients, is_signed) }
+
+  var block = best_block(quotients, is_signed)
+  (block.is_in_units, block.patches.remainders) = (true, remainders)
+  block
+}
+
+fn best_block(values: [u64], is_signed: Bool) -> Block {
+  require 1 <= values.size <= max_block_size
+
+  claim never panics except [to_total]
+  claim terminates
+  claim result.has_numbers(values, is_signed)
+  claim result.patches.remainders.is_empty() and not result.is_in_units
+  claim rivals_coding_by_hand(result.byte_count(), values)
+
+  Patched { patches, rest, draft } = best_patched(values, is_signed)
+  var best = draft.block()
+
+  // The values around the runs get the same chance as they would with no zeros among them.
+  if not patches.zero_runs.is_empty() { best.try_by_hand(rest) }
+  best.patches = patches
+  best.try_by_hand(values)
+  best
+}
+
+// Some patches, the values that they apply to, and a draft of those.
+data Patched { patches: Patches, rest: List<u64>, draft: Draft }
+
+fn Patched.size(self) -> Int { @patches.size() + @draft.size }
+
+// Runs of at least this many zeros are always taken out. So a block's other values are coded in
+// just the way that they would be without one.
+const long_run = 64
+
+// A block is also tried without its runs of each of these lengths and up. That matters where an
+// outlier has broken up a longer one.
+const shorter_runs = [8, 1]
+
+fn best_patched(values: [u64], is_signed: Bool) -> Patched {
+  require 1 <= values.size <= max_block_size
+
+  claim result.stands_for(values, is_signed)
+
+  longest = longest_zero_run(values)
+  var thinned = Thinned { rest: values, zero_runs: [] }
+  if longest >= long_run and without_zero_runs(values, long_run) is some(found) { thinned = found }
+  var best = patch_outlier(thinned, is_signed), last_size = thinned.rest.size
+  for shortest in shorter_runs {
+    invariant best.stands_for(values, is_signed) and thinned.stands_for(values)
+
+    // Zeros that all stand alone are no worse than other outliers.
+    if longest < max(shortest, 2) { continue }
+    thinner = without_zero_runs(values, shortest) else continue
+    is_new = thinner.rest.size < replace(edit last_size, thinner.rest.size)
+    if not is_new or Patches { zero_runs: thinner.zero_runs }.size() >= best.size() { continue }
+    other = patch_outlier(thinner, is_signed)
+    if other.size() < best.size() { (best, thinned) = (other, thinner) }
+  }
+
+  // An outlier may cost a little less where it was.
+  if best.patches.outliers.is_empty() { return best }
+  plain = patched(Patches { zero_runs: thinned.zero_runs }, thinned.rest, is_signed)
+  if plain.size() <= best.size() { plain } else { best }
+}
+
+fn patch_outlier(thinned: Thinned, is_signed: Bool) -> Patched {
+  claim every values: List<u64> {
+    if thinned.stands_for(values) { result.stands_for(values, is_signed) }
+  }
+
+  Thinned { rest, zero_runs } = thinned
+  smooth = mended(rest, is_signed) else return patched(Patches { zero_runs }, rest, is_signed)
+  patched(Patches { outliers: corrections_between(smooth, rest), zero_runs }, smooth, is_signed)
+}
+
+fn patched(take patches: Patches, take rest: List<u64>, is_signed: Bool) -> Patched {
+  require 1 <= rest.size <= max_block_size
+
+  claim result.patches == patches and result.rest == rest
+  claim result.draft.prediction.predicts(rest, is_signed)
+
+  draft = best_draft(rest, is_signed)
+  Patched { patches, rest, draft }
+}
+
+fn longest_zero_run(values: [u64]) -> Int {
+  var run = 0, longest = 0
+  for value in values {
+    run = (run + 1) * Int(value == 0)
+    longest = max(longest, run)
+  }
+
+  longest
+}
