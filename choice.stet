@@ -99,25 +99,41 @@ fn best_patched(values: [u64], is_signed: Bool) -> Patched {
   claim result.stands_for(values, is_signed)
 
   longest = longest_zero_run(values)
-  var thinned = Thinned { rest: values, zero_runs: [] }
-  if longest >= long_run and without_zero_runs(values, long_run) is some(found) { thinned = found }
-  var best = patch_outlier(thinned, is_signed), last_size = thinned.rest.size
-  for shortest in shorter_runs {
-    invariant best.stands_for(values, is_signed) and thinned.stands_for(values)
+  without_long = if longest >= long_run { without_zero_runs(values, long_run) } else { none }
+  var chosen = without_long else Thinned { rest: values, zero_runs: [] }
+  var best = patch_outlier(chosen, is_signed)
+  for way in take thinner_ways(values, longest, chosen.rest.size) {
+    invariant best.stands_for(values, is_signed) and chosen.stands_for(values)
 
-    // Zeros that all stand alone are no worse than other outliers.
-    if longest < max(shortest, 2) { continue }
-    thinner = without_zero_runs(values, shortest) else continue
-    is_new = thinner.rest.size < replace(edit last_size, thinner.rest.size)
-    if not is_new or Patches { zero_runs: thinner.zero_runs }.size() >= best.size() { continue }
-    other = patch_outlier(thinner, is_signed)
-    if other.size() < best.size() { (best, thinned) = (other, thinner) }
+    // A way isn't worth drafting if its runs alone take as much as the best so far.
+    if Patches { zero_runs: way.zero_runs }.size() >= best.size() { continue }
+    other = patch_outlier(way, is_signed)
+    if other.size() < best.size() { (chosen, best) = (way, other) }
   }
 
   // An outlier may cost a little less where it was.
   if best.patches.outliers.is_empty() { return best }
-  plain = patched(Patches { zero_runs: thinned.zero_runs }, thinned.rest, is_signed)
+  plain = patched(Patches { zero_runs: chosen.zero_runs }, chosen.rest, is_signed)
   if plain.size() <= best.size() { plain } else { best }
+}
+
+// Returns the ways to take out shorter runs too, given the longest run and how many values the long
+// ones leave. Each leaves fewer than the one before it, so that none is drafted twice.
+fn thinner_ways(values: [u64], longest: Int, left_count: Size) -> List<Thinned> {
+  require values.size <= max_block_size
+
+  claim every way in result { way.stands_for(values) }
+
+  var ways = List<Thinned>()
+  for shortest in shorter_runs {
+    // Zeros that all stand alone are no worse than other outliers.
+    if longest < max(shortest, 2) { continue }
+    way = without_zero_runs(values, shortest) else continue
+    count_before = ways.last()?.rest.size else left_count
+    if way.rest.size < count_before { ways.push(way) }
+  }
+
+  ways
 }
 
 fn patch_outlier(thinned: Thinned, is_signed: Bool) -> Patched {

@@ -64,13 +64,26 @@ simd fn outline_of(prediction: Prediction) -> Outline {
   }
 }
 
-// Whether two predictions differ only in their levels, and by too little to matter beside their
-// errors. Small errors are always worth a closer look. `count` is the number of values.
+// A gap between two levels is lost among errors that take this many more bits than it has, since
+// they're then about 8 times as large. This limit and the next two trade time against size.
+const gap_margin_bits = 4
+
+// A gap counts as at least this wide, so that errors of under 12 bits always get a closer look.
+// Among small errors, even a gap of 1 can make or break runs of zeros.
+const min_gap_bits = 8
+
+// Two least sizes agree if they're within a byte for this many values, or 1/16 of a bit for each.
+// If they don't, one level may lie on a cluster of the values, however small the gap is.
+const values_per_byte_apart = 128
+
+// Whether two predictions differ only in their levels, and by too little to be worth drafting both.
+// `count` is the number of values.
 fn Outline.is_like(self, other: Outline, count: BlockSize) -> Bool {
   gap = zigzag(@level -% other.level)
+  bits_per_error = 8 * @least_size / count
   @head_count == other.head_count
-    and max(gap.bit_width(), 8) + 4 <= 8 * @least_size / count
-    and (@least_size - other.least_size).abs() <= count / 128
+    and max(gap.bit_width(), min_gap_bits) + gap_margin_bits <= bits_per_error
+    and (@least_size - other.least_size).abs() <= count / values_per_byte_apart
 }
 
 fn head_size(head: [u64]) -> Size {

@@ -8,6 +8,11 @@ part of golomb
 // With fewer values, there's too little to tell an outlier by, or for one to spoil.
 const min_mended_count = 8
 
+// How many numbers on each side of an outlier are used to guess it. The two just before it give a
+// level and a slope, and one more checks them. Two after it check that the same ones carry on.
+const neighbors_before = 3
+const neighbors_after = 2
+
 // Returns the values with their worst outlier replaced, or none if no value stands out.
 fn mended(values: [u64], is_signed: Bool) -> List<u64>? {
   claim if result is some(other) { other.size == values.size }
@@ -15,7 +20,9 @@ fn mended(values: [u64], is_signed: Bool) -> List<u64>? {
   if values.size < min_mended_count { return none }
   numbers = values.map(value => to_number(value, is_signed))
   at = try find_outlier(numbers, is_signed)
-  guess = if at >= 3 {
+
+  // Near the start there's too little before it to guess from, so the numbers are read backward.
+  guess = if at >= neighbors_before {
     likely_number(numbers, at)
   } else {
     likely_number(numbers.reversed(), numbers.size - 1 - at)
@@ -25,6 +32,11 @@ fn mended(values: [u64], is_signed: Bool) -> List<u64>? {
   changed[at] = from_number(guess, is_signed)
   changed
 }
+
+// An outlier stands out by more bits than a usual step has, and this many more, so it's over about
+// 16 steps high. That's near where a code that suits the steps starts to escape. Anything lower
+// takes only a few bytes where it is, and a block's first patch takes at least 7.
+const outlier_margin_bits = 4
 
 // Returns the position of the number that's furthest above or below both of its neighbors, if
 // that's by far more than a usual step.
@@ -46,7 +58,7 @@ simd fn find_outlier(numbers: [Int], is_signed: Bool) -> Size? {
     step_bits += (max(keys[at], keys[at - 1]) - min(keys[at], keys[at - 1])).bit_width()
   }
 
-  if height.bit_width() > step_bits / last + 4 { worst } else { none }
+  if height.bit_width() > step_bits / last + outlier_margin_bits { worst } else { none }
 }
 
 inline fn protrusion(key: u64, a: u64, b: u64) -> u64 {
@@ -56,15 +68,17 @@ inline fn protrusion(key: u64, a: u64, b: u64) -> u64 {
 // Guesses a number from the other place whose surroundings are most like its own, apart from their
 // level and slope. So it's exact in a repeating pattern, a ramp or a parabola.
 fn likely_number(numbers: [Int], at: Size) -> Int {
-  require 3 <= at < numbers.size
+  require neighbors_before <= at < numbers.size
 
-  after = min(2, numbers.size - 1 - at)
+  after = min(neighbors_after, numbers.size - 1 - at)
   var guess = numbers[at - 1], least_miss = u64.max_value()
-  for place in 3..numbers.size - after {
+  for place in neighbors_before..numbers.size - after {
     level = numbers[at - 1] -% numbers[place - 1]
     slope = level -% (numbers[at - 2] -% numbers[place - 2])
+
+    // Offsets -2 and -1 can't miss, since they gave the level and the slope, and 0 is the outlier.
     var miss = u64(0)
-    for offset in [-3, 1, 2] {
+    for offset in [-neighbors_before, 1, neighbors_after] {
       if offset > after { break }
       expected = numbers[place + offset] +% level +% slope *% (offset + 1)
       miss = max(miss, zigzag(numbers[at + offset] -% expected))
