@@ -8,6 +8,14 @@
 //   the body     a message or a packet with the prediction's errors, or else with the values. It
 //                has no bytes if they're all 0
 //
+// A reader builds the values in four layers, and the code and the proofs are named for them:
+//
+//   errors       the numbers in the body
+//   rest         what the head restores from the errors, or the errors if there's no head
+//   quotients    the rest, with its outliers patched and its runs of zeros put back
+//   values       the quotients times the unit, with their leftovers patched in. If the block isn't
+//                in units, its unit is 1
+//
 // Signed values get here already mapped by `zigzag`. This file writes and reads the format, and
 // choice.stet decides what goes in it.
 
@@ -33,10 +41,10 @@ fn Block.bytes(self) -> List<u8> {
   proved require @byte_count() < 1 << 32
 
   claim result.size == @byte_count() and (result[0] >= 128) == @is_in_units
-  claim every numbers: List<u64> {
+  claim every quotients: List<u64> {
     every is_signed: Bool {
-      if @has_numbers(numbers, is_signed) {
-        has_numbers(result[1..], result[0] % 128, @patches, numbers, is_signed)
+      if @has_quotients(quotients, is_signed) {
+        bytes_have_quotients(result[1..], result[0] % 128, @patches, quotients, is_signed)
       }
     }
   }
@@ -46,8 +54,8 @@ fn Block.bytes(self) -> List<u8> {
   bytes = concat([[u8(flags + form)], patches, @head, @body])
   prove every rest: List<u64> {
     every is_signed: Bool {
-      if @holds(rest, is_signed) {
-        has_fields(bytes[1..][patches.size..], bytes[0] % 128 % 64, rest, is_signed)
+      if @has_rest(rest, is_signed) {
+        bytes_have_rest(bytes[1..][patches.size..], bytes[0] % 128 % 64, rest, is_signed)
       }
     }
   }
@@ -58,7 +66,7 @@ fn Block.bytes(self) -> List<u8> {
 fn encode_block(values: [u64], is_signed: Bool, unit: SeriesUnit) -> List<u8> {
   require 1 <= values.size <= max_block_size
 
-  claim is_block_of(result, values, is_signed, unit)
+  claim bytes_have_values(result, values, is_signed, unit)
   claim rivals_coding_by_hand(result.size, values)
   claim costs_its_quotients(result.size, values, is_signed, unit)
 
@@ -72,7 +80,7 @@ fn encode_block(values: [u64], is_signed: Bool, unit: SeriesUnit) -> List<u8> {
   if unit > 1 { return best_block_in_unit(values, is_signed, unit).bytes() }
   best = best_block(values, is_signed)
   prove is_best_size(best.byte_count(), values, is_signed)
-  proof whole_block_stands_for_itself(best, values, is_signed, unit)
+  proof quotients_are_values(best, values, is_signed, unit)
   best.bytes()
 }
 
@@ -85,21 +93,21 @@ fn encode_head(head: [u64]) -> Head {
   encode(head, :delta)
 }
 
-fn adaptive_block(take head: Head, numbers: [u64]) -> Block {
-  require 1 <= numbers.size <= max_block_size
+fn adaptive_block(take head: Head, errors: [u64]) -> Block {
+  require 1 <= errors.size <= max_block_size
 
-  claim result.head == head and result.has_body(numbers) and result.is_plain()
-  claim 8 * result.body.size <= batch_digits(numbers).size + 7
+  claim result.head == head and result.has_errors(errors) and result.is_plain()
+  claim 8 * result.body.size <= batch_digits(errors).size + 7
 
-  if numbers.all(number => number == 0) { return Block { head, is_adaptive: false, body: [] } }
-  Block { head, is_adaptive: true, body: encode_adaptive(numbers) }
+  if errors.all(error => error == 0) { return Block { head, is_adaptive: false, body: [] } }
+  Block { head, is_adaptive: true, body: encode_adaptive(errors) }
 }
 
 fn decode_block(block: [u8], is_signed: Bool, unit: SeriesUnit, count: BlockSize) -> List<u64>
     fails Damaged {
   claim if succeeds { result.size == count }
   claim every values: List<u64> {
-    if values.size == count and is_block_of(block, values, is_signed, unit) {
+    if values.size == count and bytes_have_values(block, values, is_signed, unit) {
       succeeds and result == values
     }
   }
@@ -109,7 +117,7 @@ fn decode_block(block: [u8], is_signed: Bool, unit: SeriesUnit, count: BlockSize
   if block.size > max_block_bytes(count) { fail :trailing_bits }
   form = block.first() else fail :truncated
   is_in_units = unit > 1 and form >= in_units_flag
-  numbers = decode_numbers(
+  numbers = decode_quotients(
     block[1..],
     if is_in_units { form - in_units_flag } else { form },
     is_signed,
@@ -119,63 +127,64 @@ fn decode_block(block: [u8], is_signed: Bool, unit: SeriesUnit, count: BlockSize
 }
 
 // Decodes all that follows the first byte, which is given as `form`, without its flag for units.
-fn decode_numbers(bytes: [u8], form: u8, is_signed: Bool, count: BlockSize) -> Divided
+fn decode_quotients(bytes: [u8], form: u8, is_signed: Bool, count: BlockSize) -> Divided
     fails Damaged {
   claim if succeeds { result.quotients.size == count }
-  claim every numbers: List<u64> {
+  claim every quotients: List<u64> {
     every expected: Patches {
-      if numbers.size == count and has_numbers(bytes, form, expected, numbers, is_signed) {
-        succeeds and result.quotients == numbers and result.remainders == expected.remainders
+      if quotients.size == count
+          and bytes_have_quotients(bytes, form, expected, quotients, is_signed) {
+        succeeds and result.quotients == quotients and result.leftovers == expected.leftovers
       }
     }
   }
 
   has_patches = patches_flag <= form < in_units_flag
   (patches, end) = if has_patches { read_patches(bytes) } else { (Patches {}, 0) }
-  Patches { outliers, zero_runs, remainders } = take patches
+  Patches { outliers, zero_runs, leftovers } = take patches
   fields_form = if has_patches { form - patches_flag } else { form }
-  rest = decode_fields(bytes[end..], fields_form, is_signed, count_outside_runs(count, zero_runs))
-  Divided { quotients: with_zero_runs(corrected(rest, outliers), zero_runs), remainders }
+  rest = decode_rest(bytes[end..], fields_form, is_signed, count_outside_runs(count, zero_runs))
+  Divided { quotients: with_zero_runs(patched(rest, outliers), zero_runs), leftovers }
 }
 
 // Decodes the head and the body. `form` is the block's first byte, without its flags.
-fn decode_fields(fields: [u8], form: u8, is_signed: Bool, count: BlockSize) -> List<u64>
+fn decode_rest(fields: [u8], form: u8, is_signed: Bool, count: BlockSize) -> List<u64>
     fails Damaged {
   claim if succeeds { result.size == count }
-  claim every values: List<u64> {
-    if values.size == count and has_fields(fields, form, values, is_signed) {
-      succeeds and result == values
+  claim every rest: List<u64> {
+    if rest.size == count and bytes_have_rest(fields, form, rest, is_signed) {
+      succeeds and result == rest
     }
   }
 
   (head_end, is_adaptive) = (Int(form / 2), form % 2 == 1)
   body = fields.slice(head_end, fields.size) else fail :truncated
-  if head_end == 0 { return decode_body(body, is_adaptive, count) }
+  if head_end == 0 { return decode_errors(body, is_adaptive, count) }
   head = decode(fields[..head_end])
   order = head.size - 1
   if order < 0 or order > max_order or order >= count { fail :too_large }
-  restore(head, decode_body(body, is_adaptive, count - order), is_signed)
+  restore(head, decode_errors(body, is_adaptive, count - order), is_signed)
 }
 
 // No block is longer than its first byte and a message in delta, at 77 bits for each value.
 fn max_block_bytes(count: BlockSize) -> Int { 12 + 10 * count }
 
-fn decode_body(body: [u8], is_adaptive: Bool, count: BlockSize) -> List<u64> fails Damaged {
+fn decode_errors(body: [u8], is_adaptive: Bool, count: BlockSize) -> List<u64> fails Damaged {
   claim if succeeds { result.size == count }
   claim every expected: List<u64> {
-    if expected.size == count and is_body_of(body, is_adaptive, expected) {
+    if expected.size == count and bytes_have_errors(body, is_adaptive, expected) {
       succeeds and result == expected
     }
   }
 
   if body.is_empty() { return List.filled(count, u64(0)) }
-  numbers = if is_adaptive {
+  errors = if is_adaptive {
     decode_adaptive(body, count) catch TooManyValues(_) { fail Damaged.trailing_bits }
   } else {
     decode(body)
   }
 
-  if numbers.size < count { fail :truncated }
-  if numbers.size > count { fail :trailing_bits }
-  numbers
+  if errors.size < count { fail :truncated }
+  if errors.size > count { fail :trailing_bits }
+  errors
 }

@@ -8,7 +8,7 @@ part of golomb
 fn Block.try_by_hand(edit self, values: [u64]) {
   require 1 <= values.size <= max_block_size
 
-  claim self == old self or (@head.is_empty() and @has_body(values) and @is_plain())
+  claim self == old self or (@head.is_empty() and @has_errors(values) and @is_plain())
   claim @byte_count() <= (old self).byte_count()
   claim rivals_coding_by_hand(@byte_count(), values)
 

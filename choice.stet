@@ -18,24 +18,24 @@
 
 part of golomb
 
-// If more than one value in this many has a remainder, the block is also tried without its unit.
-const values_per_remainder = 64
+// If more than one value in this many has a leftover, the block is also tried without its unit.
+const values_per_leftover = 64
 
 fn best_block_in_unit(values: [u64], is_signed: Bool, unit: SeriesUnit) -> Block {
   require 1 <= values.size <= max_block_size, unit > 1
 
-  claim result.stands_for(values, is_signed, unit)
+  claim result.has_values(values, is_signed, unit)
   claim rivals_coding_by_hand(result.byte_count(), values)
   claim costs_its_quotients(result.byte_count(), values, is_signed, unit)
 
-  Divided { quotients, remainders } = divided(values, is_signed, unit)
-  if remainders.size / 2 <= values.size / values_per_remainder {
+  Divided { quotients, leftovers } = divided(values, is_signed, unit)
+  if leftovers.size / 2 <= values.size / values_per_leftover {
     // Smaller numbers can make a longer packet, so this too has to rival coding the values by hand.
-    var best = block_of_units(quotients, remainders, is_signed)
+    var best = block_of_units(quotients, leftovers, is_signed)
     best.try_by_hand(values)
     proof if not best.is_in_units {
-      prove best.holds(values, is_signed) and best.patches.fills_in(values, values)
-      whole_block_stands_for_itself(best, values, is_signed, unit)
+      prove best.has_rest(values, is_signed) and best.patches.fills_in(values, values)
+      quotients_are_values(best, values, is_signed, unit)
     }
 
     return best
@@ -44,20 +44,20 @@ fn best_block_in_unit(values: [u64], is_signed: Bool, unit: SeriesUnit) -> Block
   // Even in gamma, a unit only shortens a codeword by about twice its own bits.
   plain = best_block(values, is_signed)
   most_saved = min(plain.size(), values.size * u64(unit).bit_width() / 4)
-  if Patches { remainders }.size() >= most_saved { return plain }
-  in_units = block_of_units(quotients, remainders, is_signed)
+  if Patches { leftovers }.size() >= most_saved { return plain }
+  in_units = block_of_units(quotients, leftovers, is_signed)
   if in_units.size() < plain.size() { in_units } else { plain }
 }
 
-fn block_of_units(quotients: [u64], take remainders: Pairs, is_signed: Bool) -> Block {
+fn block_of_units(quotients: [u64], take leftovers: Pairs, is_signed: Bool) -> Block {
   require 1 <= quotients.size <= max_block_size
 
-  claim result.has_numbers(quotients, is_signed) and result.is_in_units
-  claim result.patches.remainders == remainders
-  claim if remainders.is_empty() { is_best_size(result.byte_count(), quotients, is_signed) }
+  claim result.has_quotients(quotients, is_signed) and result.is_in_units
+  claim result.patches.leftovers == leftovers
+  claim if leftovers.is_empty() { is_best_size(result.byte_count(), quotients, is_signed) }
 
   var block = best_block(quotients, is_signed)
-  (block.is_in_units, block.patches.remainders) = (true, remainders)
+  (block.is_in_units, block.patches.leftovers) = (true, leftovers)
   block
 }
 
@@ -66,11 +66,11 @@ fn best_block(values: [u64], is_signed: Bool) -> Block {
 
   claim never panics except [to_total]
   claim terminates
-  claim result.has_numbers(values, is_signed)
-  claim result.patches.remainders.is_empty() and not result.is_in_units
+  claim result.has_quotients(values, is_signed)
+  claim result.patches.leftovers.is_empty() and not result.is_in_units
   claim rivals_coding_by_hand(result.byte_count(), values)
 
-  Patched { patches, rest, draft } = best_patched(values, is_signed)
+  PatchedDraft { patches, rest, draft } = best_patched(values, is_signed)
   var best = draft.block()
 
   // The values around the runs get the same chance as they would with no zeros among them.
@@ -81,9 +81,9 @@ fn best_block(values: [u64], is_signed: Bool) -> Block {
 }
 
 // Some patches, the values that they apply to, and a draft of those.
-data Patched { patches: Patches, rest: List<u64>, draft: Draft }
+data PatchedDraft { patches: Patches, rest: List<u64>, draft: Draft }
 
-fn Patched.size(self) -> Int { @patches.size() + @draft.size }
+fn PatchedDraft.size(self) -> Int { @patches.size() + @draft.size }
 
 // Runs of at least this many zeros are always taken out. So a block's other values are coded in
 // just the way that they would be without one.
@@ -93,27 +93,27 @@ const long_run = 64
 // outlier has broken up a longer one.
 const shorter_runs = [8, 1]
 
-fn best_patched(values: [u64], is_signed: Bool) -> Patched {
+fn best_patched(values: [u64], is_signed: Bool) -> PatchedDraft {
   require 1 <= values.size <= max_block_size
 
-  claim result.stands_for(values, is_signed)
+  claim result.has_quotients(values, is_signed)
 
   longest = longest_zero_run(values)
   without_long = if longest >= long_run { without_zero_runs(values, long_run) } else { none }
   var chosen = without_long else Thinned { rest: values, zero_runs: [] }
-  var best = patch_outlier(chosen, is_signed)
+  var best = draft_without_outlier(chosen, is_signed)
   for way in take thinner_ways(values, longest, chosen.rest.size) {
-    invariant best.stands_for(values, is_signed) and chosen.stands_for(values)
+    invariant best.has_quotients(values, is_signed) and chosen.is_thinned_from(values)
 
     // A way isn't worth drafting if its runs alone take as much as the best so far.
     if Patches { zero_runs: way.zero_runs }.size() >= best.size() { continue }
-    other = patch_outlier(way, is_signed)
+    other = draft_without_outlier(way, is_signed)
     if other.size() < best.size() { (chosen, best) = (way, other) }
   }
 
   // An outlier may cost a little less where it was.
   if best.patches.outliers.is_empty() { return best }
-  plain = patched(Patches { zero_runs: chosen.zero_runs }, chosen.rest, is_signed)
+  plain = draft_with(Patches { zero_runs: chosen.zero_runs }, chosen.rest, is_signed)
   if plain.size() <= best.size() { plain } else { best }
 }
 
@@ -122,7 +122,7 @@ fn best_patched(values: [u64], is_signed: Bool) -> Patched {
 fn thinner_ways(values: [u64], longest: Int, left_count: Size) -> List<Thinned> {
   require values.size <= max_block_size
 
-  claim every way in result { way.stands_for(values) }
+  claim every way in result { way.is_thinned_from(values) }
 
   var ways = List<Thinned>()
   for shortest in shorter_runs {
@@ -136,24 +136,25 @@ fn thinner_ways(values: [u64], longest: Int, left_count: Size) -> List<Thinned> 
   ways
 }
 
-fn patch_outlier(thinned: Thinned, is_signed: Bool) -> Patched {
+fn draft_without_outlier(thinned: Thinned, is_signed: Bool) -> PatchedDraft {
   claim every values: List<u64> {
-    if thinned.stands_for(values) { result.stands_for(values, is_signed) }
+    if thinned.is_thinned_from(values) { result.has_quotients(values, is_signed) }
   }
 
   Thinned { rest, zero_runs } = thinned
-  smooth = mended(rest, is_signed) else return patched(Patches { zero_runs }, rest, is_signed)
-  patched(Patches { outliers: corrections_between(smooth, rest), zero_runs }, smooth, is_signed)
+  smooth =
+    without_outlier(rest, is_signed) else return draft_with(Patches { zero_runs }, rest, is_signed)
+  draft_with(Patches { outliers: patches_between(smooth, rest), zero_runs }, smooth, is_signed)
 }
 
-fn patched(take patches: Patches, take rest: List<u64>, is_signed: Bool) -> Patched {
+fn draft_with(take patches: Patches, take rest: List<u64>, is_signed: Bool) -> PatchedDraft {
   require 1 <= rest.size <= max_block_size
 
   claim result.patches == patches and result.rest == rest
   claim result.draft.prediction.predicts(rest, is_signed)
 
   draft = best_draft(rest, is_signed)
-  Patched { patches, rest, draft }
+  PatchedDraft { patches, rest, draft }
 }
 
 fn longest_zero_run(values: [u64]) -> Int {

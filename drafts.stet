@@ -110,7 +110,7 @@ fn Draft.block(self) -> Block {
   claim result.is_plain()
   claim every values: List<u64> {
     every is_signed: Bool {
-      if @prediction.predicts(values, is_signed) { result.holds(values, is_signed) }
+      if @prediction.predicts(values, is_signed) { result.has_rest(values, is_signed) }
     }
   }
 

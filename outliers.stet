@@ -1,12 +1,13 @@
-// Finds a block's worst outlier, and a value to code in its place. Left in, it could spoil three
-// errors, and throw a packet out of run mode or raise its shift for long after.
+// Finds a block's worst outlier, and a value to code in its place, which a patch turns back into
+// it. Left in, it could spoil three errors, and throw a packet out of run mode or raise its shift
+// for long after.
 //
 // These are only guesses. A bad one costs bytes, and never changes what's read back.
 
 part of golomb
 
 // With fewer values, there's too little to tell an outlier by, or for one to spoil.
-const min_mended_count = 8
+const min_count_for_outlier = 8
 
 // How many numbers on each side of an outlier are used to guess it. The two just before it give a
 // level and a slope, and one more checks them. Two after it check that the same ones carry on.
@@ -14,10 +15,10 @@ const neighbors_before = 3
 const neighbors_after = 2
 
 // Returns the values with their worst outlier replaced, or none if no value stands out.
-fn mended(values: [u64], is_signed: Bool) -> List<u64>? {
+fn without_outlier(values: [u64], is_signed: Bool) -> List<u64>? {
   claim if result is some(other) { other.size == values.size }
 
-  if values.size < min_mended_count { return none }
+  if values.size < min_count_for_outlier { return none }
   numbers = values.map(value => to_number(value, is_signed))
   at = try find_outlier(numbers, is_signed)
 
@@ -41,7 +42,7 @@ const outlier_margin_bits = 4
 // Returns the position of the number that's furthest above or below both of its neighbors, if
 // that's by far more than a usual step.
 simd fn find_outlier(numbers: [Int], is_signed: Bool) -> Size? {
-  require numbers.size >= min_mended_count
+  require numbers.size >= min_count_for_outlier
 
   claim if result is some(found) { found < numbers.size }
 

@@ -4,22 +4,23 @@
 //
 //   outliers        a position, and an amount to add to the value there, which wraps at 64 bits
 //   runs of zeros   how many of the values so far come before it, and its length
-//   remainders      as for outliers, but once numbers of units have been multiplied by the unit
+//   leftovers       as for outliers, but once numbers of units have been multiplied by the unit. A
+//                   leftover is what a value that isn't a multiple has beyond its whole units
 
 part of golomb
 
 type Pairs = List<u64> where it.size % 2 == 0
 
-data Patches { outliers: Pairs = [], zero_runs: Pairs = [], remainders: Pairs = [] }
+data Patches { outliers: Pairs = [], zero_runs: Pairs = [], leftovers: Pairs = [] }
 
 fn Patches.is_empty(self) -> Bool {
-  @outliers.is_empty() and @zero_runs.is_empty() and @remainders.is_empty()
+  @outliers.is_empty() and @zero_runs.is_empty() and @leftovers.is_empty()
 }
 
 fn Patches.numbers(self) -> List<u64> {
   claim result == listed_patches(self)
 
-  [u64(@outliers.size / 2), u64(@zero_runs.size / 2)] + @outliers + @zero_runs + @remainders
+  [u64(@outliers.size / 2), u64(@zero_runs.size / 2)] + @outliers + @zero_runs + @leftovers
 }
 
 // Undoes `numbers`.
@@ -35,7 +36,7 @@ fn Patches.of_numbers(numbers: [u64]) -> Patches fails Damaged {
   Patches {
     outliers: pairs[..runs_start],
     zero_runs: pairs[runs_start..runs_end],
-    remainders: pairs[runs_end..],
+    leftovers: pairs[runs_end..],
   }
 }
 
@@ -76,15 +77,15 @@ fn read_patches(bytes: [u8]) -> (Patches, Size) fails Damaged {
 }
 
 // Returns the pairs that turn `bases` into `values`.
-fn corrections_between(bases: [u64], values: [u64]) -> Pairs {
+fn patches_between(bases: [u64], values: [u64]) -> Pairs {
   require bases.size == values.size
 
-  claim corrects(result, bases, values)
+  claim patches_give(result, bases, values)
   claim if bases == values { result.is_empty() }
 
   var pairs = List<u64>()
   for at, value in values {
-    invariant pairs.size % 2 == 0 and corrects(pairs, bases, values[..at] + bases[at..])
+    invariant pairs.size % 2 == 0 and patches_give(pairs, bases, values[..at] + bases[at..])
 
     if value != bases[at] { pairs.extend([u64(at), value -% bases[at]]) }
   }
@@ -92,8 +93,8 @@ fn corrections_between(bases: [u64], values: [u64]) -> Pairs {
   pairs
 }
 
-fn corrected(take values: List<u64>, pairs: Pairs) -> List<u64> fails Damaged {
-  claim succeeds == are_corrections(pairs, (old values).size)
+fn patched(take values: List<u64>, pairs: Pairs) -> List<u64> fails Damaged {
+  claim succeeds == are_within(pairs, (old values).size)
   claim if succeeds { result == with_amounts(old values, pairs) }
 
   for pair in 0..pairs.size / 2 {
@@ -112,7 +113,7 @@ data Thinned { rest: List<u64>, zero_runs: Pairs } where 1 <= rest.size <= max_b
 fn without_zero_runs(values: [u64], shortest: Int) -> Thinned? {
   require shortest >= 1, values.size <= max_block_size
 
-  claim if result is some(thinned) { thinned.stands_for(values) }
+  claim if result is some(thinned) { thinned.is_thinned_from(values) }
 
   var rest = List<u64>(), zero_runs = List<u64>(), at: Size = 0
   while at < values.size {

@@ -141,7 +141,7 @@ pub fn Series.open(bytes: [u8]) -> Series fails Damaged {
         every unit: SeriesUnit {
           if is_series_of(bytes, values, is_signed, size, unit) {
             succeeds
-              and result.holds(values)
+              and result.has_values(values)
               and result.is_signed == is_signed
               and result.block_size == size
               and result.unit == unit
@@ -239,7 +239,7 @@ pub fn Series.all_signed(self, max_values: Size = system.default_decode_limit) -
 
 fn Series.read_one(self, as_signed: Bool, position: Int) -> u64 fails Damaged | BadRead {
   claim every values: List<u64> {
-    if @holds(values) and as_signed == @is_signed and 0 <= position < @count {
+    if @has_values(values) and as_signed == @is_signed and 0 <= position < @count {
       succeeds and result == values[position]
     }
   }
@@ -253,7 +253,7 @@ fn Series.read_range(self, as_signed: Bool, start: Int, end: Int) -> List<u64>
     fails Damaged | BadRead {
   claim if succeeds { result.size == end - start }
   claim every expected: List<u64> {
-    if @holds(expected) and as_signed == @is_signed and 0 <= start <= end <= @count {
+    if @has_values(expected) and as_signed == @is_signed and 0 <= start <= end <= @count {
       succeeds and result == expected[start..end]
     }
   }
@@ -266,7 +266,7 @@ fn Series.read_range(self, as_signed: Bool, start: Int, end: Int) -> List<u64>
   while at < end {
     // What's been read so far is the start of the range.
     invariant every expected: List<u64> {
-      if @holds(expected) { values == expected[start..at] }
+      if @has_values(expected) { values == expected[start..at] }
     }
 
     decreases end - at
@@ -295,7 +295,7 @@ fn Series.read_block(self, number: Size) -> List<u64> fails Damaged {
   }
 
   claim every values: List<u64> {
-    if @holds(values) { succeeds and result == share_of(values, @block_size, number) }
+    if @has_values(values) { succeeds and result == share_of(values, @block_size, number) }
   }
 
   block =

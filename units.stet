@@ -3,15 +3,15 @@
 
 part of golomb
 
-// Each value's whole number of units, and the corrections for those that have something left over.
-data Divided { quotients: List<u64>, remainders: Pairs }
+// Each value's whole number of units, and a patch for each value that has something left over.
+data Divided { quotients: List<u64>, leftovers: Pairs }
 
 fn divided(values: [u64], is_signed: Bool, unit: SeriesUnit) -> Divided {
   claim result.quotients.size == values.size
-  claim scales_to(result.quotients, result.remainders, values, is_signed, unit)
+  claim scales_to(result.quotients, result.leftovers, values, is_signed, unit)
   claim every expected: List<u64> {
     if are_multiples(values, expected, is_signed, unit) {
-      result.quotients == expected and result.remainders.is_empty()
+      result.quotients == expected and result.leftovers.is_empty()
     }
   }
 
@@ -19,19 +19,19 @@ fn divided(values: [u64], is_signed: Bool, unit: SeriesUnit) -> Divided {
     values.map(value => if is_signed { zigzag(unzigzag(value) / unit) } else { value / u64(unit) })
   products = quotients.map(quotient => product_of(quotient, is_signed, unit) else never)
   prove are_multiples(products, quotients, is_signed, unit)
-  Divided { quotients, remainders: corrections_between(products, values) }
+  Divided { quotients, leftovers: patches_between(products, values) }
 }
 
 // Undoes `divided`. Only damage can give a product that doesn't fit.
 fn multiplied(take numbers: Divided, is_signed: Bool, unit: SeriesUnit) -> List<u64> fails Damaged {
   claim if succeeds { result.size == numbers.quotients.size }
   claim every values: List<u64> {
-    if scales_to(numbers.quotients, numbers.remainders, values, is_signed, unit) {
+    if scales_to(numbers.quotients, numbers.leftovers, values, is_signed, unit) {
       succeeds and result == values
     }
   }
 
-  Divided { quotients, remainders } = take numbers
+  Divided { quotients, leftovers } = take numbers
   products = if unit == 1 {
     quotients
   } else {
@@ -42,7 +42,7 @@ fn multiplied(take numbers: Divided, is_signed: Bool, unit: SeriesUnit) -> List<
     if are_multiples(expected, (old numbers).quotients, is_signed, unit) { products == expected }
   }
 
-  corrected(products, remainders)
+  patched(products, leftovers)
 }
 
 fn product_of(quotient: u64, is_signed: Bool, unit: SeriesUnit) -> u64? {

@@ -1,19 +1,25 @@
-// What a block of a series holds, and lemmas about how long it is.
+// What a block of a series holds, and lemmas about how long it is. Each of the layers that
+// blocks.stet names has one function for a block's bytes, and one for a Block:
+//
+//   errors       bytes_have_errors      Block.has_errors
+//   rest         bytes_have_rest        Block.has_rest
+//   quotients    bytes_have_quotients   Block.has_quotients
+//   values       bytes_have_values      Block.has_values
 
 part of golomb
 
-spec fn is_block_of(bytes: [u8], values: [u64], is_signed: Bool, unit: SeriesUnit) -> Bool {
+spec fn bytes_have_values(bytes: [u8], values: [u64], is_signed: Bool, unit: SeriesUnit) -> Bool {
   opaque
 
   form = bytes.first() else return false
   if bytes.size > 12 + 10 * values.size { return false }
   is_in_units = unit > 1 and form >= 128
-  any numbers: List<u64> {
+  any quotients: List<u64> {
     any patches: Patches {
-      has_numbers(bytes[1..], form - 128 * Int(is_in_units), patches, numbers, is_signed)
+      bytes_have_quotients(bytes[1..], form - 128 * Int(is_in_units), patches, quotients, is_signed)
         and scales_to(
-          numbers,
-          patches.remainders,
+          quotients,
+          patches.leftovers,
           values,
           is_signed,
           if is_in_units { unit } else { 1 },
@@ -22,13 +28,12 @@ spec fn is_block_of(bytes: [u8], values: [u64], is_signed: Bool, unit: SeriesUni
   }
 }
 
-// Whether what follows a block's first byte has these patches, and stands for the numbers, which
-// aren't yet multiplied by a unit.
-spec fn has_numbers(
+// `bytes` is all that follows a block's first byte, and has to have these patches.
+spec fn bytes_have_quotients(
   bytes: [u8],
   form: Int,
   patches: Patches,
-  numbers: [u64],
+  quotients: [u64],
   is_signed: Bool,
 ) -> Bool {
   opaque
@@ -41,67 +46,70 @@ spec fn has_numbers(
         end == 0 and patches.is_empty()
       })
         and end <= bytes.size
-        and has_fields(bytes[end..], form % 64, rest, is_signed)
-        and patches.fills_in(rest, numbers)
+        and bytes_have_rest(bytes[end..], form % 64, rest, is_signed)
+        and patches.fills_in(rest, quotients)
     }
   }
 }
 
-// Whether the head and the body that `form` describes stand for the values.
-spec fn has_fields(bytes: [u8], form: Int, values: [u64], is_signed: Bool) -> Bool {
+// `bytes` is the head and the body.
+spec fn bytes_have_rest(bytes: [u8], form: Int, rest: [u64], is_signed: Bool) -> Bool {
   opaque
 
   head_end = form / 2
-  0 <= head_end <= bytes.size and any numbers: List<u64> {
-    is_body_of(bytes[head_end..], form % 2 == 1, numbers)
-      and stands_for(bytes[..head_end], numbers, values, is_signed)
+  0 <= head_end <= bytes.size and any errors: List<u64> {
+    bytes_have_errors(bytes[head_end..], form % 2 == 1, errors)
+      and head_restores(bytes[..head_end], errors, rest, is_signed)
   }
 }
 
-spec fn is_body_of(body: [u8], is_adaptive: Bool, numbers: [u64]) -> Bool {
+spec fn bytes_have_errors(body: [u8], is_adaptive: Bool, errors: [u64]) -> Bool {
   opaque
 
-  if numbers.size > max_block_size { return false }
+  if errors.size > max_block_size { return false }
   if body.is_empty() {
-    return every number in numbers { number == 0 }
+    return every error in errors { error == 0 }
   }
 
-  if is_adaptive { return is_packed(body, batch_digits(numbers)) }
-  any code: Code { is_packed(body, message_digits(numbers, code)) }
+  if is_adaptive { return is_packed(body, batch_digits(errors)) }
+  any code: Code { is_packed(body, message_digits(errors, code)) }
 }
 
-// Whether a block that has this head, and these numbers in its body, stands for the values.
-spec fn stands_for(head: [u8], numbers: [u64], values: [u64], is_signed: Bool) -> Bool {
+// Whether this head turns the errors into the rest.
+spec fn head_restores(head: [u8], errors: [u64], rest: [u64], is_signed: Bool) -> Bool {
   opaque
 
-  if head.is_empty() { return numbers == values }
-  numbers.size > 0 and any fields: List<u64> {
+  if head.is_empty() { return errors == rest }
+  errors.size > 0 and any fields: List<u64> {
     1 <= fields.size <= max_order + 1
       and is_packed(head, message_digits(fields, :delta))
-      and numbers.size == values.size - (fields.size - 1)
-      and restored(fields, numbers, is_signed) == values
+      and errors.size == rest.size - (fields.size - 1)
+      and restored(fields, errors, is_signed) == rest
   }
 }
 
-spec fn Block.has_body(self, numbers: [u64]) -> Bool { is_body_of(@body, @is_adaptive, numbers) }
+spec fn Block.has_errors(self, errors: [u64]) -> Bool {
+  bytes_have_errors(@body, @is_adaptive, errors)
+}
 
-spec fn Block.holds(self, values: [u64], is_signed: Bool) -> Bool {
-  any numbers: List<u64> {
-    @has_body(numbers) and stands_for(@head, numbers, values, is_signed)
+spec fn Block.has_rest(self, rest: [u64], is_signed: Bool) -> Bool {
+  any errors: List<u64> {
+    @has_errors(errors) and head_restores(@head, errors, rest, is_signed)
   }
 }
 
-// Whether the head, the body, the outliers and the runs stand for the numbers.
-spec fn Block.has_numbers(self, numbers: [u64], is_signed: Bool) -> Bool {
-  any rest: List<u64> { @holds(rest, is_signed) and @patches.fills_in(rest, numbers) }
+spec fn Block.has_quotients(self, quotients: [u64], is_signed: Bool) -> Bool {
+  any rest: List<u64> {
+    @has_rest(rest, is_signed) and @patches.fills_in(rest, quotients)
+  }
 }
 
-spec fn Block.stands_for(self, values: [u64], is_signed: Bool, unit: SeriesUnit) -> Bool {
-  any numbers: List<u64> {
-    @has_numbers(numbers, is_signed)
+spec fn Block.has_values(self, values: [u64], is_signed: Bool, unit: SeriesUnit) -> Bool {
+  any quotients: List<u64> {
+    @has_quotients(quotients, is_signed)
       and scales_to(
-        numbers,
-        @patches.remainders,
+        quotients,
+        @patches.leftovers,
         values,
         is_signed,
         if @is_in_units { unit } else { 1 },
@@ -113,18 +121,13 @@ spec fn Block.byte_count(self) -> Int { 1 + @patches.byte_count() + @head.size +
 
 spec fn Block.is_plain(self) -> Bool { @patches.is_empty() and not @is_in_units }
 
-proof fn whole_block_stands_for_itself(
-  block: Block,
-  values: [u64],
-  is_signed: Bool,
-  unit: SeriesUnit,
-) {
+proof fn quotients_are_values(block: Block, values: [u64], is_signed: Bool, unit: SeriesUnit) {
   require values.size <= max_block_size
-  require block.has_numbers(values, is_signed),
-    block.patches.remainders.is_empty(),
+  require block.has_quotients(values, is_signed),
+    block.patches.leftovers.is_empty(),
     not block.is_in_units
 
-  claim block.stands_for(values, is_signed, unit)
+  claim block.has_values(values, is_signed, unit)
 }
 
 // Whether a prediction stands for the values. One with no head has them as its errors.
@@ -135,10 +138,10 @@ spec fn Prediction.predicts(self, values: [u64], is_signed: Bool) -> Bool {
     and restored(@head, @errors, is_signed) == values
 }
 
-spec fn Patched.stands_for(self, values: [u64], is_signed: Bool) -> Bool {
+spec fn PatchedDraft.has_quotients(self, quotients: [u64], is_signed: Bool) -> Bool {
   @draft.prediction.predicts(@rest, is_signed)
-    and @patches.fills_in(@rest, values)
-    and @patches.remainders.is_empty()
+    and @patches.fills_in(@rest, quotients)
+    and @patches.leftovers.is_empty()
 }
 
 proof fn has_each_code_without_divisor(code: Code) {

@@ -3,7 +3,7 @@
 part of golomb
 
 // Whether each pair's position is in a list of this size.
-spec fn are_corrections(pairs: [u64], size: Int) -> Bool {
+spec fn are_within(pairs: [u64], size: Int) -> Bool {
   every pair in 0..pairs.size / 2 { pairs[2 * pair] < size }
 }
 
@@ -20,8 +20,8 @@ spec fn with_amounts(values: [u64], pairs: [u64]) -> [u64] {
   before.with_item_at(at, value +% pairs[pairs.size - 1])
 }
 
-spec fn corrects(pairs: [u64], bases: [u64], values: [u64]) -> Bool {
-  are_corrections(pairs, bases.size) and with_amounts(bases, pairs) == values
+spec fn patches_give(pairs: [u64], bases: [u64], values: [u64]) -> Bool {
+  are_within(pairs, bases.size) and with_amounts(bases, pairs) == values
 }
 
 // Whether the runs are in order, aren't empty, and go among this many other values.
@@ -51,24 +51,24 @@ spec fn with_runs(values: [u64], pairs: [u64]) -> [u64] {
   with_runs(values[..at], pairs[..pairs.size - 2]) + zeros + values[at..]
 }
 
-spec fn Thinned.stands_for(self, values: [u64]) -> Bool {
+spec fn Thinned.is_thinned_from(self, values: [u64]) -> Bool {
   are_runs(@zero_runs, @rest.size) and with_runs(@rest, @zero_runs) == values
 }
 
-// Whether the outliers and the runs turn `rest` into `numbers`.
-spec fn Patches.fills_in(self, rest: [u64], numbers: [u64]) -> Bool {
+// Whether the outliers and the runs turn `rest` into `quotients`.
+spec fn Patches.fills_in(self, rest: [u64], quotients: [u64]) -> Bool {
   opaque
 
   rest.size >= 1
-    and are_corrections(@outliers, rest.size)
+    and are_within(@outliers, rest.size)
     and are_runs(@zero_runs, rest.size)
-    and with_runs(with_amounts(rest, @outliers), @zero_runs) == numbers
+    and with_runs(with_amounts(rest, @outliers), @zero_runs) == quotients
 }
 
-// Whether the unit and the remainders turn `numbers` into `values`.
+// Whether the unit and the leftovers turn `quotients` into `values`.
 spec fn scales_to(
-  numbers: [u64],
-  remainders: [u64],
+  quotients: [u64],
+  leftovers: [u64],
   values: [u64],
   is_signed: Bool,
   unit: SeriesUnit,
@@ -76,7 +76,8 @@ spec fn scales_to(
   opaque
 
   any products: List<u64> {
-    are_multiples(products, numbers, is_signed, unit) and corrects(remainders, products, values)
+    are_multiples(products, quotients, is_signed, unit)
+      and patches_give(leftovers, products, values)
   }
 }
 
@@ -94,7 +95,7 @@ spec fn listed_patches(patches: Patches) -> [u64] {
   [u64(patches.outliers.size / 2), u64(patches.zero_runs.size / 2)]
     + patches.outliers
     + patches.zero_runs
-    + patches.remainders
+    + patches.leftovers
 }
 
 spec fn Patches.byte_count(self) -> Int {

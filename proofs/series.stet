@@ -30,7 +30,7 @@ spec fn header_size(unit: SeriesUnit) -> Int {
   if unit == 1 { 11 } else { 19 }
 }
 
-spec fn Series.holds(self, values: [u64]) -> Bool {
+spec fn Series.has_values(self, values: [u64]) -> Bool {
   @count == values.size and are_blocks_of(@index, @blocks, values, @is_signed, @block_size, @unit)
 }
 
@@ -61,7 +61,7 @@ spec fn is_listed(
 
   (start, end) = (listed_start(index, number), listed_start(index, number + 1))
   0 <= start <= end <= blocks.size
-    and is_block_of(blocks[start..end], share, is_signed, unit)
+    and bytes_have_values(blocks[start..end], share, is_signed, unit)
     and rivals_coding_by_hand(end - start, share)
     and costs_its_quotients(end - start, share, is_signed, unit)
 }

@@ -125,7 +125,7 @@ fn read_series(bytes: [u8]) -> List<i128>? {
 }
 
 // Its blocks of 24 have zeros, small values, runs, a level, near steps, a curve, an outlier, gaps
-// and equal steps. With a unit, one block has a remainder, and the last isn't made of multiples.
+// and equal steps. With a unit, one block has a leftover, and the last isn't made of multiples.
 fn varied_series(is_signed: Bool, unit: Int) -> List<u8> {
   noise = samples.geometric(1, 24, 3.0).map(value => Int(value))
   numbers = List.filled(24, 0)
@@ -195,7 +195,7 @@ test "impossible patches are refused" {
   (top, none_listed) = (u64.max_value(), List<u64>())
   expect read_patched([1, 1, 0, 7, 0, 1, 0, 3]) == [3, 7]
 
-  // An outlier, a run or a remainder is outside the block.
+  // An outlier, a run or a leftover is outside the block.
   for position in [2, top] {
     for (outliers, runs) in [(1, 0), (0, 1), (0, 0)] {
       expect read_patched([u64(outliers), u64(runs), position, 1]) fails Damaged.too_large

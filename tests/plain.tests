@@ -261,7 +261,7 @@ pub fn read_series(bytes: [u8], max_values: Size) -> List<i128>? {
 data Patches {
   outliers: List<[u64; 2]> = [],
   runs: List<[u64; 2]> = [],
-  remainders: List<[u64; 2]> = [],
+  leftovers: List<[u64; 2]> = [],
 }
 
 fn read_block(block: [u8], is_signed: Bool, unit: i128, count: Size) -> List<i128>? {
@@ -279,7 +279,7 @@ fn read_block(block: [u8], is_signed: Bool, unit: i128, count: Size) -> List<i12
   for pair in patches.outliers { try add_at(edit rest, pair[0], pair[1], is_signed) }
   var values = (try with_runs(rest, patches.runs)).map(units => units * scale)
   fits = values.all(value => if is_signed { Int.of(value) is not none } else { value < 1 << 64 })
-  for pair in patches.remainders { try add_at(edit values, pair[0], pair[1], is_signed) }
+  for pair in patches.leftovers { try add_at(edit values, pair[0], pair[1], is_signed) }
   if fits { values } else { none }
 }
 
@@ -292,7 +292,7 @@ fn read_patches(message: [u8]) -> Patches? {
   Patches {
     outliers: try pairs.slice(1, first),
     runs: try pairs.slice(first, second),
-    remainders: pairs[second..],
+    leftovers: pairs[second..],
   }
 }
 

@@ -26,7 +26,7 @@ test "a block with runs of zeros, worked by hand" {
     == patched(6, [0, 2, 0, 70, 40, 70]) + plain.packed(tens_head)
 }
 
-test "a block with remainders, worked by hand" {
+test "a block with leftovers, worked by hand" {
   var values = List.filled_by(100, at => u64(10 + 10 * at) * 1_000_000)
   values[3] += 7
   values[99] += 999_999
@@ -81,10 +81,10 @@ test "a block with patches can be in units, but only if its series has a unit" {
   expect series.all() fails Damaged.truncated
 }
 
-// Each is a run of zeros, a spike or a remainder, at some position.
-type Blemish = zeros(u8, u8) | spike(u8, Int) | remainder(u8, u8)
+// Each is a run of zeros, a spike or a leftover, at some position.
+type Blemish = zeros(u8, u8) | spike(u8, Int) | leftover(u8, u8)
 
-test "values with any runs of zeros, outliers and remainders come back" (
+test "values with any runs of zeros, outliers and leftovers come back" (
   blemishes: List<Blemish>,
   seed: u16,
 ) {
@@ -95,7 +95,7 @@ test "values with any runs of zeros, outliers and remainders come back" (
     match blemish {
       :zeros(at, count) => values[at..min(Int(at) + count, 256)].fill(0)
       :spike(at, value) => values[at] = value
-      :remainder(at, amount) => values[at] = values[at] +% Int(amount)
+      :leftover(at, amount) => values[at] = values[at] +% Int(amount)
     }
   }
 
