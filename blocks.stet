@@ -27,6 +27,33 @@ type Head = List<u8> where it.size < 32
 const patches_flag = 64
 const in_units_flag = 128
 
+// What a block's first byte says.
+data Form { is_in_units: Bool, has_patches: Bool, head_size: u8, is_adaptive: Bool }
+
+fn Form.byte(self) -> u8 {
+  require @head_size < 32
+
+  claim stated_form(result) == self
+
+  flags = in_units_flag * u8(@is_in_units) + patches_flag * u8(@has_patches)
+  flags + 2 * @head_size + u8(@is_adaptive)
+}
+
+// Undoes `byte`.
+//
+// If a series has no unit, the flag for units is damage. Both flags are then left in, where they
+// make the head's size 64 bytes or more. No head of three numbers is that long, so `decode_rest`
+// refuses it. Refusing it here would change which failure those bytes give.
+fn Form.of_byte(byte: u8, unit: SeriesUnit) -> Form {
+  claim if unit > 1 or byte < 128 { result == stated_form(byte) }
+
+  is_in_units = unit > 1 and byte >= in_units_flag
+  low_bits = byte - in_units_flag * u8(is_in_units)
+  has_patches = patches_flag <= low_bits < in_units_flag
+  head_size = (low_bits - patches_flag * u8(has_patches)) / 2
+  Form { is_in_units, has_patches, head_size, is_adaptive: byte % 2 == 1 }
+}
+
 data Block {
   head: Head,
   is_adaptive: Bool,
@@ -40,22 +67,28 @@ fn Block.size(self) -> Int { 1 + @patches.size() + @head.size + @body.size }
 fn Block.bytes(self) -> List<u8> {
   proved require @byte_count() < 1 << 32
 
-  claim result.size == @byte_count() and (result[0] >= 128) == @is_in_units
+  claim result.size == @byte_count() and stated_form(result[0]).is_in_units == @is_in_units
   claim every quotients: List<u64> {
     every is_signed: Bool {
       if @has_quotients(quotients, is_signed) {
-        bytes_have_quotients(result[1..], result[0] % 128, @patches, quotients, is_signed)
+        bytes_have_quotients(result[1..], stated_form(result[0]), @patches, quotients, is_signed)
       }
     }
   }
 
-  flags = in_units_flag * Int(@is_in_units) + patches_flag * Int(not @patches.is_empty())
-  (form, patches) = (2 * @head.size + Int(@is_adaptive), @patches.bytes())
-  bytes = concat([[u8(flags + form)], patches, @head, @body])
+  form = Form {
+    is_in_units: @is_in_units,
+    has_patches: not @patches.is_empty(),
+    head_size: u8(@head.size),
+    is_adaptive: @is_adaptive,
+  }
+
+  patches = @patches.bytes()
+  bytes = concat([[form.byte()], patches, @head, @body])
   prove every rest: List<u64> {
     every is_signed: Bool {
       if @has_rest(rest, is_signed) {
-        bytes_have_rest(bytes[1..][patches.size..], bytes[0] % 128 % 64, rest, is_signed)
+        bytes_have_rest(bytes[1..][patches.size..], form, rest, is_signed)
       }
     }
   }
@@ -115,19 +148,13 @@ fn decode_block(block: [u8], is_signed: Bool, unit: SeriesUnit, count: BlockSize
   // A damaged index could pass off the whole series as one block, and a message that long would
   // expand to far more than the caller allowed.
   if block.size > max_block_bytes(count) { fail :trailing_bits }
-  form = block.first() else fail :truncated
-  is_in_units = unit > 1 and form >= in_units_flag
-  numbers = decode_quotients(
-    block[1..],
-    if is_in_units { form - in_units_flag } else { form },
-    is_signed,
-    count,
-  )
-  multiplied(numbers, is_signed, if is_in_units { unit } else { 1 })
+  form = Form.of_byte(block.first() else fail :truncated, unit)
+  in_units = decode_quotients(block[1..], form, is_signed, count)
+  multiplied(in_units, is_signed, if form.is_in_units { unit } else { 1 })
 }
 
-// Decodes all that follows the first byte, which is given as `form`, without its flag for units.
-fn decode_quotients(bytes: [u8], form: u8, is_signed: Bool, count: BlockSize) -> Divided
+// Decodes all that follows the first byte.
+fn decode_quotients(bytes: [u8], form: Form, is_signed: Bool, count: BlockSize) -> Divided
     fails Damaged {
   claim if succeeds { result.quotients.size == count }
   claim every quotients: List<u64> {
@@ -139,16 +166,14 @@ fn decode_quotients(bytes: [u8], form: u8, is_signed: Bool, count: BlockSize) ->
     }
   }
 
-  has_patches = patches_flag <= form < in_units_flag
-  (patches, end) = if has_patches { read_patches(bytes) } else { (Patches {}, 0) }
+  (patches, end) = if form.has_patches { read_patches(bytes) } else { (Patches {}, 0) }
   Patches { outliers, zero_runs, leftovers } = take patches
-  fields_form = if has_patches { form - patches_flag } else { form }
-  rest = decode_rest(bytes[end..], fields_form, is_signed, count_outside_runs(count, zero_runs))
+  rest = decode_rest(bytes[end..], form, is_signed, count_outside_runs(count, zero_runs))
   Divided { quotients: with_zero_runs(patched(rest, outliers), zero_runs), leftovers }
 }
 
-// Decodes the head and the body. `form` is the block's first byte, without its flags.
-fn decode_rest(fields: [u8], form: u8, is_signed: Bool, count: BlockSize) -> List<u64>
+// Decodes the head and the body.
+fn decode_rest(fields: [u8], form: Form, is_signed: Bool, count: BlockSize) -> List<u64>
     fails Damaged {
   claim if succeeds { result.size == count }
   claim every rest: List<u64> {
@@ -157,13 +182,12 @@ fn decode_rest(fields: [u8], form: u8, is_signed: Bool, count: BlockSize) -> Lis
     }
   }
 
-  (head_end, is_adaptive) = (Int(form / 2), form % 2 == 1)
-  body = fields.slice(head_end, fields.size) else fail :truncated
-  if head_end == 0 { return decode_errors(body, is_adaptive, count) }
-  head = decode(fields[..head_end])
+  body = fields.slice(form.head_size, fields.size) else fail :truncated
+  if form.head_size == 0 { return decode_errors(body, form.is_adaptive, count) }
+  head = decode(fields[..form.head_size])
   order = head.size - 1
   if order < 0 or order > max_order or order >= count { fail :too_large }
-  restore(head, decode_errors(body, is_adaptive, count - order), is_signed)
+  restore(head, decode_errors(body, form.is_adaptive, count - order), is_signed)
 }
 
 // No block is longer than its first byte and a message in delta, at 77 bits for each value.

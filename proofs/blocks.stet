@@ -8,21 +8,31 @@
 
 part of golomb
 
+spec fn stated_form(byte: u8) -> Form {
+  Form {
+    is_in_units: byte >= 128,
+    has_patches: byte % 128 >= 64,
+    head_size: byte % 64 / 2,
+    is_adaptive: byte % 2 == 1,
+  }
+}
+
 spec fn bytes_have_values(bytes: [u8], values: [u64], is_signed: Bool, unit: SeriesUnit) -> Bool {
   opaque
 
-  form = bytes.first() else return false
+  first = bytes.first() else return false
+  form = stated_form(first)
   if bytes.size > 12 + 10 * values.size { return false }
-  is_in_units = unit > 1 and form >= 128
+  if form.is_in_units and unit == 1 { return false }
   any quotients: List<u64> {
     any patches: Patches {
-      bytes_have_quotients(bytes[1..], form - 128 * Int(is_in_units), patches, quotients, is_signed)
+      bytes_have_quotients(bytes[1..], form, patches, quotients, is_signed)
         and scales_to(
           quotients,
           patches.leftovers,
           values,
           is_signed,
-          if is_in_units { unit } else { 1 },
+          if form.is_in_units { unit } else { 1 },
         )
     }
   }
@@ -31,34 +41,34 @@ spec fn bytes_have_values(bytes: [u8], values: [u64], is_signed: Bool, unit: Ser
 // `bytes` is all that follows a block's first byte, and has to have these patches.
 spec fn bytes_have_quotients(
   bytes: [u8],
-  form: Int,
+  form: Form,
   patches: Patches,
   quotients: [u64],
   is_signed: Bool,
 ) -> Bool {
   opaque
 
-  form < 128 and any end: Size {
+  any end: Size {
     any rest: List<u64> {
-      (if form >= 64 {
+      (if form.has_patches {
         starts_with_patches(bytes, patches, end)
       } else {
         end == 0 and patches.is_empty()
       })
         and end <= bytes.size
-        and bytes_have_rest(bytes[end..], form % 64, rest, is_signed)
+        and bytes_have_rest(bytes[end..], form, rest, is_signed)
         and patches.fills_in(rest, quotients)
     }
   }
 }
 
 // `bytes` is the head and the body.
-spec fn bytes_have_rest(bytes: [u8], form: Int, rest: [u64], is_signed: Bool) -> Bool {
+spec fn bytes_have_rest(bytes: [u8], form: Form, rest: [u64], is_signed: Bool) -> Bool {
   opaque
 
-  head_end = form / 2
-  0 <= head_end <= bytes.size and any errors: List<u64> {
-    bytes_have_errors(bytes[head_end..], form % 2 == 1, errors)
+  head_end = Int(form.head_size)
+  head_end <= bytes.size and any errors: List<u64> {
+    bytes_have_errors(bytes[head_end..], form.is_adaptive, errors)
       and head_restores(bytes[..head_end], errors, rest, is_signed)
   }
 }
