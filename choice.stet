@@ -29,7 +29,7 @@ fn best_block_in_unit(values: [u64], is_signed: Bool, unit: SeriesUnit) -> Block
   claim costs_its_quotients(result.byte_count(), values, is_signed, unit)
 
   Divided { quotients, leftovers } = divided(values, is_signed, unit)
-  if leftovers.size / 2 <= values.size / values_per_leftover {
+  if leftovers.size <= values.size / values_per_leftover {
     // Smaller numbers can make a longer packet, so this too has to rival coding the values by hand.
     var best = block_of_units(quotients, leftovers, is_signed)
     best.try_by_hand(values)
@@ -49,7 +49,7 @@ fn best_block_in_unit(values: [u64], is_signed: Bool, unit: SeriesUnit) -> Block
   if in_units.size() < plain.size() { in_units } else { plain }
 }
 
-fn block_of_units(quotients: [u64], take leftovers: Pairs, is_signed: Bool) -> Block {
+fn block_of_units(quotients: [u64], take leftovers: List<ValuePatch>, is_signed: Bool) -> Block {
   require 1 <= quotients.size <= max_block_size
 
   claim result.has_quotients(quotients, is_signed) and result.is_in_units

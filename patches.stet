@@ -9,9 +9,18 @@
 
 part of golomb
 
-type Pairs = List<u64> where it.size % 2 == 0
+// An outlier's or a leftover's patch. Its numbers are as they're stored, so damage may have put
+// them out of range, and so may a run's.
+data ValuePatch { position: u64, amount: u64 }
 
-data Patches { outliers: Pairs = [], zero_runs: Pairs = [], leftovers: Pairs = [] }
+// `values_before` doesn't count the zeros of other runs.
+data ZeroRun { values_before: u64, length: u64 }
+
+data Patches {
+  outliers: List<ValuePatch> = [],
+  zero_runs: List<ZeroRun> = [],
+  leftovers: List<ValuePatch> = [],
+}
 
 fn Patches.is_empty(self) -> Bool {
   @outliers.is_empty() and @zero_runs.is_empty() and @leftovers.is_empty()
@@ -20,7 +29,13 @@ fn Patches.is_empty(self) -> Bool {
 fn Patches.numbers(self) -> List<u64> {
   claim result == listed_patches(self)
 
-  [u64(@outliers.size / 2), u64(@zero_runs.size / 2)] + @outliers + @zero_runs + @leftovers
+  var numbers = List<u64>()
+  numbers.reserve(2 + 2 * (@outliers.size + @zero_runs.size + @leftovers.size))
+  numbers.extend([u64(@outliers.size), u64(@zero_runs.size)])
+  for patch in @outliers { numbers.extend([patch.position, patch.amount]) }
+  for run in @zero_runs { numbers.extend([run.values_before, run.length]) }
+  for patch in @leftovers { numbers.extend([patch.position, patch.amount]) }
+  numbers
 }
 
 // Undoes `numbers`.
@@ -34,10 +49,17 @@ fn Patches.of_numbers(numbers: [u64]) -> Patches fails Damaged {
   if pairs.size % 2 == 1 or i128(outlier_count) + run_count > pairs.size / 2 { fail :truncated }
   (runs_start, runs_end) = (2 * Int(outlier_count), 2 * Int(outlier_count + run_count))
   Patches {
-    outliers: pairs[..runs_start],
-    zero_runs: pairs[runs_start..runs_end],
-    leftovers: pairs[runs_end..],
+    outliers: map_pairs(pairs[..runs_start], (position, amount) => ValuePatch { position, amount }),
+    zero_runs: map_pairs(pairs[runs_start..runs_end], (values_before, length) => ZeroRun {
+      values_before,
+      length,
+    }),
+    leftovers: map_pairs(pairs[runs_end..], (position, amount) => ValuePatch { position, amount }),
   }
+}
+
+fn map_pairs<T: Owned>(numbers: [u64], make: pure fn(u64, u64) -> T) -> List<T> {
+  List.filled_by(numbers.size / 2, at => make(numbers[2 * at], numbers[2 * at + 1]))
 }
 
 const patches_size_field = 4
@@ -76,38 +98,40 @@ fn read_patches(bytes: [u8]) -> (Patches, Size) fails Damaged {
   (Patches.of_numbers(decode(message)), end)
 }
 
-// Returns the pairs that turn `bases` into `values`.
-fn patches_between(bases: [u64], values: [u64]) -> Pairs {
+// Returns the patches that turn `bases` into `values`.
+fn patches_between(bases: [u64], values: [u64]) -> List<ValuePatch> {
   require bases.size == values.size
 
   claim patches_give(result, bases, values)
   claim if bases == values { result.is_empty() }
 
-  var pairs = List<u64>()
+  var patches = List<ValuePatch>()
   for at, value in values {
-    invariant pairs.size % 2 == 0 and patches_give(pairs, bases, values[..at] + bases[at..])
+    invariant patches_give(patches, bases, values[..at] + bases[at..])
 
-    if value != bases[at] { pairs.extend([u64(at), value -% bases[at]]) }
+    if value != bases[at] {
+      patches.push(ValuePatch { position: u64(at), amount: value -% bases[at] })
+    }
   }
 
-  pairs
+  patches
 }
 
-fn patched(take values: List<u64>, pairs: Pairs) -> List<u64> fails Damaged {
-  claim succeeds == are_within(pairs, (old values).size)
-  claim if succeeds { result == with_amounts(old values, pairs) }
+fn patched(take values: List<u64>, patches: [ValuePatch]) -> List<u64> fails Damaged {
+  claim succeeds == are_within(patches, (old values).size)
+  claim if succeeds { result == with_amounts(old values, patches) }
 
-  for pair in 0..pairs.size / 2 {
-    if pairs[2 * pair] >= u64(values.size) { fail :too_large }
-    at = Int(pairs[2 * pair])
-    values[at] = values[at] +% pairs[2 * pair + 1]
+  for patch in patches {
+    if patch.position >= u64(values.size) { fail :too_large }
+    at = Int(patch.position)
+    values[at] = values[at] +% patch.amount
   }
 
   values
 }
 
-// The values that are left when some runs of zeros are taken out, and the pairs for those runs.
-data Thinned { rest: List<u64>, zero_runs: Pairs } where 1 <= rest.size <= max_block_size
+// The values that are left when some runs of zeros are taken out, and those runs.
+data Thinned { rest: List<u64>, zero_runs: List<ZeroRun> } where 1 <= rest.size <= max_block_size
 
 // Returns none if no values would be left.
 fn without_zero_runs(values: [u64], shortest: Int) -> Thinned? {
@@ -115,9 +139,9 @@ fn without_zero_runs(values: [u64], shortest: Int) -> Thinned? {
 
   claim if result is some(thinned) { thinned.is_thinned_from(values) }
 
-  var rest = List<u64>(), zero_runs = List<u64>(), at: Size = 0
+  var rest = List<u64>(), zero_runs = List<ZeroRun>(), at: Size = 0
   while at < values.size {
-    invariant at <= values.size and zero_runs.size % 2 == 0 and are_runs(zero_runs, rest.size)
+    invariant at <= values.size and are_runs(zero_runs, rest.size)
     invariant with_runs(rest, zero_runs) == values[..at]
     decreases values.size - at
 
@@ -126,7 +150,10 @@ fn without_zero_runs(values: [u64], shortest: Int) -> Thinned? {
     is_taken = end - start >= shortest
     kept = values[at..if is_taken { start } else { end }]
     rest.extend(kept)
-    if is_taken { zero_runs.extend([u64(rest.size), u64(end - start)]) }
+    if is_taken {
+      zero_runs.push(ZeroRun { values_before: u64(rest.size), length: u64(end - start) })
+    }
+
     at = end
   }
 
@@ -134,35 +161,35 @@ fn without_zero_runs(values: [u64], shortest: Int) -> Thinned? {
 }
 
 // Returns how many of a block's values aren't in its runs. At least one has to be left.
-fn count_outside_runs(count: BlockSize, zero_runs: Pairs) -> BlockSize fails Damaged {
+fn count_outside_runs(count: BlockSize, zero_runs: [ZeroRun]) -> BlockSize fails Damaged {
   claim succeeds == (zeros_in(zero_runs) < count)
   claim if succeeds { result == count - zeros_in(zero_runs) }
 
   var left = count
-  for pair in 0..zero_runs.size / 2 {
-    invariant left == count - zeros_in(zero_runs[..2 * pair])
+  for done, run in zero_runs {
+    invariant left == count - zeros_in(zero_runs[..done])
 
-    proof more_runs_have_more_zeros(zero_runs, pair + 1)
-    left = BlockSize.of(i128(left) - zero_runs[2 * pair + 1]) else fail :too_large
+    proof more_runs_have_more_zeros(zero_runs, done + 1)
+    left = BlockSize.of(i128(left) - run.length) else fail :too_large
   }
 
   left
 }
 
 // Undoes `without_zero_runs`.
-fn with_zero_runs(take rest: List<u64>, zero_runs: Pairs) -> List<u64> fails Damaged {
+fn with_zero_runs(take rest: List<u64>, zero_runs: [ZeroRun]) -> List<u64> fails Damaged {
   claim if are_runs(zero_runs, rest.size) { succeeds }
   claim if succeeds { result == with_runs(rest, zero_runs) }
 
   if zero_runs.is_empty() { return rest }
   var values = List<u64>(), at: Size = 0
-  for pair in 0..zero_runs.size / 2 {
+  for done, run in zero_runs {
     // The values so far end with the last run that was put back.
-    invariant at <= rest.size and values == with_runs(rest[..at], zero_runs[..2 * pair])
+    invariant at <= rest.size and values == with_runs(rest[..at], zero_runs[..done])
 
-    next = Size.of(zero_runs[2 * pair]) else fail :too_large
+    next = Size.of(run.values_before) else fail :too_large
     values.extend(rest.slice(at, next) else fail :too_large)
-    values.grow_by(BlockSize.of(zero_runs[2 * pair + 1]) else fail :too_large, 0)
+    values.grow_by(BlockSize.of(run.length) else fail :too_large, 0)
     at = next
   }
 

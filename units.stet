@@ -4,7 +4,7 @@
 part of golomb
 
 // Each value's whole number of units, and a patch for each value that has something left over.
-data Divided { quotients: List<u64>, leftovers: Pairs }
+data Divided { quotients: List<u64>, leftovers: List<ValuePatch> }
 
 fn divided(values: [u64], is_signed: Bool, unit: SeriesUnit) -> Divided {
   claim result.quotients.size == values.size

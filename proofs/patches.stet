@@ -2,53 +2,54 @@
 
 part of golomb
 
-// Whether each pair's position is in a list of this size.
-spec fn are_within(pairs: [u64], size: Int) -> Bool {
-  every pair in 0..pairs.size / 2 { pairs[2 * pair] < size }
+// Whether each patch's position is in a list of this size.
+spec fn are_within(patches: [ValuePatch], size: Int) -> Bool {
+  every patch in patches { patch.position < size }
 }
 
-// The values once each pair's amount has been added.
-spec fn with_amounts(values: [u64], pairs: [u64]) -> [u64] {
-  decreases pairs.size
+// The values once each patch's amount has been added.
+spec fn with_amounts(values: [u64], patches: [ValuePatch]) -> [u64] {
+  decreases patches.size
 
   claim result.size == values.size
 
-  if pairs.size < 2 { return values }
-  before = with_amounts(values, pairs[..pairs.size - 2])
-  at = Int(pairs[pairs.size - 2])
+  last = patches.last() else return values
+  before = with_amounts(values, patches[..patches.size - 1])
+  at = Int(last.position)
   value = before.get(at) else return before
-  before.with_item_at(at, value +% pairs[pairs.size - 1])
+  before.with_item_at(at, value +% last.amount)
 }
 
-spec fn patches_give(pairs: [u64], bases: [u64], values: [u64]) -> Bool {
-  are_within(pairs, bases.size) and with_amounts(bases, pairs) == values
+spec fn patches_give(patches: [ValuePatch], bases: [u64], values: [u64]) -> Bool {
+  are_within(patches, bases.size) and with_amounts(bases, patches) == values
 }
 
 // Whether the runs are in order, aren't empty, and go among this many other values.
-spec fn are_runs(pairs: [u64], size: Int) -> Bool {
-  every pair in 0..pairs.size / 2 {
-    pairs[2 * pair] <= size
-      and 1 <= pairs[2 * pair + 1] <= max_block_size
-      and (pair == 0 or pairs[2 * pair - 2] <= pairs[2 * pair])
+spec fn are_runs(runs: [ZeroRun], size: Int) -> Bool {
+  every at, run in runs {
+    run.values_before <= size
+      and 1 <= run.length <= max_block_size
+      and (at == 0 or runs[at - 1].values_before <= run.values_before)
   }
 }
 
-spec fn zeros_in(pairs: [u64]) -> Int {
+spec fn zeros_in(runs: [ZeroRun]) -> Int {
   claim result >= 0
 
-  if pairs.size < 2 { 0 } else { zeros_in(pairs[..pairs.size - 2]) + pairs[pairs.size - 1] }
+  last = runs.last() else return 0
+  zeros_in(runs[..runs.size - 1]) + last.length
 }
 
 // The values once each run has been put among them.
-spec fn with_runs(values: [u64], pairs: [u64]) -> [u64] {
-  decreases pairs.size
+spec fn with_runs(values: [u64], runs: [ZeroRun]) -> [u64] {
+  decreases runs.size
 
-  claim result.size == values.size + zeros_in(pairs)
+  claim result.size == values.size + zeros_in(runs)
 
-  if pairs.size < 2 { return values }
-  at = min(Int(pairs[pairs.size - 2]), values.size)
-  zeros = range_list(0, pairs[pairs.size - 1]).map(_ => u64(0))
-  with_runs(values[..at], pairs[..pairs.size - 2]) + zeros + values[at..]
+  last = runs.last() else return values
+  at = min(Int(last.values_before), values.size)
+  zeros = range_list(0, last.length).map(_ => u64(0))
+  with_runs(values[..at], runs[..runs.size - 1]) + zeros + values[at..]
 }
 
 spec fn Thinned.is_thinned_from(self, values: [u64]) -> Bool {
@@ -68,7 +69,7 @@ spec fn Patches.fills_in(self, rest: [u64], quotients: [u64]) -> Bool {
 // Whether the unit and the leftovers turn `quotients` into `values`.
 spec fn scales_to(
   quotients: [u64],
-  leftovers: [u64],
+  leftovers: [ValuePatch],
   values: [u64],
   is_signed: Bool,
   unit: SeriesUnit,
@@ -92,10 +93,30 @@ spec fn starts_with_patches(bytes: [u8], patches: Patches, end: Int) -> Bool {
 }
 
 spec fn listed_patches(patches: Patches) -> [u64] {
-  [u64(patches.outliers.size / 2), u64(patches.zero_runs.size / 2)]
-    + patches.outliers
-    + patches.zero_runs
-    + patches.leftovers
+  [u64(patches.outliers.size), u64(patches.zero_runs.size)]
+    + listed_value_patches(patches.outliers)
+    + listed_runs(patches.zero_runs)
+    + listed_value_patches(patches.leftovers)
+}
+
+spec fn listed_value_patches(patches: [ValuePatch]) -> [u64] {
+  claim result.size == 2 * patches.size
+  claim every at, patch in patches {
+    result[2 * at] == patch.position and result[2 * at + 1] == patch.amount
+  }
+
+  last = patches.last() else return []
+  listed_value_patches(patches[..patches.size - 1]) + [last.position, last.amount]
+}
+
+spec fn listed_runs(runs: [ZeroRun]) -> [u64] {
+  claim result.size == 2 * runs.size
+  claim every at, run in runs {
+    result[2 * at] == run.values_before and result[2 * at + 1] == run.length
+  }
+
+  last = runs.last() else return []
+  listed_runs(runs[..runs.size - 1]) + [last.values_before, last.length]
 }
 
 spec fn Patches.byte_count(self) -> Int {
@@ -106,10 +127,10 @@ spec fn Patches.byte_count(self) -> Int {
   if @is_empty() { 0 } else { 4 + message_bits(listed_patches(self), :delta).ceil_div(8) }
 }
 
-proof fn more_runs_have_more_zeros(pairs: [u64], count: Int) {
-  require pairs.size % 2 == 0, 0 <= count <= pairs.size / 2
+proof fn more_runs_have_more_zeros(runs: [ZeroRun], count: Int) {
+  require 0 <= count <= runs.size
 
-  claim zeros_in(pairs[..2 * count]) <= zeros_in(pairs)
+  claim zeros_in(runs[..count]) <= zeros_in(runs)
 
-  if 2 * count < pairs.size { more_runs_have_more_zeros(pairs[..pairs.size - 2], count) }
+  if count < runs.size { more_runs_have_more_zeros(runs[..runs.size - 1], count) }
 }
