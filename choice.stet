@@ -64,7 +64,7 @@ fn block_of_units(quotients: [u64], take leftovers: List<ValuePatch>, is_signed:
 fn best_block(values: [u64], is_signed: Bool) -> Block {
   require 1 <= values.size <= max_block_size
 
-  claim never panics except [to_total]
+  claim never panics except [checked_size]
   claim terminates
   claim result.has_quotients(values, is_signed)
   claim result.patches.leftovers.is_empty() and not result.is_in_units

@@ -11,7 +11,7 @@ data Draft { prediction: Prediction, code: Code?, size: Size }
 fn best_draft(values: [u64], is_signed: Bool) -> Draft {
   require 1 <= values.size <= max_block_size
 
-  claim never panics except [to_total]
+  claim never panics except [checked_size]
   claim terminates
   claim result.prediction.predicts(values, is_signed)
 
@@ -95,15 +95,15 @@ fn draft_of(take prediction: Prediction) -> Draft {
 
   start = i128(1) + head_size(prediction.head)
   if prediction.errors.all(error => error == 0) {
-    return Draft { prediction, code: none, size: to_total(start) }
+    return Draft { prediction, code: none, size: checked_size(start) }
   }
 
   (packet, message) = (packet_size(prediction.errors), rough_fit(prediction.errors))
   if packet <= message.size {
-    return Draft { prediction, code: none, size: to_total(start + packet) }
+    return Draft { prediction, code: none, size: checked_size(start + packet) }
   }
 
-  Draft { prediction, code: message.code, size: to_total(start + message.size) }
+  Draft { prediction, code: message.code, size: checked_size(start + message.size) }
 }
 
 fn Draft.block(self) -> Block {

@@ -106,7 +106,7 @@ simd fn rough_fit(numbers: [u64]) -> Fitted {
 inline fn message_in(code: Code, count: Size, total: Int) -> Fitted {
   Fitted {
     code,
-    size: to_total((i128(total) + header_bits(code) + delta_bit_count(u64(count)) + 7) / 8),
+    size: checked_size((i128(total) + header_bits(code) + delta_bit_count(u64(count)) + 7) / 8),
   }
 }
 
@@ -157,7 +157,7 @@ inline fn Tails.golomb_bits(self, divisor: Divisor) -> Int {
 
 inline fn Totals.plus(self, other: Totals) -> Totals {
   Totals {
-    count: to_total(@count + other.count),
-    escape_bits: to_total(@escape_bits + other.escape_bits),
+    count: checked_size(@count + other.count),
+    escape_bits: checked_size(@escape_bits + other.escape_bits),
   }
 }

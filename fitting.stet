@@ -141,7 +141,7 @@ fn group_bits(group: Group, shift: Shift) -> i128 {
 pub fn fit_golomb(values: [u64], low: Divisor = 1, high: Divisor = max_divisor) -> Code {
   require low <= high
 
-  claim never panics except [to_total]
+  claim never panics except [checked_size]
   claim terminates
   claim result is :golomb(fitted) and is_best_divisor(fitted, values, low, high)
 
@@ -165,7 +165,7 @@ spec fn is_best_divisor(fitted: Divisor, values: [u64], low: Divisor, high: Divi
 // Returns the code that takes the fewest bits for the values, of all that this package has. If the
 // best divisor is a power of two, it's returned as a Rice code, which is quicker.
 pub fn fit(values: [u64]) -> Code {
-  claim never panics except [to_total]
+  claim never panics except [checked_size]
   claim terminates
   claim every other: Code { code_bits(values, result) <= code_bits(values, other) } by {
     as_golomb(values, other)

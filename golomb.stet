@@ -56,3 +56,9 @@ pub fn zigzag(signed: Int) -> u64 {
 
 // Undoes `zigzag`.
 pub fn unzigzag(value: u64) -> Int { Int(value >> 1) ^ -Int(value & 1) }
+
+// Narrows a count of values, of bits or of bytes, or panics if it doesn't fit. Even at 129 bits for
+// each value, that would take a larger batch than any memory holds.
+fn checked_size(count: i128) -> Size {
+  Size.of(count) else panic("a batch has at most 2^48 values")
+}

@@ -46,8 +46,7 @@ simd fn find_outlier(numbers: [Int], is_signed: Bool) -> Size? {
 
   claim if result is some(found) { found < numbers.size }
 
-  flip = if is_signed { u64(1) << 63 } else { 0 }
-  keys = numbers.map(number => u64.wrap(number) ^ flip)
+  keys = numbers.map(number => order_key(number, is_signed))
   last = keys.size - 1
 
   // A number at either end is compared with the two beside it.

@@ -84,6 +84,13 @@ fn from_number(number: Int, is_signed: Bool) -> u64 {
   if is_signed { zigzag(number) } else { u64.wrap(number) }
 }
 
+// Returns a key that's in the same order as the value that a number came from, and as far from its
+// neighbors. Unsigned values near 2^63 would go to opposite ends if they were compared as Ints, so
+// they keep their bits. Signed ones have their top bit flipped, which puts the negative ones first.
+inline fn order_key(number: Int, is_signed: Bool) -> u64 {
+  u64.wrap(number) ^ (u64(is_signed) << 63)
+}
+
 fn steps_of(numbers: [Int]) -> List<Int> {
   require numbers.size > 0
 
@@ -117,10 +124,12 @@ fn middle_levels(take numbers: List<Int>, is_signed: Bool) -> List<Int> {
   reach = min(3 + numbers.size / 128, numbers.size / 8)
   (low, high) = ((numbers.size - 1) / 2 - reach, numbers.size / 2 + reach)
 
-  // Unsigned values are compared as that, or those near 2^63 would go to opposite ends.
-  flip = if is_signed { 0 } else { Int.min_value() }
-  sorted.select_nth(edit numbers, low, (a, b) => (a ^ flip) < (b ^ flip))
+  sorted.select_nth(edit numbers, low, (a, b) => order_key(a, is_signed) < order_key(b, is_signed))
   lower = numbers[low]
-  sorted.select_nth(edit numbers[low..], high - low, (a, b) => (a ^ flip) < (b ^ flip))
+  sorted.select_nth(
+    edit numbers[low..],
+    high - low,
+    (a, b) => order_key(a, is_signed) < order_key(b, is_signed),
+  )
   if numbers[high] == lower { [lower] } else { [lower, numbers[high]] }
 }

@@ -32,7 +32,7 @@ pub fn encode_series(
 ) -> List<u8> {
   require 1 <= block_size <= max_block_size, unit >= 1
 
-  claim never panics except [to_total, write_index_entry]
+  claim never panics except [checked_size, write_index_entry]
   claim terminates
   claim is_series_of(result, values, false, block_size, unit)
 
@@ -47,7 +47,7 @@ pub fn encode_signed_series(
 ) -> List<u8> {
   require 1 <= block_size <= max_block_size, unit >= 1
 
-  claim never panics except [to_total, write_index_entry]
+  claim never panics except [checked_size, write_index_entry]
   claim terminates
   claim is_series_of(result, values.map(zigzag), true, block_size, unit)
 

@@ -81,8 +81,8 @@ fn Tally.add(edit self, value: u64, count: Int) {
 
   before = @all()
   after = Totals {
-    count: to_total(i128(before.count) + count),
-    escape_bits: to_total(i128(count) * escape_bit_count(value) + before.escape_bits),
+    count: checked_size(i128(before.count) + count),
+    escape_bits: checked_size(i128(count) * escape_bit_count(value) + before.escape_bits),
   }
 
   if @distinct.last() == value {
@@ -92,8 +92,6 @@ fn Tally.add(edit self, value: u64, count: Int) {
     @totals.push(after)
   }
 }
-
-fn to_total(sum: i128) -> Size { Size.of(sum) else panic("a batch has at most 2^48 values") }
 
 fn Tally.all(self) -> Totals { @totals[@distinct.size] }
 
