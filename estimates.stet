@@ -117,25 +117,19 @@ inline fn Fitted.keep_shorter(edit self, other: Fitted) {
 // For each `group_index`, the totals of the numbers in that group and in all above it. `widest` is
 // the most bits that any of them has.
 type Tails { groups: List<Totals>, widest: Width }
+  claim every totals in @groups { 0 <= totals.escape_bits <= 1 << 56 }
 
 inline fn Tails.new(numbers: [u64]) -> Tails {
-  empty = Totals { count: 0, escape_bits: 0 }
-  var groups = List<Totals>()
-  for number in numbers {
-    index = group_index(number)
-    if index >= groups.size { groups.grow_to(index + 1, empty) }
-    edit group = groups[index]
-    group = group.plus(Totals { count: 1, escape_bits: escape_bit_count(number) })
-  }
+  require numbers.size <= max_block_size
 
+  var groups = totals_by_group(numbers)
   for at in reverse 1..groups.size { groups[at - 1] = groups[at - 1].plus(groups[at]) }
   Tails { groups, widest: (numbers.max() else 0).bit_width() }
 }
 
 // Covers the numbers from `limit` up, and any others that share its five leading bits.
 inline fn Tails.from(self, limit: i128) -> Totals {
-  empty = Totals { count: 0, escape_bits: 0 }
-  @groups.get(group_index(u64.of(limit) else return empty)) else empty
+  @groups.get(group_index(u64.of(limit) else return Totals {})) else Totals {}
 }
 
 // As in `span_of`, a number that isn't escaped takes a remainder's width, and a bit for each step
@@ -158,6 +152,6 @@ inline fn Tails.golomb_bits(self, divisor: Divisor) -> Int {
 inline fn Totals.plus(self, other: Totals) -> Totals {
   Totals {
     count: checked_size(@count + other.count),
-    escape_bits: checked_size(@escape_bits + other.escape_bits),
+    escape_bits: checked_size(i128(@escape_bits) + other.escape_bits),
   }
 }

@@ -34,7 +34,7 @@ pub fn fit_rice(values: [u64], low: Shift = 0, high: Shift = 63) -> Code {
     }
   }
 
-  groups = group_by_leading_bits(values)
+  groups = groups_in_use(values)
   prove every shift in 0..64 { rice_bits(values, shift) >= values.size * (shift + 1) }
 
   var best = low, fewest = rice_total(groups, low)
@@ -58,58 +58,26 @@ spec fn rice_bits(values: [u64], shift: Shift) -> Int {
   values.sum(value => rice_bit_count(value, shift))
 }
 
-// Values that have the same length and the same five leading bits. A quotient that isn't escaped
-// has at most five bits, so any Rice code escapes them all, or gives them all one length.
-data Group { sample: u64 = 0, count: Int = 0, escape_bits: Int = 0 }
+// A group that has some of a batch's values, and the lowest value that it could have.
+data Group { lowest: u64, totals: Totals }
 
-// Sums up a batch in one pass, as fewer than 1,000 groups.
-fn group_by_leading_bits(values: [u64]) -> List<Group> {
+// Leaves out the empty groups, since a search goes through the rest for every shift.
+fn groups_in_use(values: [u64]) -> List<Group> {
   claim every shift in 0..64 { grouped_bits(result, shift) == rice_bits(values, shift) }
 
+  table = totals_by_group(values)
   var groups = List<Group>()
-  for at, value in values {
-    invariant every i, group in groups {
-      0 <= group.count <= at
-        and 0 <= group.escape_bits <= 101 * group.count
-        and (group.count == 0 or group_index(group.sample) == i)
-    }
-
+  for index, totals in table {
     invariant every shift in 0..64 {
-      grouped_bits(groups, shift) == rice_bits(values[..at], shift)
+      grouped_bits(groups, shift) == table_bits(table[..index], shift)
     }
 
-    index = group_index(value)
-    spec before = groups
-    if index >= groups.size { groups.grow_to(index + 1, Group {}) }
-    prove every shift in 0..64 { grouped_bits(groups, shift) == grouped_bits(before, shift) } by {
-      empty_groups_add_nothing(before, groups, shift)
-    }
-
-    spec grown = groups
-    group = groups[index]
-    groups[index] = Group {
-      sample: value,
-      count: group.count + 1,
-      escape_bits: group.escape_bits + escape_bit_count(value),
-    }
-
-    prove every shift in 0..64 {
-      grouped_bits(groups, shift) == grouped_bits(grown, shift) + rice_bit_count(value, shift)
-    } by {
-      joining_adds_own_bits(group, groups[index], value, shift)
+    if totals.count > 0 {
+      groups.push(Group { lowest: lowest_in_group(index), totals })
     }
   }
 
-  prove every shift in 0..64 {
-    grouped_bits(groups.filter(group => group.count > 0), shift) == grouped_bits(groups, shift)
-  }
-
-  groups.filter(group => group.count > 0)
-}
-
-fn group_index(value: u64) -> Size {
-  dropped = (value >> 5).bit_width()
-  16 * dropped + Int(value >> dropped)
+  groups
 }
 
 fn rice_total(groups: [Group], shift: Shift) -> i128 {
@@ -128,11 +96,11 @@ fn rice_total(groups: [Group], shift: Shift) -> i128 {
 }
 
 fn group_bits(group: Group, shift: Shift) -> i128 {
-  quotient = group.sample >> shift
+  quotient = group.lowest >> shift
   if quotient >= escape_zeros {
-    group.escape_bits
+    group.totals.escape_bits
   } else {
-    i128(group.count) * (Int(quotient) + 1 + shift)
+    i128(group.totals.count) * (Int(quotient) + 1 + shift)
   }
 }
 

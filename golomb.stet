@@ -12,8 +12,8 @@
 pub module
 
 part adaptive, adaptive_batch, blocks, by_hand, choice, codes, drafts, estimates, fitting, format
-part lengths, messages, outliers, patches, prediction, quick, round_trips, series, tally, tracking
-part units
+part groups, lengths, messages, outliers, patches, prediction, quick, round_trips, series, tally
+part tracking, units
 part proofs/blocks, proofs/decoder, proofs/digits, proofs/encoder, proofs/fitting, proofs/messages
 part proofs/packets, proofs/parsing, proofs/patches, proofs/prediction, proofs/quick, proofs/reader
 part proofs/runs, proofs/series, proofs/spans, proofs/tally, proofs/units, proofs/writer

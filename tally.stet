@@ -6,12 +6,10 @@ part of golomb
 // Values under this limit are counted in a table that fits in the cache, and the rest are sorted.
 const max_table_size = 1 << 16
 
-// The number of values in some part of a batch, and the bits they'd take if all were escaped.
-data Totals { count: Size, escape_bits: Size }
-
 // `totals[i]` covers the values below `distinct[i]`, and the last covers them all.
 type Tally { distinct: List<u64>, totals: List<Totals>, batch: ProofOnly<List<u64>> }
   where totals.size == distinct.size + 1
+  claim every each in @totals { 0 <= each.escape_bits <= 1 << 56 }
 
 fn Tally.new(values: [u64]) -> Tally {
   claim result.batch == values and result.describes(values)
@@ -25,11 +23,7 @@ fn Tally.new(values: [u64]) -> Tally {
 
   spec unsorted = large
   large.sort()
-  var tally = Tally {
-    distinct: [],
-    totals: [Totals { count: 0, escape_bits: 0 }],
-    batch: proof_only(values),
-  }
+  var tally = Tally { distinct: [], totals: [Totals {}], batch: proof_only(values) }
 
   for value, count in counts {
     invariant tally.is_rising()

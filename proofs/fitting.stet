@@ -6,11 +6,23 @@ spec fn grouped_bits(groups: [Group], shift: Shift) -> Int {
   groups.sum(group => group_bits(group, shift))
 }
 
-proof fn empty_groups_add_nothing(before: [Group], after: [Group], shift: Shift) {
-  require before.size <= after.size, identical(after[..before.size], before)
-  require every i in before.size..after.size { after[i] == Group {} }
+// The same for a table that has each group's totals at its index.
+spec fn table_bits(table: [Totals], shift: Shift) -> Int {
+  totals = table.last() else return 0
+  index = GroupIndex.of(table.size - 1) else return 0
+  table_bits(table[..index], shift)
+    + group_bits(Group { lowest: lowest_in_group(index), totals }, shift)
+}
 
-  claim grouped_bits(after, shift) == grouped_bits(before, shift)
+proof fn empty_groups_add_nothing(before: [Totals], after: [Totals], shift: Shift) {
+  require before.size <= after.size <= group_count, after[..before.size] == before
+  require every i in before.size..after.size { after[i] == Totals {} }
+
+  claim table_bits(after, shift) == table_bits(before, shift)
+
+  if before.size < after.size {
+    empty_groups_add_nothing(before, after[..after.size - 1], shift)
+  }
 }
 
 proof fn same_group_same_quotient(a: u64, b: u64, shift: Shift) {
@@ -38,16 +50,24 @@ proof fn shifts_add_up(value: u64, first: Shift, total: Shift) {
   claim value >> total == (value >> first) >> (total - first) by bits
 }
 
-proof fn joining_adds_own_bits(before: Group, after: Group, value: u64, shift: Shift) {
-  require before.count == 0 and before.escape_bits == 0
-    or group_index(before.sample) == group_index(value)
-  require after.sample == value, after.count == before.count + 1
-  require after.escape_bits == before.escape_bits + escape_bit_count(value)
+proof fn joining_adds_own_bits(before: [Totals], after: [Totals], value: u64, shift: Shift) {
+  spec index = group_index(value)
 
-  claim group_bits(after, shift) == group_bits(before, shift) + rice_bit_count(value, shift)
+  require index < before.size <= group_count, after.size == before.size
+  require every i in 0..before.size { i == index or after[i] == before[i] }
+  require after[index].count == before[index].count + 1
+  require after[index].escape_bits == before[index].escape_bits + escape_bit_count(value)
 
-  same_group_same_quotient(before.sample, value, shift)
-  same_group_same_quotient(value, before.sample, shift)
+  claim table_bits(after, shift) == table_bits(before, shift) + rice_bit_count(value, shift)
+
+  last = before.size - 1
+  if index < last {
+    joining_adds_own_bits(before[..last], after[..last], value, shift)
+  } else {
+    prove after[..last] == before[..last]
+    same_group_same_quotient(lowest_in_group(index), value, shift)
+    same_group_same_quotient(value, lowest_in_group(index), shift)
+  }
 }
 
 // A Rice code is the Golomb code of a power of two.
