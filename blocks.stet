@@ -136,7 +136,7 @@ fn adaptive_block(take head: Head, errors: [u64]) -> Block {
   Block { head, is_adaptive: true, body: encode_adaptive(errors) }
 }
 
-fn decode_block(block: [u8], is_signed: Bool, unit: SeriesUnit, count: BlockSize) -> List<u64>
+simd fn decode_block(block: [u8], is_signed: Bool, unit: SeriesUnit, count: BlockSize) -> List<u64>
     fails Damaged {
   claim if succeeds { result.size == count }
   claim every values: List<u64> {

@@ -119,7 +119,7 @@ fn best_patched(values: [u64], is_signed: Bool) -> PatchedDraft {
 
 // Returns the ways to take out shorter runs too, given the longest run and how many values the long
 // ones leave. Each leaves fewer than the one before it, so that none is drafted twice.
-fn thinner_ways(values: [u64], longest: Int, left_count: Size) -> List<Thinned> {
+inline fn thinner_ways(values: [u64], longest: Int, left_count: Size) -> List<Thinned> {
   require values.size <= max_block_size
 
   claim every way in result { way.is_thinned_from(values) }

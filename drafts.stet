@@ -24,9 +24,8 @@ fn best_draft(values: [u64], is_signed: Bool) -> Draft {
 
   // Of several that are alike, the earliest is kept, so that one value can't change which it is.
   outlines = predictions.map(outline_of)
-  kept = List
-    .filled_by(outlines.size, at => at)
-    .filter(at => not outlines[..at].any(earlier => earlier.is_like(outlines[at], values.size)))
+  var kept = List.filled_by(outlines.size, at => at)
+  kept.retain(at => not outlines[..at].any(earlier => earlier.is_like(outlines[at], values.size)))
 
   prove every at in kept { 0 <= at < predictions.size }
 
@@ -80,9 +79,8 @@ const values_per_byte_apart = 128
 // `count` is the number of values.
 fn Outline.is_like(self, other: Outline, count: BlockSize) -> Bool {
   gap = zigzag(@level -% other.level)
-  bits_per_error = 8 * @least_size / count
   @head_count == other.head_count
-    and max(gap.bit_width(), min_gap_bits) + gap_margin_bits <= bits_per_error
+    and max(gap.bit_width(), min_gap_bits) + gap_margin_bits <= 8 * @least_size / count
     and (@least_size - other.least_size).abs() <= count / values_per_byte_apart
 }
 

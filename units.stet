@@ -23,7 +23,8 @@ fn divided(values: [u64], is_signed: Bool, unit: SeriesUnit) -> Divided {
 }
 
 // Undoes `divided`. Only damage can give a product that doesn't fit.
-fn multiplied(take numbers: Divided, is_signed: Bool, unit: SeriesUnit) -> List<u64> fails Damaged {
+simd fn multiplied(take numbers: Divided, is_signed: Bool, unit: SeriesUnit) -> List<u64>
+    fails Damaged {
   claim if succeeds { result.size == numbers.quotients.size }
   claim every values: List<u64> {
     if scales_to(numbers.quotients, numbers.leftovers, values, is_signed, unit) {
