@@ -129,6 +129,8 @@ inline fn Tails.new(numbers: [u64]) -> Tails {
 
 // Covers the numbers from `limit` up, and any others that share its five leading bits.
 inline fn Tails.from(self, limit: i128) -> Totals {
+  claim 0 <= result.escape_bits <= 1 << 56
+
   @groups.get(group_index(u64.of(limit) else return Totals {})) else Totals {}
 }
 

@@ -32,10 +32,30 @@ fn Patches.numbers(self) -> List<u64> {
   var numbers = List<u64>()
   numbers.reserve(2 + 2 * (@outliers.size + @zero_runs.size + @leftovers.size))
   numbers.extend([u64(@outliers.size), u64(@zero_runs.size)])
-  for patch in @outliers { numbers.extend([patch.position, patch.amount]) }
-  for run in @zero_runs { numbers.extend([run.values_before, run.length]) }
-  for patch in @leftovers { numbers.extend([patch.position, patch.amount]) }
+  list_value_patches(edit numbers, @outliers)
+  list_runs(edit numbers, @zero_runs)
+  list_value_patches(edit numbers, @leftovers)
   numbers
+}
+
+fn list_value_patches(edit numbers: List<u64>, patches: [ValuePatch]) {
+  claim numbers == old numbers + listed_value_patches(patches)
+
+  for at, patch in patches {
+    invariant numbers == old numbers + listed_value_patches(patches[..at])
+
+    numbers.extend([patch.position, patch.amount])
+  }
+}
+
+fn list_runs(edit numbers: List<u64>, runs: [ZeroRun]) {
+  claim numbers == old numbers + listed_runs(runs)
+
+  for at, run in runs {
+    invariant numbers == old numbers + listed_runs(runs[..at])
+
+    numbers.extend([run.values_before, run.length])
+  }
 }
 
 // Undoes `numbers`.
