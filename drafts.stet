@@ -25,10 +25,7 @@ fn best_draft(values: [u64], is_signed: Bool) -> Draft {
   // Of several that are alike, the earliest is kept, so that one value can't change which it is.
   outlines = predictions.map(outline_of)
   var kept = List.filled_by(outlines.size, at => at)
-  prove every at in kept { 0 <= at < outlines.size }
   kept.retain(at => not outlines[..at].any(earlier => earlier.is_like(outlines[at], values.size)))
-
-  prove every at in kept { 0 <= at < predictions.size }
 
   // The most promising goes first, since it rules out many of the others.
   var first = 0

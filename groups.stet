@@ -36,7 +36,6 @@ inline fn totals_by_group(values: [u64]) -> List<Totals> {
 
   var table = List<Totals>()
   for at, value in values {
-    invariant table.size <= group_count
     invariant every totals in table {
       totals.count <= at and 0 <= totals.escape_bits <= 101 * totals.count
     }

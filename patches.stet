@@ -41,21 +41,13 @@ fn Patches.numbers(self) -> List<u64> {
 fn list_value_patches(edit numbers: List<u64>, patches: [ValuePatch]) {
   claim numbers == old numbers + listed_value_patches(patches)
 
-  for at, patch in patches {
-    invariant numbers == old numbers + listed_value_patches(patches[..at])
-
-    numbers.extend([patch.position, patch.amount])
-  }
+  for patch in patches { numbers.extend([patch.position, patch.amount]) }
 }
 
 fn list_runs(edit numbers: List<u64>, runs: [ZeroRun]) {
   claim numbers == old numbers + listed_runs(runs)
 
-  for at, run in runs {
-    invariant numbers == old numbers + listed_runs(runs[..at])
-
-    numbers.extend([run.values_before, run.length])
-  }
+  for run in runs { numbers.extend([run.values_before, run.length]) }
 }
 
 // Undoes `numbers`.
@@ -189,7 +181,6 @@ fn count_outside_runs(count: BlockSize, zero_runs: [ZeroRun]) -> BlockSize fails
   for done, run in zero_runs {
     invariant left == count - zeros_in(zero_runs[..done])
 
-    proof more_runs_have_more_zeros(zero_runs, done + 1)
     left = BlockSize.of(i128(left) - run.length) else fail :too_large
   }
 

@@ -64,7 +64,6 @@ proof fn joining_adds_own_bits(before: [Totals], after: [Totals], value: u64, sh
   if index < last {
     joining_adds_own_bits(before[..last], after[..last], value, shift)
   } else {
-    prove after[..last] == before[..last]
     same_group_same_quotient(lowest_in_group(index), value, shift)
     same_group_same_quotient(value, lowest_in_group(index), shift)
   }

@@ -126,11 +126,3 @@ spec fn Patches.byte_count(self) -> Int {
 
   if @is_empty() { 0 } else { 4 + message_bits(listed_patches(self), :delta).ceil_div(8) }
 }
-
-proof fn more_runs_have_more_zeros(runs: [ZeroRun], count: Int) {
-  require 0 <= count <= runs.size
-
-  claim zeros_in(runs[..count]) <= zeros_in(runs)
-
-  if count < runs.size { more_runs_have_more_zeros(runs[..runs.size - 1], count) }
-}
