@@ -268,7 +268,7 @@ Stet's prover has shown that these rules hold for every input, within the limits
 
 **A series refuses just the reads that it should.** Whatever its bytes, a read fails with `BadRead` or `TooManyValues` exactly when it has the wrong signedness, is out of range or is over its limit.
 
-**Damaged bytes are handled safely.**
+**Damaged bytes** are held to these rules.
 - A message or a packet that's cut short is refused, and so is one with more bytes after it. A Decoder fails by the packet's last value at the latest, and the values that it gave until then are right.
 - A series that's cut short, or has more bytes after it, doesn't open.
 - A call of `Decoder.load` or `next` that fails changes nothing.
